@@ -1,0 +1,30 @@
+// The tables, and where accounts are kept.
+import server/db
+import server/idempotency_sql
+import server/members_sql
+import server/session_sql
+
+pub const accounts: members_sql.Accounts = members_sql.Accounts {}
+
+pub type Migrations {}
+
+// At startup the server runs any of these that it hasn't run before. To change a table, add a step
+// at the end, and never edit one that has run.
+//
+// Ids are random, because the gaps in a sequence would tell an auditor how much is hidden.
+pub Migrations is db.Schema {
+  steps = [
+    db.app_id("c2d31c220b9ebb9e"),
+    members_sql.create_table,
+    session_sql.create_table,
+    idempotency_sql.create_table,
+    db.step(
+      "create_carrier",
+      """
+        create table carrier (
+          id uuid primary key default gen_random_uuid(),
+          name text not null unique)
+        """,
+    ),
+  ]
+}

@@ -1,0 +1,10 @@
+// Types that several routes read or send.
+import json { Json }
+import sql { Row }
+import uuid { Uuid }
+
+pub type Name = Text
+  where not it.is_blank() and it.char_count() <= 200, "must have 1 to 200 characters"
+
+// The reply to a request that adds a row.
+pub data Added is Json, Row { id: Uuid }

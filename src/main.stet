@@ -1,0 +1,59 @@
+// A desk where auditors review the edits that carriers made to duty logs. NOTES.md lists its rules.
+//
+// Settings: DATABASE_URL, HOST, PORT, HOSTS, and ADMIN_NAME and ADMIN_PASSWORD for the first
+// account.
+
+import cores
+import settings
+import system
+import server/account
+import server/config
+import server/db { Db }
+import server/http
+import server/members
+import server/members_sql
+import server/session
+import server/session_sql
+import ./access { Role }
+import ./accounts
+import ./carriers
+import ./database
+
+fn add_routes(edit router: http.Router<Text>) {
+  accounts.add_routes(edit router)
+  carriers.add_routes(edit router)
+  router.health("/healthz", () => true)
+}
+
+fn main() {
+  system.private_file_modes()
+  session.bearer_only()
+  account.reserve_hash_memory()
+  host = settings.host("HOST") else "127.0.0.1"
+  port = settings.port("PORT") else 8080
+  http_config = http.Config { max_body: 65_536, staff_role: Int(Role.supervisor) }
+
+  // Check the settings first, since a migration can't be undone.
+  http_config.validate(host)
+
+  // Transactions behave as if they ran one at a time, so what a handler has checked is still true
+  // when it commits.
+  var opened = db.open_from_settings(db.all_serializable())
+  opened.migrate<database.Migrations>()
+  with Db = opened {
+    members.add_admin_from_env("ADMIN_NAME", "ADMIN_PASSWORD", database.accounts, Int(Role.admin))
+  }
+
+  cores.each(config.core_count(port), _ => {
+    with Db = opened, session.Sessions = session_sql.in_db() {
+      http.serve(
+        host,
+        port,
+        http_config,
+        request => members_sql.identify_caller(request, database.accounts),
+        http.json_errors,
+        add_routes,
+      )
+    }
+  })
+}
