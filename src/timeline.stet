@@ -1,0 +1,94 @@
+// One day of a driver's log, minute by minute, and the segments that it's read from and shown as.
+import json { Json }
+import sql { Row }
+
+pub const minutes_per_day = 1440
+
+pub type Status = off_duty | sleeper | driving | on_duty
+pub Status is Json
+pub Status is Row
+
+// Minutes since midnight. 1440 is the end of the day.
+pub type Minute = Int where 0 <= it <= minutes_per_day
+
+// A status from `start` up to, but not including, `end`.
+pub data Segment is Json { start: Minute, end: Minute, status: Status }
+  where start < end, "must end after it starts"
+
+// The status in each minute of a day.
+pub type Timeline { pub readonly minutes: List<Status> } where minutes.size == minutes_per_day
+
+// The segments run from midnight to `until`, and each starts where the one before it ends.
+pub spec fn runs_until(segments: [Segment], until: Int) -> Bool {
+  if segments.size == 0 { return until == 0 }
+  segments[0].start == 0
+    and segments[segments.size - 1].end == until
+    and every i in 1..segments.size { segments[i].start == segments[i - 1].end }
+}
+
+pub spec fn is_merged(segments: [Segment]) -> Bool {
+  every i in 1..segments.size { segments[i].status != segments[i - 1].status }
+}
+
+// Each minute of each segment has that segment's status.
+pub spec fn agrees(segments: [Segment], minutes: [Status]) -> Bool {
+  every segment in segments {
+    segment.end <= minutes.size
+      and every minute in segment.start..segment.end { minutes[minute] == segment.status }
+  }
+}
+
+// Returns none if the segments have a gap or an overlap, or are out of order.
+pub fn Timeline.of(segments: [Segment]) -> Timeline? {
+  claim (result is not none) == runs_until(segments, 1440)
+  claim if result is some(day) { agrees(segments, day.minutes) }
+
+  var minutes = List<Status>()
+  for done, segment in segments {
+    invariant runs_until(segments[..done], minutes.size)
+    invariant agrees(segments[..done], minutes)
+
+    if segment.start != minutes.size { return none }
+    minutes.grow_to(segment.end, segment.status)
+  }
+
+  if minutes.size != minutes_per_day { return none }
+  Timeline { minutes }
+}
+
+pub fn Timeline.segments(self) -> List<Segment> {
+  claim runs_until(result, 1440) and is_merged(result) and agrees(result, @minutes)
+
+  var segments = List<Segment>(), start = 0
+  while start < minutes_per_day {
+    invariant 0 <= start <= minutes_per_day
+    invariant runs_until(segments, start) and is_merged(segments) and agrees(segments, @minutes)
+    invariant if segments.size > 0 and start < minutes_per_day {
+      segments[segments.size - 1].status != @minutes[start]
+    }
+
+    end = @end_of_status(start)
+    segments.push(Segment { start, end, status: @minutes[start] })
+    start = end
+  }
+
+  segments
+}
+
+// Returns the first minute after `start` that has another status, or else the end of the day.
+pub fn Timeline.end_of_status(self, start: Minute) -> Minute {
+  require start < minutes_per_day
+  claim start < result
+  claim every minute in start..result { @minutes[minute] == @minutes[start] }
+  claim result == minutes_per_day or @minutes[result] != @minutes[start]
+
+  var end = start + 1
+  while end < minutes_per_day and @minutes[end] == @minutes[start] {
+    invariant start < end <= minutes_per_day
+    invariant every minute in start..end { @minutes[minute] == @minutes[start] }
+
+    end += 1
+  }
+
+  end
+}
