@@ -92,3 +92,69 @@ pub fn Timeline.end_of_status(self, start: Minute) -> Minute {
 
   end
 }
+
+// Gives the minutes of `change` its status, and returns how many of them had another.
+pub fn Timeline.apply(edit self, change: Segment) -> Minute {
+  claim every minute in 0..1440 {
+    @minutes[minute]
+      == if change.start <= minute < change.end { change.status } else { (old @minutes)[minute] }
+  }
+
+  claim result == (old @minutes)[change.start..change.end].count(status => status != change.status)
+
+  changed = @minutes[change.start..change.end].count(status => status != change.status)
+  for minute in change.start..change.end { @minutes[minute] = change.status }
+  changed
+}
+
+// A minute has the status that the last edit to cover it gave it, or else the one that it began
+// with.
+pub spec fn status_after(original: Status, edits: [Segment], minute: Int) -> Status {
+  last = edits.last() else return original
+  if last.start <= minute < last.end { return last.status }
+  status_after(original, edits[..edits.size - 1], minute)
+}
+
+// Returns the day as it is after these edits, which are in the order that they were made.
+pub fn Timeline.replay(self, edits: [Segment]) -> Timeline {
+  claim every minute in 0..1440 {
+    result.minutes[minute] == status_after(@minutes[minute], edits, minute)
+  }
+
+  var day = copy self
+  for done, change in edits {
+    invariant every minute in 0..1440 {
+      day.minutes[minute] == status_after(@minutes[minute], edits[..done], minute)
+    }
+
+    _ = day.apply(change)
+  }
+
+  day
+}
+
+// Returns how many minutes each edit changed, in the day as the edits before it left it.
+pub fn Timeline.edit_sizes(self, edits: [Segment]) -> List<Minute> {
+  claim result.size == edits.size
+  claim every i in 0..edits.size {
+    result[i] == range_list(edits[i].start, edits[i].end)
+      .count(minute => status_after(@minutes[minute], edits[..i], minute) != edits[i].status)
+  }
+
+  var day = copy self, sizes = List<Minute>()
+  for done, change in edits {
+    invariant every minute in 0..1440 {
+      day.minutes[minute] == status_after(@minutes[minute], edits[..done], minute)
+    }
+
+    invariant sizes.size == done
+    invariant every i in 0..done {
+      sizes[i] == range_list(edits[i].start, edits[i].end)
+        .count(minute => status_after(@minutes[minute], edits[..i], minute) != edits[i].status)
+    }
+
+    sizes.push(day.apply(change))
+  }
+
+  sizes
+}

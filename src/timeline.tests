@@ -24,3 +24,26 @@ test "the status may change every minute" {
   log = List.filled_by(1440, minute => segment(minute, minute + 1, Status.all[minute % 4]))
   expect Timeline.of(log)?.segments() == log
 }
+
+fn all_day(status: Status) -> Timeline { Timeline { minutes: List.filled(1440, status) } }
+
+test "a later edit wins where two overlap" {
+  edits = [segment(60, 180, :driving), segment(120, 240, :on_duty)]
+  expect all_day(:off_duty).replay(edits).segments() == [
+    segment(0, 60, :off_duty),
+    segment(60, 120, :driving),
+    segment(120, 240, :on_duty),
+    segment(240, 1440, :off_duty),
+  ]
+}
+
+test "an edit's size leaves out the minutes that already had its status" {
+  edits = [
+    segment(60, 180, :driving),
+    segment(120, 240, :driving),
+    segment(60, 240, :driving),
+    segment(0, 1440, :off_duty),
+  ]
+  expect all_day(:off_duty).edit_sizes(edits) == [120, 60, 0, 180]
+  expect all_day(:off_duty).replay(edits) == all_day(:off_duty)
+}
