@@ -1,15 +1,104 @@
-// Logging in.
-import server/http { Anyone, NoLimit, Request, Response }
+// Logging in, and the accounts that supervisors manage.
+//
+// Nothing here sets someone else's password, since whoever could do that could record findings in
+// their name. People are invited, and choose their own.
+import error
+import json { Json }
+import server/account { Password }
+import server/auth
+import server/db { Tx }
+import server/http { Anyone, NoLimit, Request, Response, SignedIn }
 import server/members
+import server/members_sql
+import server/password_reset
 import server/verbs { Verbs }
+import ./access { Role, Supervisor }
 import ./database { accounts }
 
 pub fn add_routes(edit router: http.Router<Text>) {
   // These hash a password, so they get a longer time limit.
-  router.with(members.slow, group => { group.write("POST /login", log_in) })
+  router.with(members.slow, group => {
+    group.write("POST /login", log_in)
+    group.write("POST /join", join)
+    group.write("POST /password", change_password)
+  })
+
+  router.write("POST /logout", log_out)
+  router.read("GET /accounts", list_accounts)
+
+  // A code is never stored, so a retry can't be sent the same one. It gets a new one.
+  router.change("POST /accounts", invite, key: :ignored)
+  router.change("POST /accounts/:id/disable", disable)
+  router.change("POST /accounts/:id/enable", enable)
 }
 
-// The library slows down a guesser, so this needs no limit of its own.
+data Account is Json { id: Text, name: Text, role: Role, is_invited: Bool, is_disabled: Bool }
+
+fn Account.of(member: members.Member) -> Account {
+  Account {
+    id: member.id,
+    name: member.name,
+    role: Role.all[member.role],
+    is_invited: member.invited,
+    is_disabled: member.disabled,
+  }
+}
+
+fn account_response(status: u16, member: members.Member) -> Response {
+  http.json(status, json.encode(Account.of(member)))
+}
+
+// The library slows down a guesser, so this and `join` need no limit of their own.
 fn log_in(_: Anyone<NoLimit>, request: Request) -> Response {
-  members.log_in_by_name(request, accounts)
+  login = members.login_in(request, "name")
+  members.log_in(request, login, accounts, (_, member) => account_response(200, member))
+}
+
+data Joining is Json { code: Text, password: Password }
+
+fn join(_: Anyone<NoLimit>, request: Request, joining: Joining) -> Response {
+  password_reset.finish(
+    request,
+    joining.code,
+    joining.password,
+    accounts,
+    (_, _) => http.empty(204),
+  )
+}
+
+data NewPassword is Json { old_password: Password, password: Password }
+
+fn change_password(caller: SignedIn<Text>, request: Request, new: NewPassword) -> Response {
+  members.new_password(request, caller, new.old_password, new.password, accounts, (_, member) => {
+    account_response(200, member)
+  })
+}
+
+fn log_out(caller: SignedIn<Text>, request: Request) -> Response {
+  members.log_out(request, caller, accounts)
+}
+
+data Accounts is Json { items: List<Account> }
+
+fn list_accounts(_: Supervisor) -> Accounts {
+  Accounts { items: members_sql.list().items.map(member => Account.of(member)) }
+}
+
+data Invitation is Json { name: Text, role: Role }
+
+fn invite(supervisor: Supervisor, edit tx: Tx, invitation: Invitation) -> Response {
+  error.check(invitation.role != :admin, "an admin can only come from the server's settings")
+  (code, permission, role) = (auth.new_token(), members.as_staff(supervisor), Int(invitation.role))
+  member = password_reset.invite_by_hand(edit tx, invitation.name, code, permission, accounts)
+  members.set_role(edit tx, member.id, role, permission, accounts)
+  account_response(201, members.Member { ..member, role }).with_token("code", code)
+}
+
+// Accounts are disabled and never removed, so that each finding keeps its author.
+fn disable(supervisor: Supervisor, edit tx: Tx, id: Str) {
+  members.disable(edit tx, id, members.as_staff(supervisor), accounts)
+}
+
+fn enable(supervisor: Supervisor, edit tx: Tx, id: Str) {
+  members.enable(edit tx, id, members.as_staff(supervisor), accounts)
 }

@@ -1,6 +1,7 @@
 // The tables, and where accounts are kept.
 import server/db
 import server/idempotency_sql
+import server/jobs_sql
 import server/members_sql
 import server/session_sql
 
@@ -16,8 +17,10 @@ pub Migrations is db.Schema {
   steps = [
     db.app_id("c2d31c220b9ebb9e"),
     members_sql.create_table,
+    members_sql.create_reset_table,
     session_sql.create_table,
     idempotency_sql.create_table,
+    jobs_sql.create_calls_table,  // which invitations need
     db.step(
       "create_carrier",
       """
