@@ -12,7 +12,36 @@ pub Role is Json
 
 pub type Supervisor = http.Staff<Text>
 
+// Anyone who's signed in. A supervisor sees everything, and an auditor what they're assigned.
+pub type Viewer = http.MaybeStaff<Text>
+
+// ## Tables
+
 pub type Carriers {}
 Carriers is tables.Shared { name = "carrier" }
 
+pub type Assignments {}
+Assignments is tables.Shared { name = "assignment" }
+
+// ## What a viewer may read
+// Each rule reads the assignments in the same statement as the rows, so none can be out of date.
+
+pub fn assignments(viewer: Viewer) -> sql.Rows<Assignments> {
+  all = Assignments.rows().read_only()
+  if viewer.staff is not none { return all }
+  all.where("auditor_id = {viewer.caller.id}")
+}
+
+pub fn carriers(viewer: Viewer) -> sql.Rows<Carriers> {
+  all = Carriers.rows().read_only()
+  if viewer.staff is not none { return all }
+  all.where("id in (select assignment.carrier_id from {assignments(viewer)})")
+}
+
+// ## What a supervisor may write
+
 pub fn all_carriers(_: Supervisor) -> sql.Writable<Carriers, sql.Everyone> { Carriers.rows() }
+
+pub fn all_assignments(_: Supervisor) -> sql.Writable<Assignments, sql.Everyone> {
+  Assignments.rows()
+}

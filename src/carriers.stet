@@ -1,13 +1,24 @@
 // Carriers.
 import error
 import json { Json }
-import server/db { Tx }
+import sql { Row }
+import uuid { Uuid }
+import server/db { Page, Tx }
 import server/http { Created }
 import server/verbs { Verbs }
-import ./access { Supervisor }
-import ./fields { Added, Name }
+import ./access { Supervisor, Viewer }
+import ./fields { Added, Name, Paging }
 
-pub fn add_routes(edit router: http.Router<Text>) { router.change("POST /carriers", add_carrier) }
+pub fn add_routes(edit router: http.Router<Text>) {
+  router.read("GET /carriers", list_carriers)
+  router.change("POST /carriers", add_carrier)
+}
+
+pub data Carrier is Json, Row { id: Uuid, name: Text }
+
+fn list_carriers(viewer: Viewer, paging: Paging) -> Page<Carrier> {
+  db.page<Carrier>(access.carriers(viewer), "name, id", paging.page())
+}
 
 data Named is Json { name: Name }
 

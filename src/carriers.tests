@@ -1,8 +1,12 @@
-import server/scenarios { anonymous }
+import server/scenarios { TestClient, anonymous }
 import ./accounts { joined, logged_in }
 import ./main { added, with_server }
 
 fn named(name: Str) -> Text { json.object().put("name", name).finish() }
+
+pub fn new_carrier(supervisor: TestClient, name: Str) -> Text {
+  added(supervisor.post("/carriers", named(name)))
+}
 
 test "only a supervisor adds a carrier, and it needs a name of its own" with scenarios {
   with_server(() => {

@@ -29,5 +29,17 @@ pub Migrations is db.Schema {
           name text not null unique)
         """,
     ),
+    db.step(
+      "create_assignment",
+      """
+        create table assignment (
+          id uuid primary key default gen_random_uuid(),
+          auditor_id text not null references st_member,
+          carrier_id uuid not null references carrier,
+          first_day date not null,
+          last_day date not null check (first_day <= last_day),
+          unique (auditor_id, carrier_id, first_day, last_day))
+        """,
+    ),
   ]
 }

@@ -16,12 +16,14 @@ import server/session
 import server/session_sql
 import ./access { Role }
 import ./accounts
+import ./assignments
 import ./carriers
 import ./database
 
 fn add_routes(edit router: http.Router<Text>) {
   accounts.add_routes(edit router)
   carriers.add_routes(edit router)
+  assignments.add_routes(edit router)
   router.health("/healthz", () => true)
 }
 
