@@ -23,6 +23,16 @@ Carriers is tables.Shared { name = "carrier" }
 pub type Assignments {}
 Assignments is tables.Shared { name = "assignment" }
 
+pub type Drivers {}
+Drivers is tables.Shared { name = "driver" }
+
+pub type Days {}
+
+Days is tables.Shared {
+  name = "duty_day"
+  fixed = ["carrier_id", "driver_id", "day", "original"]
+}
+
 // ## What a viewer may read
 // Each rule reads the assignments in the same statement as the rows, so none can be out of date.
 
@@ -38,6 +48,22 @@ pub fn carriers(viewer: Viewer) -> sql.Rows<Carriers> {
   all.where("id in (select assignment.carrier_id from {assignments(viewer)})")
 }
 
+pub fn drivers(viewer: Viewer) -> sql.Rows<Drivers> {
+  Drivers.rows().read_only().where("carrier_id in (select carrier.id from {carriers(viewer)})")
+}
+
+// One assignment has to cover both the carrier and the day.
+pub fn days(viewer: Viewer) -> sql.Rows<Days> {
+  all = Days.rows().read_only()
+  if viewer.staff is not none { return all }
+  all.where("""
+    exists (
+      select 1 from {assignments(viewer)}
+      where assignment.carrier_id = duty_day.carrier_id
+        and duty_day.day between assignment.first_day and assignment.last_day)
+    """)
+}
+
 // ## What a supervisor may write
 
 pub fn all_carriers(_: Supervisor) -> sql.Writable<Carriers, sql.Everyone> { Carriers.rows() }
@@ -45,3 +71,6 @@ pub fn all_carriers(_: Supervisor) -> sql.Writable<Carriers, sql.Everyone> { Car
 pub fn all_assignments(_: Supervisor) -> sql.Writable<Assignments, sql.Everyone> {
   Assignments.rows()
 }
+
+pub fn all_drivers(_: Supervisor) -> sql.Writable<Drivers, sql.Everyone> { Drivers.rows() }
+pub fn all_days(_: Supervisor) -> sql.Writable<Days, sql.Everyone> { Days.rows() }

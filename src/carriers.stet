@@ -1,10 +1,11 @@
-// Carriers.
+// Carriers and their drivers.
 import error
 import json { Json }
 import sql { Row }
 import uuid { Uuid }
 import server/db { Page, Tx }
 import server/http { Created }
+import server/row
 import server/verbs { Verbs }
 import ./access { Supervisor, Viewer }
 import ./fields { Added, Name, Paging }
@@ -12,6 +13,8 @@ import ./fields { Added, Name, Paging }
 pub fn add_routes(edit router: http.Router<Text>) {
   router.read("GET /carriers", list_carriers)
   router.change("POST /carriers", add_carrier)
+  router.read("GET /drivers", list_drivers)
+  router.change("POST /carriers/:carrier_id/drivers", add_driver)
 }
 
 pub data Carrier is Json, Row { id: Uuid, name: Text }
@@ -28,4 +31,21 @@ fn add_carrier(supervisor: Supervisor, edit tx: Tx, new: Named) -> Created<Added
     on conflict (name) do nothing returning id
     """)
   Created(added else fail error.conflict("a carrier already has that name", code: "name_taken"))
+}
+
+pub data Driver is Json, Row { id: Uuid, carrier_id: Uuid, name: Text }
+data DriverFilter is http.Query { carrier_id: Uuid? = none }
+
+fn list_drivers(viewer: Viewer, filter: DriverFilter, paging: Paging) -> Page<Driver> {
+  var rows = access.drivers(viewer)
+  if filter.carrier_id is some(carrier_id) { rows = rows.where("carrier_id = {carrier_id}") }
+  db.page<Driver>(rows, "name, id", paging.page())
+}
+
+fn add_driver(supervisor: Supervisor, edit tx: Tx, carrier_id: Uuid, new: Named) -> Created<Added> {
+  carrier = error.found(tx.find<Carrier>(access.all_carriers(supervisor), carrier_id))
+  Created(row.required(tx.execute_one<Added>("""
+    insert into {access.all_drivers(supervisor)} (carrier_id, name) values ({carrier.id}, {new.name})
+    returning id
+    """)))
 }

@@ -41,5 +41,29 @@ pub Migrations is db.Schema {
           unique (auditor_id, carrier_id, first_day, last_day))
         """,
     ),
+    db.step(
+      "create_driver",
+      """
+        create table driver (
+          id uuid primary key default gen_random_uuid(),
+          carrier_id uuid not null references carrier,
+          name text not null,
+          unique (carrier_id, id))
+        """,
+    ),
+    db.step(
+      "create_duty_day",
+      """
+        create table duty_day (
+          id uuid primary key default gen_random_uuid(),
+          carrier_id uuid not null,
+          driver_id uuid not null,
+          day date not null,
+          original jsonb not null,
+          foreign key (carrier_id, driver_id) references driver (carrier_id, id),
+          unique (driver_id, day));
+        create index duty_day_by_carrier on duty_day (carrier_id, day)
+        """,
+    ),
   ]
 }

@@ -19,11 +19,13 @@ import ./accounts
 import ./assignments
 import ./carriers
 import ./database
+import ./days
 
 fn add_routes(edit router: http.Router<Text>) {
   accounts.add_routes(edit router)
   carriers.add_routes(edit router)
   assignments.add_routes(edit router)
+  days.add_routes(edit router)
   router.health("/healthz", () => true)
 }
 
@@ -33,7 +35,9 @@ fn main() {
   account.reserve_hash_memory()
   host = settings.host("HOST") else "127.0.0.1"
   port = settings.port("PORT") else 8080
-  http_config = http.Config { max_body: 65_536, staff_role: Int(Role.supervisor) }
+
+  // A day whose status changes every minute takes about 70 KB.
+  http_config = http.Config { max_body: 262_144, staff_role: Int(Role.supervisor) }
 
   // Check the settings first, since a migration can't be undone.
   http_config.validate(host)

@@ -1,0 +1,42 @@
+// The days of a driver's log, as they were before any edit.
+import error
+import json { Json }
+import sql { Row }
+import time { Date }
+import uuid { Uuid }
+import server/db { Page, Tx }
+import server/http { Created }
+import server/verbs { Verbs }
+import ./access { Supervisor, Viewer }
+import ./carriers { Driver }
+import ./fields { Added, Paging }
+import ./timeline { Segment, Timeline }
+
+pub fn add_routes(edit router: http.Router<Text>) {
+  router.query("GET /drivers/:driver_id/days", list_days)
+  router.change("POST /drivers/:driver_id/days", add_day)
+}
+
+data ListedDay is Json, Row { id: Uuid, day: Date }
+
+fn list_days(viewer: Viewer, edit tx: Tx, driver_id: Uuid, paging: Paging) -> Page<ListedDay> {
+  driver = error.found(tx.find<Driver>(access.drivers(viewer), driver_id))
+  tx.page<ListedDay>(access.days(viewer).where("driver_id = {driver.id}"), "day", paging.page())
+}
+
+data NewDay is Json { day: Date, segments: List<Segment> }
+
+fn add_day(supervisor: Supervisor, edit tx: Tx, driver_id: Uuid, new: NewDay) -> Created<Added> {
+  original = error.check_field(
+    "segments",
+    Timeline.of(new.segments),
+    "must run in order from minute 0 to 1440, with no gap or overlap",
+  )
+  driver = error.found(tx.find<Driver>(access.all_drivers(supervisor), driver_id))
+  added = tx.execute_one<Added>("""
+    insert into {access.all_days(supervisor)} (carrier_id, driver_id, day, original)
+    values ({driver.carrier_id}, {driver.id}, {new.day}, {json.AsText(original.segments())})
+    on conflict (driver_id, day) do nothing returning id
+    """)
+  Created(added else fail error.conflict("that day already has a log", code: "already_logged"))
+}

@@ -1,0 +1,61 @@
+import server/scenarios { Reply, TestClient }
+import ./accounts { joined, logged_in }
+import ./assignments { send_assignment }
+import ./carriers { new_carrier, new_driver }
+import ./main { added, with_server }
+
+// Off duty until 06:00, on duty for an hour, driving until 19:00, and then in the sleeper.
+const long_day: Str = `[{"start":0,"end":360,"status":"off_duty"},{"start":360,"end":420,"status":"on_duty"},{"start":420,"end":1140,"status":"driving"},{"start":1140,"end":1440,"status":"sleeper"}]`
+
+pub fn send_day(by: TestClient, driver_id: Str, day: Str, segments: Str = long_day) -> Reply {
+  by.post("/drivers/{driver_id}/days", "\{\"day\": \"{day}\", \"segments\": {segments}}")
+}
+
+test "a day's log is loaded once, by a supervisor, and has to cover the day" with scenarios {
+  with_server(() => {
+    admin = logged_in("admin")
+    dana = new_driver(admin, new_carrier(admin, "Acme"), "Dana")
+    for (right, wrong) in [
+      (`"start":0,`, `"start":1,`),
+      (`"start":360`, `"start":361`),
+      (`"start":360`, `"start":359`),
+      (`"end":420`, `"end":360`),
+      (`1440`, `1439`),
+      (`1440`, `1441`),
+      (`sleeper`, `napping`),
+    ] {
+      expect send_day(admin, dana, "2027-01-10", long_day.replace(right, wrong)).status() == 400
+    }
+
+    expect send_day(admin, dana, "2027-02-29").status() == 400
+    expect send_day(admin, "{uuid.nil}", "2027-01-10").status() == 404
+    expect send_day(joined(admin, "ann").client, dana, "2027-01-10").status() == 403
+    expect send_day(admin, dana, "2027-01-10").status() == 201
+    expect send_day(admin, dana, "2027-01-10").status() == 409
+  })
+}
+
+fn listed_days(viewer: TestClient, driver_id: Str) -> List<Text> {
+  reply = viewer.get("/drivers/{driver_id}/days")
+  List.filled_by(reply.int_at("items.size"), i => reply.text_at("items.{i}.day"))
+}
+
+test "an auditor sees each carrier's days from the first of its period to the last" with scenarios {
+  with_server(() => {
+    admin = logged_in("admin")
+    (ann, acme, bolt) =
+      (joined(admin, "ann"), new_carrier(admin, "Acme"), new_carrier(admin, "Bolt"))
+    (dana, eli) = (new_driver(admin, acme, "Dana"), new_driver(admin, bolt, "Eli"))
+    for day in ["2027-01-21", "2027-01-20", "2027-01-10", "2027-01-09"] {
+      _ = (added(send_day(admin, dana, day)), added(send_day(admin, eli, day)))
+    }
+
+    _ = added(send_assignment(admin, ann.id, acme, "2027-01-10", "2027-01-20"))
+    expect ann.client.get("/drivers/{eli}/days").status() == 404
+
+    _ = added(send_assignment(admin, ann.id, bolt, "2027-01-21", "2027-01-21"))
+    expect listed_days(ann.client, dana) == ["2027-01-10", "2027-01-20"]
+    expect listed_days(ann.client, eli) == ["2027-01-21"]
+    expect listed_days(admin, eli).size == 4
+  })
+}
