@@ -33,6 +33,13 @@ Days is tables.Shared {
   fixed = ["carrier_id", "driver_id", "day", "original"]
 }
 
+pub type Edits {}
+
+Edits is tables.Shared {
+  name = "edit"
+  fixed = ["day_id", "load_order", "editor", "edited_at", "reason", "start", "end", "status"]
+}
+
 // ## What a viewer may read
 // Each rule reads the assignments in the same statement as the rows, so none can be out of date.
 
@@ -64,6 +71,10 @@ pub fn days(viewer: Viewer) -> sql.Rows<Days> {
     """)
 }
 
+pub fn edits(viewer: Viewer) -> sql.Rows<Edits> {
+  Edits.rows().read_only().where("day_id in (select duty_day.id from {days(viewer)})")
+}
+
 // ## What a supervisor may write
 
 pub fn all_carriers(_: Supervisor) -> sql.Writable<Carriers, sql.Everyone> { Carriers.rows() }
@@ -74,3 +85,4 @@ pub fn all_assignments(_: Supervisor) -> sql.Writable<Assignments, sql.Everyone>
 
 pub fn all_drivers(_: Supervisor) -> sql.Writable<Drivers, sql.Everyone> { Drivers.rows() }
 pub fn all_days(_: Supervisor) -> sql.Writable<Days, sql.Everyone> { Days.rows() }
+pub fn all_edits(_: Supervisor) -> sql.Writable<Edits, sql.Everyone> { Edits.rows() }

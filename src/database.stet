@@ -65,5 +65,23 @@ pub Migrations is db.Schema {
         create index duty_day_by_carrier on duty_day (carrier_id, day)
         """,
     ),
+    db.step(
+      "create_edit",
+      """
+        create table edit (
+          id uuid primary key default gen_random_uuid(),
+          day_id uuid not null references duty_day,
+          load_order int not null,
+          editor text not null,
+          edited_at timestamptz not null,
+          reason text not null,
+          start int not null,
+          "end" int not null,
+          status text not null,
+          size int not null,
+          check (0 <= start and start < "end" and "end" <= 1440),
+          unique (day_id, load_order))
+        """,
+    ),
   ]
 }

@@ -17,6 +17,18 @@ pub fn add_routes(edit router: http.Router<Text>) {
   router.change("POST /drivers/:driver_id/days", add_day)
 }
 
+pub type Log { pub readonly id: Uuid, original: json.AsText<List<Segment>> }
+Log is Row
+
+pub fn Log.timeline(self) -> Timeline {
+  Timeline.of(@original.value) else panic("a log is only saved if it covers its day")
+}
+
+// Fails with 404 unless it's one of `days`.
+pub fn find(edit tx: Tx, days: sql.Rows<access.Days>, driver_id: Uuid, day: Date) -> Log {
+  error.found(tx.one<Log>("select * from {days} where driver_id = {driver_id} and day = {day}"))
+}
+
 data ListedDay is Json, Row { id: Uuid, day: Date }
 
 fn list_days(viewer: Viewer, edit tx: Tx, driver_id: Uuid, paging: Paging) -> Page<ListedDay> {

@@ -7,6 +7,9 @@ import server/owned
 pub type Name = Text
   where not it.is_blank() and it.char_count() <= 200, "must have 1 to 200 characters"
 
+pub type Prose = Text
+  where not it.is_blank() and it.char_count() <= 2000, "must have 1 to 2000 characters"
+
 // The reply to a request that adds a row.
 pub data Added is Json, Row { id: Uuid }
 

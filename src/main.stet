@@ -20,12 +20,14 @@ import ./assignments
 import ./carriers
 import ./database
 import ./days
+import ./edits
 
 fn add_routes(edit router: http.Router<Text>) {
   accounts.add_routes(edit router)
   carriers.add_routes(edit router)
   assignments.add_routes(edit router)
   days.add_routes(edit router)
+  edits.add_routes(edit router)
   router.health("/healthz", () => true)
 }
 

@@ -1,0 +1,143 @@
+import tasks
+import server/scenarios { Reply, TestClient, kill, start }
+import ./accounts { joined, logged_in }
+import ./assignments { send_assignment }
+import ./carriers { new_carrier, new_driver }
+import ./days { send_day }
+import ./main { added, with_server }
+
+pub data SentEdit is Json {
+  editor: Text = "Dispatch",
+  edited_at: Text = "2027-02-01T09:00:00Z",
+  reason: Text = "Forgot to log off",
+  start: Int = 1080,
+  end: Int = 1140,
+  status: Text = "off_duty",
+}
+
+// Loads the usual log for a day, and returns that day's path.
+pub fn new_day(supervisor: TestClient, driver_id: Str, day: Str) -> Text {
+  _ = added(send_day(supervisor, driver_id, day))
+  "/drivers/{driver_id}/days/{day}"
+}
+
+pub fn send_edit(by: TestClient, day_path: Str, sent: SentEdit = SentEdit {}) -> Reply {
+  by.post("{day_path}/edits", json.encode(sent))
+}
+
+fn first_day(admin: TestClient) -> Text {
+  new_day(admin, new_driver(admin, new_carrier(admin, "Acme"), "Dana"), "2027-01-10")
+}
+
+fn sizes(opened: Reply) -> List<Int> {
+  List.filled_by(opened.int_at("edits.size"), i => opened.int_at("edits.{i}.size"))
+}
+
+test "a day opens with the original beside the edited version, even after a kill" with scenarios {
+  with_server(() => {
+    admin = logged_in("admin")
+    day = first_day(admin)
+    unedited = admin.get(day)
+    expect unedited.json_at("edited") == unedited.json_at("original")
+    expect unedited.json_at("difference") == "[]"
+
+    id = added(send_edit(admin, day, SentEdit { start: 1080, end: 1200, status: "sleeper" }))
+    kill()
+    start([])
+    opened = admin.get(day)
+    expect opened.text_at("driver.name") == "Dana" and opened.text_at("day") == "2027-01-10"
+    expect opened.text_at("edits.0.id") == id and opened.text_at("edits.0.editor") == "Dispatch"
+    expect opened.text_at("edits.0.edited_at") == "2027-02-01T09:00:00.000Z"
+    expect opened.text_at("edits.0.reason") == "Forgot to log off" and sizes(opened) == [60]
+    expect opened.json_at("original") == unedited.json_at("original")
+    expect opened.json_at("original.totals")
+      == `{"off_duty":360,"sleeper":300,"driving":720,"on_duty":60}`
+    expect opened.json_at("edited.totals")
+      == `{"off_duty":360,"sleeper":360,"driving":660,"on_duty":60}`
+    expect opened.json_at("edited.segments.3") == `{"start":1080,"end":1440,"status":"sleeper"}`
+    expect opened.json_at("difference")
+      == `[{"start":1080,"end":1140,"from":"driving","to":"sleeper"}]`
+  })
+}
+
+test "edits replay in the order that they were made, and ties in the order of loading"
+    with scenarios {
+  with_server(() => {
+    admin = logged_in("admin")
+    day = first_day(admin)
+    _ = added(send_edit(admin, day, SentEdit { start: 600, end: 700 }))
+    _ = added(send_edit(admin, day, SentEdit { start: 690, end: 700, status: "on_duty" }))
+    expect sizes(admin.get(day)) == [100, 10]
+
+    // This was made an hour before the others.
+    _ = added(send_edit(admin, day, SentEdit {
+      edited_at: "2027-02-01T10:00:00+02:00",
+      start: 660,
+      end: 700,
+    }))
+
+    opened = admin.get(day)
+    expect sizes(opened) == [40, 60, 10]
+    expect opened.json_at("edited.segments.4") == `{"start":690,"end":700,"status":"on_duty"}`
+  })
+}
+
+test "an edit says who, when and why, and stays inside a day that has a log" with scenarios {
+  with_server(() => {
+    admin = logged_in("admin")
+    day = first_day(admin)
+    for wrong in [
+      SentEdit { editor: "" },
+      SentEdit { reason: " " },
+      SentEdit { reason: "a\u{0}b" },
+      SentEdit { edited_at: "yesterday" },
+      SentEdit { start: -1 },
+      SentEdit { end: 1441 },
+      SentEdit { start: 60, end: 60 },
+      SentEdit { status: "napping" },
+    ] {
+      expect send_edit(admin, day, wrong).status() == 400
+    }
+
+    expect send_edit(admin, day.replace("2027-01-10", "2027-01-11")).status() == 404
+    expect sizes(admin.get(day)).is_empty()
+  })
+}
+
+test "an auditor opens only the days in their period, and can't edit them" with scenarios {
+  with_server(() => {
+    admin = logged_in("admin")
+    (ann, acme) = (joined(admin, "ann"), new_carrier(admin, "Acme"))
+    dana = new_driver(admin, acme, "Dana")
+    (inside, outside) = (new_day(admin, dana, "2027-01-20"), new_day(admin, dana, "2027-01-21"))
+    _ = (added(send_edit(admin, inside)), added(send_assignment(admin, ann.id, acme)))
+    expect ann.client.get(inside).body == admin.get(inside).body
+    expect ann.client.get(outside).status() == 404
+    expect send_edit(ann.client, inside).status() == 403
+  })
+}
+
+test "when edits to one day arrive at once, each is kept and measured against the others"
+    with scenarios {
+  with_server(() => {
+    admin = logged_in("admin")
+    day = first_day(admin)
+    statuses = simulate(only: [], () => tasks.map_index(3, i => {
+      sent = SentEdit { edited_at: "2027-02-0{i + 1}T09:00:00Z", start: 600, end: 610 + 20 * i }
+      send_edit(admin, day, sent).status()
+    }))
+
+    expect statuses == [201, 201, 201]
+    expect sizes(admin.get(day)) == [10, 20, 20]
+  })
+}
+
+test "a retry doesn't load an edit twice, even if a reply is lost" with scenarios {
+  with_server(() => {
+    admin = logged_in("admin")
+    (day, retrying) = (first_day(admin), admin.with_header("idempotency-key", "k"))
+    _ = simulate(only: [:lost_reply], () => send_edit(retrying, day))
+    expect send_edit(retrying, day).status() == 201
+    expect sizes(admin.get(day)) == [60]
+  })
+}
