@@ -21,6 +21,7 @@ import ./carriers
 import ./database
 import ./days
 import ./edits
+import ./search
 
 fn add_routes(edit router: http.Router<Text>) {
   accounts.add_routes(edit router)
@@ -28,6 +29,7 @@ fn add_routes(edit router: http.Router<Text>) {
   assignments.add_routes(edit router)
   days.add_routes(edit router)
   edits.add_routes(edit router)
+  search.add_routes(edit router)
   router.health("/healthz", () => true)
 }
 

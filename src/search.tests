@@ -1,0 +1,122 @@
+import server/scenarios { Reply, TestClient }
+import ./accounts { Person, joined, logged_in }
+import ./assignments { send_assignment }
+import ./carriers { new_carrier, new_driver }
+import ./edits { SentEdit, new_day, send_edit }
+import ./main { added, with_server }
+
+pub data Desk { admin: TestClient, ann: Person, acme: Text, edit_ids: Map<Int, Text> }
+
+// Ann audits Acme and Bolt from January 10 to 20. Each edit has a size of its own, which the tests
+// know it by, and she may see those under 100.
+pub fn new_desk() -> Desk {
+  admin = logged_in("admin")
+  ann = joined(admin, "ann")
+  (acme, bolt) = (new_carrier(admin, "Acme"), new_carrier(admin, "Bolt"))
+  (dana, cruz) = (new_driver(admin, acme, "Dana"), new_driver(admin, acme, "Cruz"))
+  (eli, flo) =
+    (new_driver(admin, bolt, "Eli"), new_driver(admin, new_carrier(admin, "Cargo"), "Flo"))
+  for carrier in [acme, bolt] { _ = added(send_assignment(admin, ann.id, carrier)) }
+
+  // This overlaps her first assignment, and mustn't show her anything twice.
+  _ = added(send_assignment(admin, ann.id, acme, "2027-01-12", "2027-01-20"))
+
+  var edit_ids = Map<Int, Text>()
+  for (driver, day, size, reason) in [
+    (dana, "2027-01-09", 100, "Forgot to log off"),
+    (dana, "2027-01-10", 30, "Forgot to log off"),
+    (eli, "2027-01-15", 40, "Yard move"),
+    (flo, "2027-01-15", 200, "Yard move"),
+    (dana, "2027-01-20", 20, "=1+1, \"100%\" sure"),
+    (cruz, "2027-01-20", 10, "Driver forgot"),
+    (cruz, "2027-01-21", 300, "Device fault"),
+  ] {
+    sent = SentEdit { reason, start: 600, end: 600 + size }
+    edit_ids[size] = added(send_edit(admin, new_day(admin, driver, day), sent))
+  }
+
+  Desk { admin, ann, acme, edit_ids }
+}
+
+pub fn with_search(path: Str, filter: Str, sort: Str = "") -> Text {
+  "{path}?filter={filter.percent_encode()}&sort={sort.percent_encode()}"
+}
+
+// Follows every page of a search, two rows at a time, and returns each row's size.
+pub fn sizes_at(viewer: TestClient, path: Str) -> List<Int> {
+  var sizes = List<Int>(), after = ""
+  loop {
+    page = viewer.get("{path}&limit=2&after={after}")
+    for i in 0..page.int_at("items.size") { sizes.push(page.int_at("items.{i}.size")) }
+    after = json.parse(page.body).at("next").opt_text() else {
+      expect page.int_at("total") == sizes.size
+      return sizes
+    }
+  }
+}
+
+fn found(viewer: TestClient, filter: Str, sort: Str = "") -> List<Int> {
+  sizes_at(viewer, with_search("/edits", filter, sort))
+}
+
+test "edits are filtered by carrier, driver, day, size and reason" with scenarios {
+  with_server(() => {
+    desk = new_desk()
+    ann = desk.ann.client
+    expect found(ann, `carrier = "Bolt"`) == [40]
+    expect found(ann, "carrier_id = '{desk.acme}'") == [30, 10, 20]
+    expect found(ann, `driver = "Dana"`) == [30, 20]
+    expect found(ann, "day >= 2027-01-11 and day < 2027-01-20") == [40]
+    expect found(ann, "size >= 20 and size < 40") == [30, 20]
+    expect found(ann, `reason contains "FORGOT"`) == [30, 10]
+    expect found(ann, `reason contains "%"`) == [20]
+    expect found(ann, `status = "off_duty" and end = 640`) == [40]
+  })
+}
+
+test "edits are sorted by carrier, driver, day, size and reason" with scenarios {
+  with_server(() => {
+    ann = new_desk().ann.client
+    expect found(ann, "") == [30, 40, 10, 20]
+    expect found(ann, "", "-carrier") == [40, 30, 10, 20]
+    expect found(ann, "", "driver,-day") == [10, 20, 30, 40]
+    expect found(ann, "", "-day") == [10, 20, 40, 30]
+    expect found(ann, "", "-size") == [40, 30, 20, 10]
+    expect found(ann, "", "reason") == [20, 10, 30, 40]
+  })
+}
+
+test "no filter finds or counts an edit outside the assignment" with scenarios {
+  with_server(() => {
+    desk = new_desk()
+    for filter in [
+      "size >= 100",
+      "not size < 100",
+      `carrier = "Cargo" or day in (2027-01-09, 2027-01-21)`,
+    ] {
+      expect found(desk.admin, filter) == [100, 200, 300]
+      expect found(desk.ann.client, filter).is_empty()
+    }
+
+    expect found(joined(desk.admin, "bo").client, "true").is_empty()
+  })
+}
+
+test "a search that makes no sense is refused" with scenarios {
+  with_server(() => {
+    admin = logged_in("admin")
+    for filter in [
+      "size >",
+      "wage > 1",
+      `size = "big"`,
+      "assignment.any()",
+      "1=1; drop table edit",
+    ] {
+      expect admin.get(with_search("/edits", filter)).status() == 400
+    }
+
+    for query in ["sort=wage", "after=nonsense", "limit=0"] {
+      expect admin.get("/edits?{query}").status() == 400
+    }
+  })
+}
