@@ -1,9 +1,11 @@
 // Who is calling, and which rows they may reach. A statement can only name a table through one of
 // these functions, so a handler can't forget the rule.
+import error
 import json { Json }
 import sql
 import server/http
 import server/tables
+import server/verbs
 
 // In order of rank, since the library knows a role by its number. An admin is a supervisor who
 // comes from the server's settings, and who can disable other supervisors.
@@ -14,6 +16,17 @@ pub type Supervisor = http.Staff<Text>
 
 // Anyone who's signed in. A supervisor sees everything, and an auditor what they're assigned.
 pub type Viewer = http.MaybeStaff<Text>
+
+// Supervisors choose who audits what, so they don't record findings themselves.
+pub check Auditor { pub readonly viewer: Viewer }
+
+pub Auditor is verbs.Caller<Text> {
+  checks = ["auditor"]
+  fn admit(take by: Viewer, _given: (), edit _tx: verbs.NoDatabase) -> Auditor {
+    if by.staff is not none { fail error.forbidden("only an auditor can do this") }
+    Auditor { viewer: by }
+  }
+}
 
 // ## Tables
 
@@ -38,6 +51,13 @@ pub type Edits {}
 Edits is tables.Shared {
   name = "edit"
   fixed = ["day_id", "load_order", "editor", "edited_at", "reason", "start", "end", "status"]
+}
+
+pub type Findings {}
+
+Findings is tables.Shared {
+  name = "finding"
+  fixed = ["edit_id", "auditor_id", "verdict", "note", "recorded_at"]
 }
 
 // ## What a viewer may read
@@ -73,6 +93,19 @@ pub fn days(viewer: Viewer) -> sql.Rows<Days> {
 
 pub fn edits(viewer: Viewer) -> sql.Rows<Edits> {
   Edits.rows().read_only().where("day_id in (select duty_day.id from {days(viewer)})")
+}
+
+pub fn findings(viewer: Viewer) -> sql.Rows<Findings> {
+  Findings.rows().read_only().where("edit_id in (select edit.id from {edits(viewer)})")
+}
+
+// ## What an auditor may write
+
+pub fn own_findings(auditor: Auditor) -> sql.Writable<Findings, sql.Everyone> {
+  Findings.rows().restrict_to("""
+    auditor_id = {auditor.viewer.caller.id}
+      and edit_id in (select edit.id from {edits(auditor.viewer)})
+    """)
 }
 
 // ## What a supervisor may write

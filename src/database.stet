@@ -83,5 +83,18 @@ pub Migrations is db.Schema {
           unique (day_id, load_order))
         """,
     ),
+    db.step(
+      "create_finding",
+      """
+        create table finding (
+          id uuid primary key default gen_random_uuid(),
+          edit_id uuid not null references edit,
+          auditor_id text not null references st_member,
+          verdict text not null,
+          note text not null,
+          recorded_at timestamptz not null default now());
+        create index finding_by_edit on finding (edit_id)
+        """,
+    ),
   ]
 }

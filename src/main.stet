@@ -21,6 +21,7 @@ import ./carriers
 import ./database
 import ./days
 import ./edits
+import ./findings
 import ./search
 
 fn add_routes(edit router: http.Router<Text>) {
@@ -30,6 +31,7 @@ fn add_routes(edit router: http.Router<Text>) {
   days.add_routes(edit router)
   edits.add_routes(edit router)
   search.add_routes(edit router)
+  findings.add_routes(edit router)
   router.health("/healthz", () => true)
 }
 

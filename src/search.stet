@@ -1,5 +1,5 @@
-// Filtering, sorting and counting edits. The rows come from access.stet, so a search only ever
-// meets those that its viewer may see.
+// Filtering, sorting and counting edits and findings. The rows come from access.stet, so a search
+// only ever meets those that its viewer may see.
 import filters
 import json { Json }
 import sql { Row }
@@ -8,13 +8,18 @@ import uuid { Uuid }
 import server/db { Tx }
 import server/db_query { Query, column }
 import server/http
+import server/members_sql
 import server/row
 import server/verbs { Verbs }
 import ./access { Viewer }
 import ./fields { Paging }
+import ./findings { Verdict }
 import ./timeline { Status }
 
-pub fn add_routes(edit router: http.Router<Text>) { router.query("GET /edits", search_edits) }
+pub fn add_routes(edit router: http.Router<Text>) {
+  router.query("GET /edits", search_edits)
+  router.query("GET /findings", search_findings)
+}
 
 // As in ?filter=carrier = "Acme" and size >= 30&sort=-size
 pub data Search is http.Query { filter: Text = "", sort: Text = "" }
@@ -25,6 +30,15 @@ Results<T: Json> is Json
 
 fn search_edits(viewer: Viewer, edit tx: Tx, search: Search, paging: Paging) -> Results<FoundEdit> {
   results<FoundEdit>(edit tx, edit_query(viewer, search), paging)
+}
+
+fn search_findings(
+  viewer: Viewer,
+  edit tx: Tx,
+  search: Search,
+  paging: Paging,
+) -> Results<FoundFinding> {
+  results<FoundFinding>(edit tx, finding_query(viewer, search), paging)
 }
 
 fn results<T: Row + Owned>(edit tx: Tx, query: Query, paging: Paging) -> Results<T> {
@@ -38,6 +52,12 @@ fn results<T: Row + Owned>(edit tx: Tx, query: Query, paging: Paging) -> Results
 
 pub fn edit_query(viewer: Viewer, search: Search) -> Query {
   build(viewer, "edits", search, usual_order: ["day", "driver", "driver_id", "edited_at"])
+}
+
+pub fn finding_query(viewer: Viewer, search: Search) -> Query {
+  build(viewer, "findings", search, usual_order: [
+    "day", "driver", "driver_id", "edited_at", "edit_id", "recorded_at",
+  ])
 }
 
 // Rows that the search's own order leaves tied are in the usual order.
@@ -57,6 +77,7 @@ fn table_for(viewer: Viewer, name: Str) -> db_query.Table {
 
   match name {
     "edits" => edits_table(viewer)
+    "findings" => findings_table(viewer)
     else => panic("a search only reaches the tables that are named in this file")
   }
 }
@@ -98,6 +119,71 @@ fn edits_table(viewer: Viewer) -> db_query.Table {
     found_edits(viewer),
     fields: [
       column("id", :uuid),
+      column("carrier_id", :uuid),
+      column("carrier", :text),
+      column("driver_id", :uuid),
+      column("driver", :text),
+      column("day", :date),
+      column("editor", :text),
+      column("edited_at", :time),
+      column("reason", :text),
+      column("start", :int),
+      column("end", :int),
+      column("status", :text),
+      column("size", :int),
+    ],
+    rule: filters.everything(),
+    relations: [db_query.relation("findings", "id", "findings", "edit_id")],
+  )
+}
+
+// ## Findings
+
+// A finding comes with its edit, so that a row of a report can be read by itself.
+pub data FoundFinding is Json, Row {
+  id: Uuid,
+  verdict: Verdict,
+  note: Text,
+  auditor: Text,
+  recorded_at: Moment,
+  edit_id: Uuid,
+  carrier_id: Uuid,
+  carrier: Text,
+  driver_id: Uuid,
+  driver: Text,
+  day: Date,
+  editor: Text,
+  edited_at: Moment,
+  reason: Text,
+  start: Int,
+  end: Int,
+  status: Status,
+  size: Int,
+}
+
+fn found_findings(viewer: Viewer) -> sql.Rows<FoundFinding> {
+  """
+    select finding.id, finding.verdict, finding.note, author.name as auditor, finding.recorded_at,
+      finding.edit_id, about.carrier_id, about.carrier, about.driver_id, about.driver, about.day,
+      about.editor, about.edited_at, about.reason, about.start, about."end", about.status, about.size
+    from {access.findings(viewer)}
+    join {found_edits(viewer)} about on about.id = finding.edit_id
+    join {members_sql.member_names()} author on author.id = finding.auditor_id
+    """
+}
+
+fn findings_table(viewer: Viewer) -> db_query.Table {
+  from constants
+
+  db_query.table(
+    found_findings(viewer),
+    fields: [
+      column("id", :uuid),
+      column("verdict", :text),
+      column("note", :text),
+      column("auditor", :text),
+      column("recorded_at", :time),
+      column("edit_id", :uuid),
       column("carrier_id", :uuid),
       column("carrier", :text),
       column("driver_id", :uuid),

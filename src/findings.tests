@@ -1,0 +1,89 @@
+import tasks
+import server/scenarios { Reply, TestClient, wait }
+import ./accounts { joined }
+import ./assignments { send_assignment }
+import ./main { added, with_server }
+import ./search { new_desk, sizes_at, with_search }
+
+pub fn send_finding(
+  by: TestClient,
+  edit_id: Str,
+  verdict: Str = "improper",
+  note: Str = "Fuel receipt at 10:15",
+) -> Reply {
+  by.post(
+    "/edits/{edit_id}/findings",
+    json.object().put("verdict", verdict).put("note", note).finish(),
+  )
+}
+
+test "a finding shows its author, its time and the edit that it's about" with scenarios {
+  with_server(() => {
+    desk = new_desk()
+    ann = desk.ann.client
+    id = added(send_finding(ann, desk.edit_ids[40]))
+    wait(1s)
+    _ = added(send_finding(ann, desk.edit_ids[30], "honest_correction"))
+
+    found = ann.get(with_search("/findings", `verdict = "improper"`))
+    expect found.int_at("total") == 1 and found.text_at("items.0.id") == id
+    expect found.text_at("items.0.auditor") == "ann"
+    expect found.text_at("items.0.note") == "Fuel receipt at 10:15"
+    expect found.text_at("items.0.recorded_at").starts_with("2027-03-01T09:")
+    expect found.text_at("items.0.edit_id") == desk.edit_ids[40]
+    expect found.text_at("items.0.driver") == "Eli"
+
+    expect sizes_at(desk.admin, with_search("/findings", "")) == [30, 40]
+    expect sizes_at(ann, with_search("/findings", "", "recorded_at")) == [40, 30]
+    expect sizes_at(ann, with_search("/edits", "not findings.any()")) == [10, 20]
+    expect sizes_at(ann, with_search("/edits", `findings.verdict = "improper"`)) == [40]
+  })
+}
+
+test "only an auditor who sees an edit records a finding on it" with scenarios {
+  with_server(() => {
+    desk = new_desk()
+    ann = desk.ann.client
+    for hidden in [100, 200, 300] {
+      expect send_finding(ann, desk.edit_ids[hidden]).status() == 404
+    }
+
+    expect send_finding(desk.admin, desk.edit_ids[10]).status() == 403
+    expect send_finding(ann, desk.edit_ids[10], "guilty").status() == 400
+    expect send_finding(ann, desk.edit_ids[10], note: "").status() == 400
+    expect desk.admin.get("/findings").int_at("total") == 0
+  })
+}
+
+test "a finding is seen by whoever sees its edit, and outlasts its author's assignment"
+    with scenarios {
+  with_server(() => {
+    desk = new_desk()
+    bo = joined(desk.admin, "bo")
+    assignment = added(send_assignment(desk.admin, bo.id, desk.acme, "2027-01-09", "2027-01-10"))
+    for size in [100, 30] { _ = added(send_finding(bo.client, desk.edit_ids[size])) }
+    expect sizes_at(desk.ann.client, with_search("/findings", "")) == [30]
+
+    expect desk.admin.delete("/assignments/{assignment}").status() == 204
+    expect bo.client.get("/findings").int_at("total") == 0
+    expect send_finding(bo.client, desk.edit_ids[30]).status() == 404
+    expect sizes_at(desk.admin, with_search("/findings", `auditor = "bo"`)) == [100, 30]
+  })
+}
+
+test "a finding that races with a withdrawal is either saved or refused" with scenarios {
+  with_server(() => {
+    desk = new_desk()
+    bo = joined(desk.admin, "bo")
+    assignment = added(send_assignment(desk.admin, bo.id, desk.acme))
+    statuses = simulate(only: [], () => tasks.map_index(3, i => match i {
+      0 => send_finding(desk.ann.client, desk.edit_ids[10]).status()
+      1 => desk.admin.delete("/assignments/{assignment}").status()
+      else => send_finding(bo.client, desk.edit_ids[10]).status()
+    }))
+
+    saved = desk.admin.get("/findings").int_at("total")
+    expect (statuses == [201, 204, 201] and saved == 2)
+      or (statuses == [201, 204, 404] and saved == 1)
+  })
+}
