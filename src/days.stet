@@ -17,8 +17,14 @@ pub fn add_routes(edit router: http.Router<Text>) {
   router.change("POST /drivers/:driver_id/days", add_day)
 }
 
-pub type Log { pub readonly id: Uuid, original: json.AsText<List<Segment>> }
-Log is Row
+pub type Log {
+  pub readonly id: Uuid,
+  pub readonly driver_id: Uuid,
+  pub readonly day: Date,
+  original: json.AsText<List<Segment>>,
+}
+
+pub Log is Row
 
 pub fn Log.timeline(self) -> Timeline {
   Timeline.of(@original.value) else panic("a log is only saved if it covers its day")

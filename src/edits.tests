@@ -82,6 +82,25 @@ test "edits replay in the order that they were made, and ties in the order of lo
   })
 }
 
+test "an edit opens by itself, and shows what it replaced even once it's undone" with scenarios {
+  with_server(() => {
+    admin = logged_in("admin")
+    day = first_day(admin)
+    hiding = added(send_edit(admin, day, SentEdit { start: 600, end: 700 }))
+    undoing = added(send_edit(admin, day, SentEdit { start: 590, end: 700, status: "driving" }))
+    expect admin.get(day).json_at("difference") == "[]"
+
+    (first, second) = (admin.get("/edits/{hiding}"), admin.get("/edits/{undoing}"))
+    expect first.json_at("difference")
+      == `[{"start":600,"end":700,"from":"driving","to":"off_duty"}]`
+    expect second.json_at("difference")
+      == `[{"start":600,"end":700,"from":"off_duty","to":"driving"}]`
+    expect second.json_at("original") == first.json_at("edited")
+    expect second.text_at("edits.0.id") == undoing and sizes(second) == [100]
+    expect joined(admin, "ann").client.get("/edits/{hiding}").status() == 404
+  })
+}
+
 test "an edit says who, when and why, and stays inside a day that has a log" with scenarios {
   with_server(() => {
     admin = logged_in("admin")
