@@ -1,9 +1,10 @@
 // A desk where auditors review the edits that carriers made to duty logs. NOTES.md lists its rules.
 //
-// Settings: DATABASE_URL, HOST, PORT, HOSTS, and ADMIN_NAME and ADMIN_PASSWORD for the first
+// Settings: DATABASE_URL, HOST, PORT, HOSTS, DATA, and ADMIN_NAME and ADMIN_PASSWORD for the first
 // account.
 
 import cores
+import io
 import settings
 import system
 import server/account
@@ -22,6 +23,7 @@ import ./database
 import ./days
 import ./edits
 import ./findings
+import ./reports
 import ./search
 
 fn add_routes(edit router: http.Router<Text>) {
@@ -32,6 +34,7 @@ fn add_routes(edit router: http.Router<Text>) {
   edits.add_routes(edit router)
   search.add_routes(edit router)
   findings.add_routes(edit router)
+  reports.add_routes(edit router)
   router.health("/healthz", () => true)
 }
 
@@ -41,6 +44,8 @@ fn main() {
   account.reserve_hash_memory()
   host = settings.host("HOST") else "127.0.0.1"
   port = settings.port("PORT") else 8080
+  spool = reports.SpoolFolder { path: settings.path("DATA") else "data" }
+  io.make_folders(spool.path)
 
   // A day whose status changes every minute takes about 70 KB.
   http_config = http.Config { max_body: 262_144, staff_role: Int(Role.supervisor) }
@@ -57,7 +62,9 @@ fn main() {
   }
 
   cores.each(config.core_count(port), _ => {
-    with Db = opened, session.Sessions = session_sql.in_db() {
+    with Db = opened,
+        session.Sessions = session_sql.in_db(),
+        settings.Given = settings.give(spool) {
       http.serve(
         host,
         port,

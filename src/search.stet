@@ -1,5 +1,6 @@
 // Filtering, sorting and counting edits and findings. The rows come from access.stet, so a search
 // only ever meets those that its viewer may see.
+import csv { Csv }
 import filters
 import json { Json }
 import sql { Row }
@@ -84,7 +85,7 @@ fn table_for(viewer: Viewer, name: Str) -> db_query.Table {
 
 // ## Edits
 
-pub data FoundEdit is Json, Row {
+pub data FoundEdit is Csv, Json, Row {
   id: Uuid,
   carrier_id: Uuid,
   carrier: Text,
@@ -140,7 +141,7 @@ fn edits_table(viewer: Viewer) -> db_query.Table {
 // ## Findings
 
 // A finding comes with its edit, so that a row of a report can be read by itself.
-pub data FoundFinding is Json, Row {
+pub data FoundFinding is Csv, Json, Row {
   id: Uuid,
   verdict: Verdict,
   note: Text,

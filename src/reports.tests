@@ -1,0 +1,40 @@
+import json
+import server/scenarios { Reply, anonymous }
+import ./findings { send_finding }
+import ./main { added, with_server }
+import ./search { new_desk, with_search }
+
+fn rows_of<T: Csv + Owned>(sheet: Reply) -> List<T> {
+  csv.decode<T>(sheet.body, ',', csv.RecordOptions { unescape_formulas: true })
+}
+
+test "a sheet of edits has the same rows as the search, in the same order" with scenarios {
+  with_server(() => {
+    ann = new_desk().ann.client
+    sheet = ann.get(with_search("/edits.csv", "size >= 20", "-size"))
+    expect sheet.header("content-type") == sheets.content_type
+    expect sheet.header("content-disposition").contains("edits.csv")
+    expect rows_of<FoundEdit>(sheet).map(each => each.size) == [40, 30, 20]
+    expect json.encode(rows_of<FoundEdit>(sheet))
+      == ann.get(with_search("/edits", "size >= 20", "-size")).json_at("items")
+
+    // A carrier writes the reason, so it mustn't run as a formula.
+    expect sheet.body.contains("'=1+1")
+
+    expect rows_of<FoundEdit>(ann.get(with_search("/edits.csv", "size >= 100"))).is_empty()
+    expect ann.get(with_search("/edits.csv", "size >")).status() == 400
+    expect anonymous().get("/edits.csv").status() == 401
+  })
+}
+
+test "a sheet of findings has each finding beside its edit" with scenarios {
+  with_server(() => {
+    desk = new_desk()
+    ann = desk.ann.client
+    _ = added(send_finding(ann, desk.edit_ids[10], "inconclusive", "Two lines,\nand a café"))
+    _ = added(send_finding(ann, desk.edit_ids[40]))
+    rows = rows_of<FoundFinding>(ann.get("/findings.csv"))
+    expect rows.map(each => each.size) == [40, 10] and rows[1].note == "Two lines,\nand a café"
+    expect json.encode(rows) == ann.get("/findings").json_at("items")
+  })
+}
