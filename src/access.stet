@@ -4,6 +4,7 @@ import error
 import json { Json }
 import sql
 import server/http
+import server/members
 import server/tables
 import server/verbs
 
@@ -29,6 +30,9 @@ pub Auditor is verbs.Caller<Text> {
 }
 
 // ## Tables
+
+pub type OpenInvitations {}
+OpenInvitations is tables.Shared { name = "open_invitation" }
 
 pub type Carriers {}
 Carriers is tables.Shared { name = "carrier" }
@@ -99,6 +103,12 @@ pub fn findings(viewer: Viewer) -> sql.Rows<Findings> {
   Findings.rows().read_only().where("edit_id in (select edit.id from {edits(viewer)})")
 }
 
+// ## What someone who's joining may write
+
+pub fn own_invitation(member: members.Member) -> sql.Writable<OpenInvitations, sql.Everyone> {
+  OpenInvitations.rows().restrict_to("member_id = {member.id}")
+}
+
 // ## What an auditor may write
 
 pub fn own_findings(auditor: Auditor) -> sql.Writable<Findings, sql.Everyone> {
@@ -109,6 +119,10 @@ pub fn own_findings(auditor: Auditor) -> sql.Writable<Findings, sql.Everyone> {
 }
 
 // ## What a supervisor may write
+
+pub fn all_invitations(_: Supervisor) -> sql.Writable<OpenInvitations, sql.Everyone> {
+  OpenInvitations.rows()
+}
 
 pub fn all_carriers(_: Supervisor) -> sql.Writable<Carriers, sql.Everyone> { Carriers.rows() }
 

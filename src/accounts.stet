@@ -62,7 +62,10 @@ fn join(_: Anyone<NoLimit>, request: Request, joining: Joining) -> Response {
     joining.code,
     joining.password,
     accounts,
-    (_, _) => http.empty(204),
+    respond: (tx, member) => {
+      tx.execute("delete from {access.own_invitation(member)} where member_id = {member.id}")
+      http.empty(204)
+    },
   )
 }
 
@@ -91,12 +94,26 @@ fn invite(supervisor: Supervisor, edit tx: Tx, invitation: Invitation) -> Respon
   (code, permission, role) = (auth.new_token(), members.as_staff(supervisor), Int(invitation.role))
   member = password_reset.invite_by_hand(edit tx, invitation.name, code, permission, accounts)
   members.set_role(edit tx, member.id, role, permission, accounts)
+  tx.must_change("""
+    insert into {access.all_invitations(supervisor)} (member_id, invited_by)
+    values ({member.id}, {supervisor.id})
+    on conflict (member_id) do update set invited_by = excluded.invited_by
+    """)
   account_response(201, members.Member { ..member, role }).with_token("code", code)
 }
 
 // Accounts are disabled and never removed, so that each finding keeps its author.
 fn disable(supervisor: Supervisor, edit tx: Tx, id: Str) {
-  members.disable(edit tx, id, members.as_staff(supervisor), accounts)
+  permission = members.as_staff(supervisor)
+  members.disable(edit tx, id, permission, accounts)
+
+  // Otherwise they could come back by a code that they'd kept. Ending sessions ends a code too.
+  invited = tx.execute_all<Text>(
+    "delete from {access.all_invitations(supervisor)} where invited_by = {id} returning member_id"
+  )
+  for member_id in invited {
+    members.end_sessions(edit tx, member_id, permission, accounts)
+  }
 }
 
 fn enable(supervisor: Supervisor, edit tx: Tx, id: Str) {

@@ -86,3 +86,18 @@ test "a new password or a logout ends a session" with scenarios {
     expect send_login("admin", "something else entirely").status() == 200
   })
 }
+
+test "disabling a supervisor ends the invitations that are still open in their name"
+    with scenarios {
+  with_server(() => {
+    admin = logged_in("admin")
+    sue = joined(admin, "sue", "supervisor")
+    (ann, way_back) = (joined(sue.client, "ann"), send_invitation(sue.client, "sam", "supervisor"))
+    _ = send_invitation(sue.client, "bo", "auditor")
+    renewed = send_invitation(admin, "bo", "auditor")
+    expect admin.post("/accounts/{sue.id}/disable", "").status() == 204
+    expect accept(way_back).status() == 403
+    expect accept(renewed).status() == 204
+    expect ann.client.get("/carriers").status() == 200
+  })
+}

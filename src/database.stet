@@ -96,5 +96,13 @@ pub Migrations is db.Schema {
         create index finding_by_edit on finding (edit_id)
         """,
     ),
+    db.step(
+      "create_open_invitation",
+      """
+        create table open_invitation (
+          member_id text primary key references st_member,
+          invited_by text not null references st_member)
+        """,
+    ),
   ]
 }
