@@ -1,0 +1,165 @@
+#!/usr/bin/env python3
+# Drives the built server with the largest inputs that it allows, and with many callers at once.
+# It's run with the program in PROGRAM, a free port in PORT and an empty database in DATABASE_URL.
+import csv
+import http.client
+import io
+import itertools
+import json
+import os
+import random
+import socket
+import subprocess
+import time
+from concurrent.futures import ThreadPoolExecutor
+from urllib.parse import urlencode
+
+PORT = int(os.environ["PORT"])
+PASSWORD = "a password for tests"
+STATUSES = ["off_duty", "sleeper", "driving", "on_duty"]
+LONGEST_NAME, LONGEST_PROSE = "🚚" * 200, "🚚" * 2000
+
+
+def start():
+    settings = {"ADMIN_NAME": "admin", "ADMIN_PASSWORD": PASSWORD}
+    server = subprocess.Popen([os.environ["PROGRAM"]], env={**os.environ, **settings})
+    while server.poll() is None:
+        try:
+            socket.create_connection(("127.0.0.1", PORT)).close()
+            return server
+        except ConnectionRefusedError:
+            time.sleep(0.05)
+    raise AssertionError("the server didn't start")
+
+
+def call(token, method, path, body=None, status=200):
+    """Checks the status, and returns the reply's JSON, or a sheet's rows."""
+    headers = {"Content-Type": "application/json"}
+    if token:
+        headers["Authorization"] = f"Bearer {token}"
+    connection = http.client.HTTPConnection("127.0.0.1", PORT, timeout=60)
+    connection.request(method, path, None if body is None else json.dumps(body), headers)
+    response = connection.getresponse()
+    text = response.read().decode("utf-8-sig")
+    connection.close()
+    assert response.status == status, (method, path, response.status, text[:500])
+    if response.getheader("content-type", "").startswith("text/csv"):
+        return list(csv.DictReader(io.StringIO(text, newline="")))
+    return json.loads(text) if text else None
+
+
+def add(token, path, body):
+    return call(token, "POST", path, body, 201)["id"]
+
+
+def log_in(name):
+    return call(None, "POST", "/login", {"name": name, "password": PASSWORD})["token"]
+
+
+def all_pages(token, path, **query):
+    page = call(token, "GET", f"{path}?{urlencode(query)}")
+    items = page["items"]
+    while page.get("next"):
+        page = call(token, "GET", f"{path}?{urlencode({**query, 'after': page['next']})}")
+        items += page["items"]
+    assert page["total"] == len(items)
+    return items
+
+
+# ## A plain model of a replay, in which a day is a list of 1440 statuses
+
+
+def runs(values):
+    """Yields (start, end, value) for each run of equal values."""
+    start = 0
+    for value, run in itertools.groupby(values):
+        end = start + len(list(run))
+        yield start, end, value
+        start = end
+
+
+def version(minutes):
+    return {
+        "segments": [{"start": a, "end": b, "status": status} for a, b, status in runs(minutes)],
+        "totals": {status: minutes.count(status) for status in STATUSES},
+    }
+
+
+def check_replay(opened, original, edits):
+    edited, sizes = original, []
+    for edit in sorted(edits, key=lambda edit: edit["edited_at"]):
+        before = edited
+        edited = [edit["status"] if edit["start"] <= m < edit["end"] else before[m] for m in range(1440)]
+        sizes.append(sum(a != b for a, b in zip(before, edited)))
+    assert opened["original"] == version(original) and opened["edited"] == version(edited)
+    assert [edit["size"] for edit in opened["edits"]] == sizes
+    assert opened["difference"] == [
+        {"start": a, "end": b, "from": was, "to": now}
+        for a, b, (was, now) in runs(zip(original, edited))
+        if was != now
+    ]
+
+
+def random_edits(count, editor, reason):
+    """Returns edits that were each made at a different time, out of order."""
+    edits = []
+    for second in random.sample(range(3600), count):
+        start = random.randrange(1440)
+        edits.append({
+            "editor": editor,
+            "edited_at": f"2027-02-01T09:{second // 60:02}:{second % 60:02}Z",
+            "reason": reason,
+            "start": start,
+            "end": min(1440, start + random.randint(1, 90)),
+            "status": random.choice(STATUSES),
+        })
+    return edits
+
+
+random.seed(1)
+server = start()
+try:
+    admin = log_in("admin")
+    invitation = call(admin, "POST", "/accounts", {"name": "ann", "role": "auditor"}, 201)
+    call(None, "POST", "/join", {"code": invitation["code"], "password": PASSWORD}, 204)
+    ann = log_in("ann")
+    carrier = add(admin, "/carriers", {"name": LONGEST_NAME})
+    driver = add(admin, f"/carriers/{carrier}/drivers", {"name": LONGEST_NAME})
+    period = {"first_day": "2027-01-01", "last_day": "2027-01-01"}
+    add(admin, "/assignments", {"auditor_id": invitation["id"], "carrier_id": carrier, **period})
+
+    days = f"/drivers/{driver}/days"
+    original = [STATUSES[minute % 4] for minute in range(1440)]
+    for day in range(1, 10):
+        add(admin, days, {"day": f"2027-01-0{day}", "segments": version(original)["segments"]})
+
+    # The fullest day that's allowed.
+    edits = random_edits(1000, LONGEST_NAME, LONGEST_PROSE)
+    ids = [add(admin, f"{days}/2027-01-01/edits", edit) for edit in edits]
+    call(admin, "POST", f"{days}/2027-01-01/edits", edits[0], 409)
+    add(ann, f"/edits/{ids[0]}/findings", {"verdict": "improper", "note": LONGEST_PROSE})
+
+    # Eight callers load edits at once, to days that Ann doesn't audit.
+    others = {f"2027-01-0{day}": random_edits(25, "Dispatch", "Forgot") for day in range(2, 10)}
+    work = [(day, edit) for day in others for edit in others[day]]
+    random.shuffle(work)
+    with ThreadPoolExecutor(8) as pool:
+        list(pool.map(lambda job: add(admin, f"{days}/{job[0]}/edits", job[1]), work))
+
+    server.kill()
+    server.wait()
+    server = start()
+
+    check_replay(call(ann, "GET", f"{days}/2027-01-01"), original, edits)
+    for day in others:
+        check_replay(call(admin, "GET", f"{days}/{day}"), original, others[day])
+    assert call(ann, "GET", f"/edits/{ids[-1]}")["edits"][0]["id"] == ids[-1]
+
+    found = all_pages(ann, "/edits", sort="reason,carrier,-size")
+    assert sorted(edit["id"] for edit in found) == sorted(ids)
+    sheet = call(ann, "GET", "/edits.csv?sort=reason,carrier,-size")
+    assert [(row["id"], row["reason"]) for row in sheet] == [(edit["id"], LONGEST_PROSE) for edit in found]
+    assert len(call(admin, "GET", "/edits.csv")) == 1200
+    assert [row["note"] for row in call(ann, "GET", "/findings.csv")] == [LONGEST_PROSE]
+finally:
+    server.kill()
