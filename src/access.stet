@@ -5,8 +5,10 @@ import json { Json }
 import sql
 import server/http
 import server/members
+import server/members_sql
 import server/tables
 import server/verbs
+import ./search { FoundEdit, FoundFinding }
 
 // In order of rank, since the library knows a role by its number. An admin is a supervisor who
 // comes from the server's settings, and who can disable other supervisors.
@@ -99,8 +101,31 @@ pub fn edits(viewer: Viewer) -> sql.Rows<Edits> {
   Edits.rows().read_only().where("day_id in (select duty_day.id from {days(viewer)})")
 }
 
-pub fn findings(viewer: Viewer) -> sql.Rows<Findings> {
-  Findings.rows().read_only().where("edit_id in (select edit.id from {edits(viewer)})")
+// These two apply the rule once, to the day, and whatever is joined to a day is seen with it.
+// Applying it to each table misleads Postgres's planner.
+
+pub fn found_edits(viewer: Viewer) -> sql.Rows<FoundEdit> {
+  """
+    select edit.id, duty_day.carrier_id, carrier.name as carrier, duty_day.driver_id,
+      driver.name as driver, duty_day.day, edit.editor, edit.edited_at, edit.reason,
+      edit.start, edit."end", edit.status, edit.size,
+      (select count(*) from {Findings.rows()} where finding.edit_id = edit.id) as findings
+    from {days(viewer)}
+    join {Edits.rows()} on edit.day_id = duty_day.id
+    join {Drivers.rows()} on driver.id = duty_day.driver_id
+    join {Carriers.rows()} on carrier.id = duty_day.carrier_id
+    """
+}
+
+pub fn found_findings(viewer: Viewer) -> sql.Rows<FoundFinding> {
+  """
+    select finding.id, finding.verdict, finding.note, author.name as auditor, finding.recorded_at,
+      finding.edit_id, about.carrier_id, about.carrier, about.driver_id, about.driver, about.day,
+      about.editor, about.edited_at, about.reason, about.start, about."end", about.status, about.size
+    from {found_edits(viewer)} about
+    join {Findings.rows()} on finding.edit_id = about.id
+    join {members_sql.member_names()} author on author.id = finding.auditor_id
+    """
 }
 
 // ## What someone who's joining may write
@@ -114,7 +139,7 @@ pub fn own_invitation(member: members.Member) -> sql.Writable<OpenInvitations, s
 pub fn own_findings(auditor: Auditor) -> sql.Writable<Findings, sql.Everyone> {
   Findings.rows().restrict_to("""
     auditor_id = {auditor.viewer.caller.id}
-      and edit_id in (select edit.id from {edits(auditor.viewer)})
+      and exists (select 1 from {edits(auditor.viewer)} where edit.id = finding.edit_id)
     """)
 }
 

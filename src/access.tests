@@ -98,8 +98,9 @@ test "an auditor can't tell that there are drivers, days, edits or findings outs
       "/drivers/{dana}/days?limit=2",
       "/drivers/{dana}/days/2027-01-09",
       "/drivers/{dana}/days/2027-01-21",
-      with_search("/edits", `findings.auditor = "bo"`),
-      with_search("/edits", "day > 2027-01-10", "-findings.recorded_at"),
+      with_search("/edits", "findings > 0"),
+      with_search("/edits", "day > 2027-01-10", "-findings"),
+      with_search("/findings", `auditor = "bo"`),
     ])
   })
 }

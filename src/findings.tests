@@ -35,8 +35,8 @@ test "a finding shows its author, its time and the edit that it's about" with sc
 
     expect sizes_at(desk.admin, with_search("/findings", "")) == [30, 40]
     expect sizes_at(ann, with_search("/findings", "", "recorded_at")) == [40, 30]
-    expect sizes_at(ann, with_search("/edits", "not findings.any()")) == [10, 20]
-    expect sizes_at(ann, with_search("/edits", `findings.verdict = "improper"`)) == [40]
+    expect sizes_at(ann, with_search("/edits", "findings = 0")) == [10, 20]
+    expect sizes_at(ann, with_search("/edits", "findings = 1")) == [30, 40]
   })
 }
 

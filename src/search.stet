@@ -9,7 +9,6 @@ import uuid { Uuid }
 import server/db { Tx }
 import server/db_query { Query, column }
 import server/http
-import server/members_sql
 import server/row
 import server/verbs { Verbs }
 import ./access { Viewer }
@@ -52,17 +51,17 @@ fn results<T: Row + Owned>(edit tx: Tx, query: Query, paging: Paging) -> Results
 }
 
 pub fn edit_query(viewer: Viewer, search: Search) -> Query {
-  build(viewer, "edits", search, usual_order: ["day", "driver", "driver_id", "edited_at"])
+  build(edits_table(viewer), search, usual_order: ["day", "driver", "driver_id", "edited_at"])
 }
 
 pub fn finding_query(viewer: Viewer, search: Search) -> Query {
-  build(viewer, "findings", search, usual_order: [
+  build(findings_table(viewer), search, usual_order: [
     "day", "driver", "driver_id", "edited_at", "edit_id", "recorded_at",
   ])
 }
 
 // Rows that the search's own order leaves tied are in the usual order.
-fn build(viewer: Viewer, table: Str, search: Search, usual_order: [Str]) -> Query {
+fn build(table: db_query.Table, search: Search, usual_order: [Str]) -> Query {
   filter = if search.filter.is_blank() {
     filters.everything()
   } else {
@@ -70,17 +69,7 @@ fn build(viewer: Viewer, table: Str, search: Search, usual_order: [Str]) -> Quer
   }
 
   sort = filters.parse_sort(search.sort) + usual_order.map(field => filters.Sort { path: [field] })
-  db_query.build(table, filter, sort, name => table_for(viewer, name))
-}
-
-fn table_for(viewer: Viewer, name: Str) -> db_query.Table {
-  from constants
-
-  match name {
-    "edits" => edits_table(viewer)
-    "findings" => findings_table(viewer)
-    else => panic("a search only reaches the tables that are named in this file")
-  }
+  db_query.build("rows", filter, sort, _ => copy table)
 }
 
 // ## Edits
@@ -99,25 +88,14 @@ pub data FoundEdit is Csv, Json, Row {
   end: Int,
   status: Status,
   size: Int,
-}
-
-fn found_edits(viewer: Viewer) -> sql.Rows<FoundEdit> {
-  """
-    select edit.id, duty_day.carrier_id, carrier.name as carrier, duty_day.driver_id,
-      driver.name as driver, duty_day.day, edit.editor, edit.edited_at, edit.reason,
-      edit.start, edit."end", edit.status, edit.size
-    from {access.edits(viewer)}
-    join {access.days(viewer)} on duty_day.id = edit.day_id
-    join {access.drivers(viewer)} on driver.id = duty_day.driver_id
-    join {access.carriers(viewer)} on carrier.id = duty_day.carrier_id
-    """
+  findings: Int,  // how many have been recorded against it
 }
 
 fn edits_table(viewer: Viewer) -> db_query.Table {
   from constants
 
   db_query.table(
-    found_edits(viewer),
+    access.found_edits(viewer),
     fields: [
       column("id", :uuid),
       column("carrier_id", :uuid),
@@ -132,9 +110,9 @@ fn edits_table(viewer: Viewer) -> db_query.Table {
       column("end", :int),
       column("status", :text),
       column("size", :int),
+      column("findings", :int),
     ],
     rule: filters.everything(),
-    relations: [db_query.relation("findings", "id", "findings", "edit_id")],
   )
 }
 
@@ -162,22 +140,11 @@ pub data FoundFinding is Csv, Json, Row {
   size: Int,
 }
 
-fn found_findings(viewer: Viewer) -> sql.Rows<FoundFinding> {
-  """
-    select finding.id, finding.verdict, finding.note, author.name as auditor, finding.recorded_at,
-      finding.edit_id, about.carrier_id, about.carrier, about.driver_id, about.driver, about.day,
-      about.editor, about.edited_at, about.reason, about.start, about."end", about.status, about.size
-    from {access.findings(viewer)}
-    join {found_edits(viewer)} about on about.id = finding.edit_id
-    join {members_sql.member_names()} author on author.id = finding.auditor_id
-    """
-}
-
 fn findings_table(viewer: Viewer) -> db_query.Table {
   from constants
 
   db_query.table(
-    found_findings(viewer),
+    access.found_findings(viewer),
     fields: [
       column("id", :uuid),
       column("verdict", :text),
