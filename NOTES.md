@@ -15,3 +15,19 @@
 5. An auditor can't see, count or record a finding on anything outside their assignments, or tell that it exists.
 6. Only a supervisor decides who audits what, and loads logs and edits.
 7. An original log, an edit or a finding is never rewritten or lost once it's recorded.
+
+## Other rules
+- An auditor may have any number of assignments, which may overlap. The same one can't be given twice.
+- Whatever is outside an auditor's assignments gets the same 404 as something that doesn't exist.
+- A finding is seen by everyone who sees its edit, and stays after its author is withdrawn or disabled. To revise one, record another.
+- Supervisors see everything, but can't be assigned or record findings.
+- Every day has 1440 minutes, even when the clocks change. An edit sets one stretch of one day to one status.
+- Edits that were made at the same instant replay in the order that they were loaded. Loading an earlier edit can change the sizes of later ones.
+- An edit's time is kept as the carrier gave it, even if it's before its day or in the future, since that's for an auditor to judge.
+- Nothing that has been loaded can be corrected or deleted through the service, and a driver's day has one original log.
+- Searches are ordered by day, driver and the time of the edit, after any `sort`.
+- A sheet has what its reader could see when they asked for it, and a cell that could run as a formula gets a leading `'`.
+- An invitation's code works once, within a week, for whoever holds it. It ends if the person is invited again, or whoever invited them is disabled.
+- Nobody can set another's password. Someone who forgets theirs needs a new account.
+- A supervisor can disable only auditors. The admin can also disable supervisors.
+- A carrier's name is unique, and a driver's needn't be. The name of a carrier, a driver or an editor has up to 200 characters, a reason or a note up to 2,000, and a day up to 1,000 edits.

@@ -1,3 +1,76 @@
 # Edited Log Review Desk
 
-An HTTP service where auditors review the edits that carriers made to their drivers' duty logs. SPEC.md describes it, and NOTES.md lists its rules.
+An HTTP service where auditors review the edits that carriers made to their drivers' duty logs. Supervisors load logs and edits, and assign auditors to carriers for an audit period. An auditor searches the edits, replays a day's original beside its edited version, records findings, and downloads sheets for the report.
+
+## Running it
+It keeps its data in Postgres 14 or later. Build it with `stet build`, and start it on an empty database:
+
+    DATABASE_URL=postgres://… ADMIN_NAME=admin ADMIN_PASSWORD='choose a long one' tmp/main
+
+It listens on `HOST` and `PORT` (127.0.0.1:8080), and writes sheets to temporary files in `DATA` (./data). Set `HOSTS` to its public names when you deploy it. To try it on a development database, leave out `DATABASE_URL` and run `kit/bin/with-database tmp/main`.
+
+## A first audit
+```sh
+api() { token=$1 route=$2; shift 2; curl -s "127.0.0.1:8080$route" -H "Authorization: Bearer $token" "$@"; }
+field() { python3 -c "import json, sys; print(json.load(sys.stdin)['$1'])"; }
+log_in() { curl -s 127.0.0.1:8080/login --json "{\"name\": \"$1\", \"password\": \"$2\"}" | field token; }
+
+# The admin, who is a supervisor, loads a day and an edit that hides an hour of driving.
+admin=$(log_in admin 'choose a long one')
+carrier=$(api $admin /carriers --json '{"name": "Acme"}' | field id)
+driver=$(api $admin /carriers/$carrier/drivers --json '{"name": "Dana"}' | field id)
+api $admin /drivers/$driver/days --json '{"day": "2027-01-04", "segments": [
+  {"start": 0, "end": 420, "status": "off_duty"},
+  {"start": 420, "end": 1140, "status": "driving"},
+  {"start": 1140, "end": 1440, "status": "sleeper"}]}'
+edit=$(api $admin /drivers/$driver/days/2027-01-04/edits --json '{"editor": "Dispatch",
+  "edited_at": "2027-01-05T09:00:00Z", "reason": "Forgot to log off",
+  "start": 1080, "end": 1140, "status": "sleeper"}' | field id)
+
+# Ann is invited, chooses her password, and is assigned to Acme for January.
+invitation=$(api $admin /accounts --json '{"name": "ann", "role": "auditor"}')
+curl -s 127.0.0.1:8080/join --json "{\"code\": \"$(echo $invitation | field code)\", \"password\": \"her own secret\"}"
+api $admin /assignments --json "{\"auditor_id\": \"$(echo $invitation | field id)\",
+  \"carrier_id\": \"$carrier\", \"first_day\": \"2027-01-01\", \"last_day\": \"2027-01-31\"}"
+
+# She searches, replays the day, records a finding and downloads the sheet.
+ann=$(log_in ann 'her own secret')
+api $ann /edits -G --data-urlencode 'filter=carrier = "Acme" and size >= 30' -d sort=-size
+api $ann /drivers/$driver/days/2027-01-04
+api $ann /edits/$edit/findings --json '{"verdict": "improper", "note": "Toll paid at 18:40"}'
+api $ann /findings.csv
+```
+
+## Routes
+| Route | Who | What it does |
+|-|-|-|
+| `POST /login`, `/join` | Anyone | Logs in by `name` and `password`, or accepts an invitation by `code` and `password` |
+| `POST /logout`, `/password` | Signed in | Ends the session, or changes `old_password` to `password` |
+| `GET`, `POST /accounts` | Supervisor | Lists accounts, or invites an `auditor` or a `supervisor` |
+| `POST /accounts/:id/disable`, `/enable` | Supervisor | Shuts someone out, or lets them back in |
+| `POST /assignments`, `DELETE /assignments/:id` | Supervisor | Assigns an auditor, or withdraws them |
+| `POST /carriers`, `/carriers/:id/drivers` | Supervisor | Adds a carrier or a driver |
+| `POST /drivers/:id/days`, `/drivers/:id/days/:day/edits` | Supervisor | Loads an original log or an edit |
+| `GET /assignments`, `/carriers`, `/drivers?carrier_id=`, `/drivers/:id/days` | Signed in | Lists those that the caller may see |
+| `GET /drivers/:id/days/:day` | Signed in | Replays a day, with its `edits`, the `original` and `edited` segments and totals, and the `difference` |
+| `GET /edits/:id` | Signed in | Replays one edit in the same form, where `original` is the day just before it |
+| `GET /edits`, `/findings` | Signed in | Searches, and gives the `total` of matches |
+| `GET /edits.csv`, `/findings.csv` | Signed in | Downloads all that the same search matches |
+| `POST /edits/:id/findings` | Auditor | Records a `note` and a `verdict`, which is `honest_correction`, `improper` or `inconclusive` |
+
+A status is `off_duty`, `sleeper`, `driving` or `on_duty`. `start` and `end` are minutes since midnight, and the minute at `end` isn't included. Searches and lists, apart from accounts, give up to 100 `items`, or `limit`. Pass a page's `next` as `after` to get the following one. To retry a write safely, send an `Idempotency-Key` header.
+
+**Searches** take a `filter`, such as `day >= 2027-01-01 and (reason contains "forgot" or size > 60)`, and a `sort`, such as `carrier,-size`. A filter has `=`, `!=`, `<`, `<=`, `>`, `>=`, `in`, `contains`, `starts_with`, `and`, `or` and `not`. Both can use any field of the results:
+- Edits and findings have `id`, `carrier`, `carrier_id`, `driver`, `driver_id`, `day`, `editor`, `edited_at`, `reason`, `start`, `end`, `status` and `size`.
+- An edit also has its count of `findings`, so `findings = 0` lists those still to review.
+- A finding also has `edit_id`, `verdict`, `note`, `auditor` and `recorded_at`.
+
+## What's proved and what's tested
+These are proved for every log and every list of edits, in src/timeline.stet and src/comparison.stet:
+- A list of segments is accepted as a day exactly when it runs from minute 0 to 1440 with no gap or overlap.
+- A replayed day, original or edited, covers those minutes in the same way, and no two neighboring segments have the same status.
+- Each minute of the edited day has the status of the last edit that covers it, or else its original one. An edit's size is the number of minutes that it changed.
+- The difference lists exactly the minutes whose status changed, and applying it to the original gives the edited day.
+- Each status's total is the sum of its segments, and the four add up to 1440.
+
+The rest is only tested. That includes saving logs and sizes, reading a day's edits in the right order and sending the reply, which test/run.py compares with a plain model. It also includes accounts, searches, sheets, and that an auditor can't reach or notice anything outside their assignments, which is tried on every route. How long a search takes may still depend on hidden rows.
