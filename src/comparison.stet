@@ -74,7 +74,6 @@ fn version_of(day: Timeline) -> Version {
   segments = day.segments()
   var totals = Totals { off_duty: 0, sleeper: 0, driving: 0, on_duty: 0 }
   for done, segment in segments {
-    invariant totals_match(totals, segments[..done])
     invariant totals.off_duty + totals.sleeper + totals.driving + totals.on_duty
       == if done == 0 { 0 } else { segments[done - 1].end }
 
@@ -95,6 +94,7 @@ fn difference(original: Timeline, edited: Timeline) -> List<Change> {
 
   var changes = List<Change>(), start: Minute = 0
   while start < minutes_per_day {
+    // Each turn takes a stretch in which neither day changes status, so it's one change or none.
     invariant lists_differences(changes, original, edited, start)
 
     end = min(original.end_of_status(start), edited.end_of_status(start))

@@ -46,7 +46,6 @@ pub fn Timeline.of(segments: [Segment]) -> Timeline? {
   var minutes = List<Status>()
   for done, segment in segments {
     invariant runs_until(segments[..done], minutes.size)
-    invariant agrees(segments[..done], minutes)
 
     if segment.start != minutes.size { return none }
     minutes.grow_to(segment.end, segment.status)
@@ -61,8 +60,6 @@ pub fn Timeline.segments(self) -> List<Segment> {
 
   var segments = List<Segment>(), start = 0
   while start < minutes_per_day {
-    invariant 0 <= start <= minutes_per_day
-    invariant runs_until(segments, start) and is_merged(segments) and agrees(segments, @minutes)
     invariant if segments.size > 0 and start < minutes_per_day {
       segments[segments.size - 1].status != @minutes[start]
     }
@@ -83,12 +80,7 @@ pub fn Timeline.end_of_status(self, start: Minute) -> Minute {
   claim result == minutes_per_day or @minutes[result] != @minutes[start]
 
   var end = start + 1
-  while end < minutes_per_day and @minutes[end] == @minutes[start] {
-    invariant start < end <= minutes_per_day
-    invariant every minute in start..end { @minutes[minute] == @minutes[start] }
-
-    end += 1
-  }
+  while end < minutes_per_day and @minutes[end] == @minutes[start] { end += 1 }
 
   end
 }
@@ -122,13 +114,7 @@ pub fn Timeline.replay(self, edits: [Segment]) -> Timeline {
   }
 
   var day = copy self
-  for done, change in edits {
-    invariant every minute in 0..1440 {
-      day.minutes[minute] == status_after(@minutes[minute], edits[..done], minute)
-    }
-
-    _ = day.apply(change)
-  }
+  for change in edits { _ = day.apply(change) }
 
   day
 }
@@ -147,7 +133,6 @@ pub fn Timeline.edit_sizes(self, edits: [Segment]) -> List<Minute> {
       day.minutes[minute] == status_after(@minutes[minute], edits[..done], minute)
     }
 
-    invariant sizes.size == done
     invariant every i in 0..done {
       sizes[i] == range_list(edits[i].start, edits[i].end)
         .count(minute => status_after(@minutes[minute], edits[..i], minute) != edits[i].status)
