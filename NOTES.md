@@ -26,7 +26,7 @@
 - An edit's time is kept as the carrier gave it, even if it's before its day or in the future, since that's for an auditor to judge.
 - Nothing that has been loaded can be corrected or deleted through the service, and a driver's day has one original log.
 - Searches are ordered by day, driver and the time of the edit, after any `sort`.
-- A sheet has what its reader could see when they asked for it, and a cell that could run as a formula gets a leading `'`.
+- A sheet has what its reader could see when they asked for it, and a cell that could run as a formula gets a leading `'`. A download that takes over ten minutes is cut off.
 - An invitation's code works once, within a week, for whoever holds it. It ends if the person is invited again, or whoever invited them is disabled.
 - Nobody can set another's password. Someone who forgets theirs needs a new account.
 - A supervisor can disable only auditors. The admin can also disable supervisors.

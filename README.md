@@ -7,7 +7,7 @@ It keeps its data in Postgres 14 or later. Build it with `stet build`, and start
 
     DATABASE_URL=postgres://… ADMIN_NAME=admin ADMIN_PASSWORD='choose a long one' tmp/main
 
-It listens on `HOST` and `PORT` (127.0.0.1:8080), and writes sheets to temporary files in `DATA` (./data). Set `HOSTS` to its public names when you deploy it. To try it on a development database, leave out `DATABASE_URL` and run `kit/bin/with-database tmp/main`.
+It listens on `HOST` and `PORT` (127.0.0.1:8080). Set `HOSTS` to its public names when you deploy it. To try it on a development database, leave out `DATABASE_URL` and run `kit/bin/with-database tmp/main`.
 
 ## A first audit
 ```sh

@@ -1,12 +1,10 @@
 // A desk where auditors review the edits that carriers made to duty logs. NOTES.md lists its rules.
 //
-// Settings: DATABASE_URL, HOST, PORT, HOSTS, DATA, and ADMIN_NAME and ADMIN_PASSWORD for the first
+// Settings: DATABASE_URL, HOST, PORT, HOSTS, and ADMIN_NAME and ADMIN_PASSWORD for the first
 // account.
 
 import cores
-import io
 import settings
-import system
 import server/account
 import server/config
 import server/db { Db }
@@ -39,13 +37,10 @@ fn add_routes(edit router: http.Router<Text>) {
 }
 
 fn main() {
-  system.private_file_modes()
   session.bearer_only()
   account.reserve_hash_memory()
   host = settings.host("HOST") else "127.0.0.1"
   port = settings.port("PORT") else 8080
-  spool = reports.SpoolFolder { path: settings.path("DATA") else "data" }
-  io.make_folders(spool.path)
 
   // A day whose status changes every minute takes about 70 KB.
   http_config = http.Config { max_body: 262_144, staff_role: Int(Role.supervisor) }
@@ -62,9 +57,7 @@ fn main() {
   }
 
   cores.each(config.core_count(port), _ => {
-    with Db = opened,
-        session.Sessions = session_sql.in_db(),
-        settings.Given = settings.give(spool) {
+    with Db = opened, session.Sessions = session_sql.in_db() {
       http.serve(
         host,
         port,
