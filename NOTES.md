@@ -1,12 +1,5 @@
 # Notes
 
-## Open questions about the spec
-- **Is the audit period a range of log days, or the time during which an auditor may work?** It's taken as a range of log days, with both ends included. An assignment lasts until a supervisor withdraws it.
-- **Does an auditor see a driver who has no log in the period?** Yes. They see each driver of an assigned carrier, whatever days that driver has.
-- **Does the on-duty total include driving?** No. Each status has its own total, and the four add up to 1440. Add `driving` and `on_duty` for the hours-of-service figure.
-- **How do logs and edits arrive?** Supervisors load them from the carrier's records. Carriers have no accounts.
-- **What is the size of an edit?** The number of minutes whose status it changed, in the day as the earlier edits left it.
-
 ## Rules that must always hold
 1. A replayed day, original or edited, covers all 1440 minutes from midnight, with no gap or overlap, and no two neighboring segments have the same status.
 2. The edited day is the original with each edit applied in the order that the carrier made them.
@@ -17,6 +10,11 @@
 7. An original log, an edit or a finding is never rewritten or lost once it's recorded.
 
 ## Other rules
+- An audit period is a range of log days, with both ends included. It doesn't limit when an auditor may work, and an assignment lasts until a supervisor withdraws it.
+- An auditor sees each driver of an assigned carrier, even one who has no log in the period.
+- Each status has its own total, so the on-duty total leaves out driving, and the four add up to 1440. Add `driving` and `on_duty` for the hours-of-service figure.
+- Supervisors load logs and edits from the carrier's records. Carriers have no accounts.
+- An edit's size is the number of minutes whose status it changed, in the day as the earlier edits left it.
 - An auditor may have any number of assignments, which may overlap. The same one can't be given twice.
 - Whatever is outside an auditor's assignments gets the same 404 as something that doesn't exist.
 - A finding is seen by everyone who sees its edit, and stays after its author is withdrawn or disabled. To revise one, record another.
