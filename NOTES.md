@@ -18,7 +18,7 @@
 - An auditor may have any number of assignments, which may overlap. The same one can't be given twice.
 - Whatever is outside an auditor's assignments gets the same 404 as something that doesn't exist.
 - A finding is seen by everyone who sees its edit, and stays after its author is withdrawn or disabled. To revise one, record another.
-- Supervisors see everything, but can't be assigned or record findings.
+- Supervisors see everything, but can't be assigned or record findings. So inviting an assigned auditor again as a supervisor gets 409, until their assignments are withdrawn.
 - Every day has 1440 minutes, even when the clocks change. An edit sets one stretch of one day to one status.
 - Edits that were made at the same instant replay in the order that they were loaded. Loading an earlier edit can change the sizes of later ones.
 - An edit's time is kept as the carrier gave it, even if it's before its day or in the future, since that's for an auditor to judge.

@@ -11,11 +11,11 @@ pub fn logged_in(name: Str) -> TestClient {
   as_user(name).with_login(send_login(name, "a password for {name}"))
 }
 
-fn send_invitation(by: TestClient, name: Str, role: Str) -> Reply {
+pub fn send_invitation(by: TestClient, name: Str, role: Str) -> Reply {
   by.post("/accounts", json.object().put("name", name).put("role", role).finish())
 }
 
-fn accept(invitation: Reply) -> Reply {
+pub fn accept(invitation: Reply) -> Reply {
   body = json.object()
     .put("code", invitation.text_at("code"))
     .put("password", "a password for {invitation.text_at("name")}")

@@ -33,7 +33,8 @@ fn list_assignments(viewer: Viewer, paging: Paging) -> Page<Assignment> {
 data NewAssignment is Json { auditor_id: Text, carrier_id: Uuid, first_day: Date, last_day: Date }
   where first_day <= last_day, "last_day can't be before first_day"
 
-// The library can't read an account in a transaction, so this runs just before it.
+// The library can't read an account in a transaction, so this runs just before it. If their role
+// changes in between, the database refuses the assignment.
 fn check_auditor(_: Supervisor, take _key: http.CallKey, new: NewAssignment) -> NewAssignment {
   auditor = members_sql.get(new.auditor_id) else fail error.not_found("there's no such auditor")
   error.check(auditor.role == Int(Role.auditor), "only an auditor can be assigned")

@@ -1,7 +1,11 @@
+import tasks
+import server/db { Schema }
 import server/scenarios { Reply, TestClient }
-import ./accounts { joined, logged_in }
+import server/test_db
+import ./accounts { accept, joined, logged_in, send_invitation }
 import ./carriers { new_carrier }
-import ./main { added, with_server }
+import ./main { added, first_admin, with_server }
+import ./database
 
 pub fn send_assignment(
   by: TestClient,
@@ -53,4 +57,68 @@ test "an assignment needs a supervisor, an auditor, a carrier and a period" with
     expect send_assignment(admin, ann.id, acme, "0001-01-01", "9999-12-31").status() == 201
     expect send_assignment(admin, ann.id, acme, "0000-01-01", "9999-12-31").status() == 400
   })
+}
+
+test "someone who's assigned can't be invited again as a supervisor until they're withdrawn"
+    with scenarios {
+  with_server(() => {
+    admin = logged_in("admin")
+    (acme, first) = (new_carrier(admin, "Acme"), send_invitation(admin, "ann", "auditor"))
+    _ = added(send_assignment(admin, added(first), acme))
+    expect send_invitation(admin, "ann", "supervisor").status() == 409
+
+    // The refusal changed nothing, so her first code still makes her an auditor.
+    expect accept(first).status() == 204
+    expect logged_in("ann").get("/accounts").status() == 403
+
+    assignment = added(send_assignment(admin, added(send_invitation(admin, "bo", "auditor")), acme))
+    expect send_invitation(admin, "bo", "auditor").status() == 201
+    expect admin.delete("/assignments/{assignment}").status() == 204
+    expect send_invitation(admin, "bo", "supervisor").status() == 201
+  })
+}
+
+test "when an assignment races with an invitation as a supervisor, just one of them is saved"
+    with scenarios {
+  with_server(() => {
+    admin = logged_in("admin")
+    (acme, ann) = (new_carrier(admin, "Acme"), added(send_invitation(admin, "ann", "auditor")))
+    statuses = simulate(only: [], () => tasks.map_index(2, i => match i {
+      0 => send_assignment(admin, ann, acme).status()
+      else => send_invitation(admin, "ann", "supervisor").status()
+    }))
+
+    assigned = admin.get("/assignments").int_at("items.size")
+    match admin.get("/accounts").text_at("items.1.role") {
+      "auditor" => expect statuses == [201, 409] and assigned == 1
+
+      // It's 400 if she was a supervisor when the request began, and 409 if she became one since.
+      else => expect statuses is [400 | 409, 201] and assigned == 0
+    }
+  })
+}
+
+test "an upgrade withdraws the assignments that supervisors were left with, and no others"
+    with scenarios {
+  inserts: [Sql] = [
+    """
+      insert into st_member (id, name, login_name, role, stamp)
+      values ('ann', 'ann', 'ann', 0, ''), ('sue', 'sue', 'sue', 1, '')
+      """,
+    "insert into carrier (name) values ('Acme')",
+    """
+      insert into assignment (auditor_id, carrier_id, first_day, last_day)
+      select st_member.id, carrier.id, '2027-01-10', '2027-01-20' from st_member, carrier
+      """,
+  ]
+  test_db.run(
+    main.main,
+    database.Migrations.steps[..13],
+    settings: first_admin,
+    inserts: inserts,
+    () => {
+      listed = logged_in("admin").get("/assignments")
+      expect listed.int_at("items.size") == 1 and listed.text_at("items.0.auditor_id") == "ann"
+    },
+  )
 }

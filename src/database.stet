@@ -1,5 +1,6 @@
 // The tables, and where accounts are kept.
 import server/db
+import server/db_rules
 import server/idempotency_sql
 import server/jobs_sql
 import server/members_sql
@@ -103,6 +104,18 @@ pub Migrations is db.Schema {
           member_id text primary key references st_member,
           invited_by text not null references st_member)
         """,
+    ),
+
+    // Inviting someone again can change their role. An auditor's is 0.
+    db.step(
+      "withdraw_supervisors",
+      "delete from assignment where auditor_id in (select id from st_member where role <> 0)",
+    ),
+    db_rules.always(
+      "only_auditors_are_assigned",
+      "assignment",
+      "exists (select 1 from st_member where st_member.id = assignment.auditor_id and role = 0)",
+      message: "a supervisor can't have an assignment",
     ),
   ]
 }

@@ -3,8 +3,9 @@ import server/db { Schema }
 import server/scenarios { Reply }
 import server/test_db
 
+pub const first_admin: [Str] = ["ADMIN_NAME=admin", "ADMIN_PASSWORD=a password for admin"]
+
 pub fn with_server(scene: fn()) {
-  first_admin = ["ADMIN_NAME=admin", "ADMIN_PASSWORD=a password for admin"]
   test_db.run(main, database.Migrations.steps, settings: first_admin, scene)
 }
 
