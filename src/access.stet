@@ -37,13 +37,21 @@ pub type OpenInvitations {}
 OpenInvitations is tables.Shared { name = "open_invitation" }
 
 pub type Carriers {}
-Carriers is tables.Shared { name = "carrier" }
+
+Carriers is tables.Shared {
+  name = "carrier"
+  fixed = ["name"]
+}
 
 pub type Assignments {}
 Assignments is tables.Shared { name = "assignment" }
 
 pub type Drivers {}
-Drivers is tables.Shared { name = "driver" }
+
+Drivers is tables.Shared {
+  name = "driver"
+  fixed = ["carrier_id", "name"]
+}
 
 pub type Days {}
 

@@ -41,6 +41,15 @@ fn set_up_audit(name: Str) -> Customer {
     never_changes: [
       ([copy auditor.client], "select * from assignment"),
       ([copy auditor.client, copy admin], "select * from finding where id::text = {finding}"),
+      (
+        [copy auditor.client, copy admin],
+        """
+          select carrier.*, driver.*, duty_day.*, to_jsonb(edit) - 'size'
+          from edit join duty_day on duty_day.id = edit.day_id
+          join driver on driver.id = duty_day.driver_id join carrier on carrier.id = driver.carrier_id
+          where edit.id::text = {edit_id}
+          """,
+      ),
     ],
     leavers: [
       (withdrawn.client, admin.new_request("DELETE", "/assignments/{assignment}", "")),

@@ -117,5 +117,21 @@ pub Migrations is db.Schema {
       "exists (select 1 from st_member where st_member.id = assignment.auditor_id and role = 0)",
       message: "a supervisor can't have an assignment",
     ),
+
+    // What's recorded is final, whoever sends the statement. Only an edit's size can change, since
+    // it depends on the edits before it.
+    db_rules.on_update("log_is_final", "duty_day", "false"),
+    db_rules.on_delete("log_is_kept", "duty_day", "false"),
+    db_rules.on_update(
+      "edit_is_final",
+      "edit",
+      """
+        (new.id, new.day_id, new.load_order, new.editor, new.edited_at, new.reason, new.start, new."end", new.status)
+          = (old.id, old.day_id, old.load_order, old.editor, old.edited_at, old.reason, old.start, old."end", old.status)
+        """,
+    ),
+    db_rules.on_delete("edit_is_kept", "edit", "false"),
+    db_rules.on_update("finding_is_final", "finding", "false"),
+    db_rules.on_delete("finding_is_kept", "finding", "false"),
   ]
 }
