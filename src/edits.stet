@@ -14,7 +14,8 @@ import ./carriers { Driver }
 import ./comparison { Comparison }
 import ./days { Log }
 import ./fields { Added, Name, Prose }
-import ./timeline { Minute, Segment, Status, Timeline }
+import ./history { Edit, History }
+import ./timeline { Minute, Status }
 
 pub fn add_routes(edit router: http.Router<Text>) {
   router.query("GET /drivers/:driver_id/days/:day", open_day)
@@ -25,49 +26,66 @@ pub fn add_routes(edit router: http.Router<Text>) {
 // A day's edits are read and sent all together.
 const max_edits_per_day = 1000
 
-data Edit is Json, Row {
-  id: Uuid,
-  editor: Text,
-  edited_at: Moment,
-  reason: Text,
-  start: Minute,
-  end: Minute,
-  status: Status,
-  size: Minute,
-} where start < end
+fn read_history(edit tx: Tx, edits: sql.Rows<access.Edits>, log: Log) -> History {
+  claim if succeeds {
+    result.original == log.timeline()
+      and last Tx.all<Edit>(_, _) returned rows
+      and is_permutation(result.edits, rows)
+  }
 
-fn segments_of(edits: [Edit]) -> List<Segment> {
-  edits.map(each => Segment { start: each.start, end: each.end, status: each.status })
-}
-
-// Returns a day's edits in the order that they were made. Ties go by the order of loading.
-fn history(edit tx: Tx, edits: sql.Rows<access.Edits>, day_id: Uuid) -> List<Edit> {
-  tx.all<Edit>("select * from {edits} where day_id = {day_id} order by edited_at, load_order")
+  History(log.timeline(), tx.all<Edit>("select * from {edits} where day_id = {log.id}"))
 }
 
 data Replay is Json { driver: Driver, day: Date, edits: List<Edit>, comparison: Flat<Comparison> }
 
-// Shows `before` beside what these edits make of it.
-fn replay(edit tx: Tx, viewer: Viewer, log: Log, before: Timeline, edits: [Edit]) -> Replay {
+// The replay has the edits in `from..until`, with the day before them beside the day after them.
+spec fn shows(replay: Replay, history: History, from: Size, until: Size) -> Bool {
+  from <= until <= history.edits.size
+    and replay.edits == history.edits[from..until]
+    and replay.comparison.value
+      == comparison.compare(history.day_after(from), history.day_after(until))
+}
+
+fn replay(
+  edit tx: Tx,
+  viewer: Viewer,
+  log: Log,
+  history: History,
+  from: Size,
+  until: Size,
+) -> Replay {
+  require from <= until <= history.edits.size
+  claim if succeeds { shows(result, history, from, until) }
+
   driver = row.required(tx.find<Driver>(access.drivers(viewer), log.driver_id))
-  compared = comparison.compare(before, before.replay(segments_of(edits)))
-  Replay { driver, day: log.day, edits, comparison: Flat(compared) }
+  compared = comparison.compare(history.day_after(from), history.day_after(until))
+  Replay { driver, day: log.day, edits: history.edits[from..until], comparison: Flat(compared) }
 }
 
 fn open_day(viewer: Viewer, edit tx: Tx, driver_id: Uuid, day: Date) -> Replay {
+  claim if succeeds {
+    last read_history returned saved and shows(result, saved, 0, saved.edits.size)
+  }
+
   log = days.find(edit tx, access.days(viewer), driver_id, day)
-  edits = history(edit tx, access.edits(viewer), log.id)
-  replay(edit tx, viewer, log, log.timeline(), edits)
+  history = read_history(edit tx, access.edits(viewer), log)
+  replay(edit tx, viewer, log, history, from: 0, until: history.edits.size)
 }
 
 // Replays one edit on the day as the earlier ones left it. That shows what it replaced, even if a
 // later edit has undone it.
 fn open_edit(viewer: Viewer, edit tx: Tx, id: Uuid) -> Replay {
+  claim if succeeds {
+    last read_history returned saved
+      and any at, each in saved.edits { each.id == id and shows(result, saved, at, at + 1) }
+  }
+
   day_id = error.found(tx.one<Uuid>("select day_id from {access.edits(viewer)} where id = {id}"))
   log = row.required(tx.find<Log>(access.days(viewer), day_id))
-  edits = history(edit tx, access.edits(viewer), day_id)
-  at = edits.find_where(each => each.id == id) else panic("an edit is in its own day's history")
-  replay(edit tx, viewer, log, log.timeline().replay(segments_of(edits[..at])), edits[at..at + 1])
+  history = read_history(edit tx, access.edits(viewer), log)
+  at = history.edits.find_where(each => each.id == id)
+    else panic("an edit is in its own day's history")
+  replay(edit tx, viewer, log, history, from: at, until: at + 1)
 }
 
 data NewEdit is Json, Row {
@@ -106,8 +124,9 @@ fn add_edit(
 // later ones replaced, so this measures them all.
 fn update_sizes(edit tx: Tx, supervisor: Supervisor, log: Log) {
   rows = access.all_edits(supervisor)
-  edits = history(edit tx, rows.read_only(), log.id)
-  for i, size in log.timeline().edit_sizes(segments_of(edits)) {
+  history = read_history(edit tx, rows.read_only(), log)
+  edits = history.edits
+  for i, size in history.sizes() {
     if size != edits[i].size {
       tx.must_change("update {rows} set size = {size} where id = {edits[i].id}")
     }

@@ -25,7 +25,7 @@ test "the status may change every minute" {
   expect Timeline.of(log)?.segments() == log
 }
 
-fn all_day(status: Status) -> Timeline { Timeline { minutes: List.filled(1440, status) } }
+pub fn all_day(status: Status) -> Timeline { Timeline { minutes: List.filled(1440, status) } }
 
 test "a later edit wins where two overlap" {
   edits = [segment(60, 180, :driving), segment(120, 240, :on_duty)]
