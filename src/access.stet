@@ -165,4 +165,5 @@ pub fn all_assignments(_: Supervisor) -> sql.Writable<Assignments, sql.Everyone>
 
 pub fn all_drivers(_: Supervisor) -> sql.Writable<Drivers, sql.Everyone> { Drivers.rows() }
 pub fn all_days(_: Supervisor) -> sql.Writable<Days, sql.Everyone> { Days.rows() }
-pub fn all_edits(_: Supervisor) -> sql.Writable<Edits, sql.Everyone> { Edits.rows() }
+pub fn all_edits(_: Supervisor) -> sql.Rows<Edits> { Edits.rows().read_only() }
+pub fn edits_to_write(_: Supervisor) -> sql.Writable<Edits, sql.Everyone> { Edits.rows() }

@@ -104,31 +104,52 @@ fn add_edit(
   day: Date,
   new: NewEdit,
 ) -> Created<Added> {
+  claim if succeeds {
+    after insert_edit(log: changed) returned _ { update_sizes(log: changed) returned _ }
+  }
+
   log = days.find(edit tx, access.all_days(supervisor).read_only(), driver_id, day)
-  edits = access.all_edits(supervisor)
+  added = insert_edit(edit tx, supervisor, log, new)
+  update_sizes(edit tx, supervisor, log)
+  Created(added)
+}
+
+fn insert_edit(edit tx: Tx, supervisor: Supervisor, log: Log, new: NewEdit) -> Added {
+  edits = access.edits_to_write(supervisor)
   loaded = row.required(tx.one<Int>("select count(*) from {edits} where day_id = {log.id}"))
   if loaded >= max_edits_per_day {
     fail error.conflict("a day can have {max_edits_per_day} edits at most", code: "too_many_edits")
   }
 
-  added = row.required(tx.execute_one<Added>("""
+  row.required(tx.execute_one<Added>("""
     insert into {edits} (day_id, load_order, editor, edited_at, reason, start, "end", status, size)
     values ({log.id}, {loaded}, {new.editor}, {new.edited_at}, {new.reason}, {new.start}, {new.end}, {new.status}, 0)
     returning id
     """))
-  update_sizes(edit tx, supervisor, log)
-  Created(added)
 }
 
 // Sizes are stored so that searches can use them. An edit that's loaded late changes what the
 // later ones replaced, so this measures them all.
 fn update_sizes(edit tx: Tx, supervisor: Supervisor, log: Log) {
-  rows = access.all_edits(supervisor)
-  history = read_history(edit tx, rows.read_only(), log)
-  edits = history.edits
-  for i, size in history.sizes() {
-    if size != edits[i].size {
-      tx.must_change("update {rows} set size = {size} where id = {edits[i].id}")
+  // No wrong size is saved.
+  claim before save_size(_, _, id, size) {
+    last read_history(log: log) returned saved
+      and any at, each in saved.edits { each.id == id and size == saved.sizes()[at] }
+  }
+
+  // And none is left.
+  claim if succeeds {
+    last read_history(log: log) returned saved and every at, each in saved.edits {
+      each.size == saved.sizes()[at] or save_size(id: each.id, size: saved.sizes()[at]) returned _
     }
   }
+
+  history = read_history(edit tx, access.all_edits(supervisor), log)
+  for at, size in history.sizes() {
+    if size != history.edits[at].size { save_size(edit tx, supervisor, history.edits[at].id, size) }
+  }
+}
+
+fn save_size(edit tx: Tx, supervisor: Supervisor, id: Uuid, size: Minute) {
+  tx.must_change("update {access.edits_to_write(supervisor)} set size = {size} where id = {id}")
 }

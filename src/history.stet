@@ -42,16 +42,42 @@ fn History.segments(self) -> List<Segment> {
   @edits.map(each => Segment { start: each.start, end: each.end, status: each.status })
 }
 
+// A minute's status once the first `count` edits have been made.
+spec fn History.status_after(self, count: Size, minute: Int) -> Status {
+  timeline.status_after(@original.minutes[minute], @segments()[..count], minute)
+}
+
 // Returns the day as the first `count` edits left it.
 pub fn History.day_after(self, count: Size) -> Timeline {
   require count <= @edits.size
-  claim every minute in 0..1440 {
-    result.minutes[minute]
-      == timeline.status_after(@original.minutes[minute], @segments()[..count], minute)
-  }
+  claim every minute in 0..1440 { result.minutes[minute] == @status_after(count, minute) }
 
   @original.replay(@segments()[..count])
 }
 
-// Returns how many minutes each edit changed.
-pub fn History.sizes(self) -> List<Minute> { @original.edit_sizes(@segments()) }
+// How many of the minutes before `until` the edit at this position changed.
+spec fn History.changed_by(self, at: Size, until: Minute) -> Int {
+  range_list(0, until).count(minute => @status_after(at, minute) != @status_after(at + 1, minute))
+}
+
+// Returns how many of the day's minutes each edit changed.
+pub fn History.sizes(self) -> List<Minute> {
+  claim result.size == @edits.size
+  claim every at in 0..@edits.size { result[at] == @changed_by(at, 1440) } by {
+    changes_stay_inside(self, at, 1440)
+  }
+
+  @original.edit_sizes(@segments())
+}
+
+// An edit changes nothing outside its own minutes, so only those need counting.
+proof fn changes_stay_inside(history: History, at: Size, until: Minute) {
+  require at < history.edits.size
+
+  spec change = history.segments()[at]
+  claim history.changed_by(at, until)
+    == range_list(min(change.start, until), min(change.end, until))
+      .count(minute => history.status_after(at, minute) != change.status)
+
+  if until > 0 { changes_stay_inside(history, at, until - 1) }
+}

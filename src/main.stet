@@ -24,6 +24,11 @@ import ./findings
 import ./reports
 import ./search
 
+// Edits are only written by the functions whose claims keep their sizes right.
+claim never uses access.edits_to_write except [edits.insert_edit, edits.save_size]
+claim never uses edits.insert_edit except [edits.add_edit]
+claim never uses edits.save_size except [edits.update_sizes]
+
 fn add_routes(edit router: http.Router<Text>) {
   accounts.add_routes(edit router)
   carriers.add_routes(edit router)
