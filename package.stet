@@ -8,3 +8,8 @@ limits src/main.stet
   // One file says which rows a statement can reach. Plain SQL could reach any.
   only src/access may use server/tables
   nobody may use db.unchecked
+
+  // Nor can any other file go round a safe default.
+  only src/access may use members_sql.member_names
+  only src/accounts may use password_reset.invite_by_hand
+  nobody may use other opt-outs

@@ -24,6 +24,20 @@ import ./findings
 import ./reports
 import ./search
 
+// A stranger can only log in, join, or ask whether the server is up.
+claim before http.Router.adds(_, route, _) {
+  route.entry is :credential | :maybe_staff | :staff
+    or route.text is "POST /login" | "POST /join" | "GET /healthz"
+}
+
+// Apart from their own account, all that an auditor can write is a finding.
+claim before http.Router.adds(_, route, _) {
+  route.entry is :staff
+    or not route.writes
+    or route.text is "POST /login" | "POST /join" | "POST /logout" | "POST /password"
+      | "POST /edits/:id/findings"
+}
+
 // Edits are only written by the functions whose claims keep their sizes right.
 claim never uses access.edits_to_write except [edits.insert_edit, edits.save_size]
 claim never uses edits.insert_edit except [edits.add_edit]
