@@ -113,3 +113,50 @@ test "an auditor can't tell that there are drivers, days, edits or findings outs
     ])
   })
 }
+
+// Her periods at Acme have a gap, which is covered by her period at Bolt, by one that's been
+// withdrawn and by Bo's. Bolt's hidden day is in one of her periods at Acme.
+test "an auditor with several assignments can't tell what lies between them" with scenarios {
+  set_time_limit(5m)
+  two_worlds.run(with_server, worlds => {
+    admin = logged_in("admin")
+    (ann, bo) = (joined(admin, "ann"), joined(admin, "bo"))
+    (acme, bolt) = (new_carrier(admin, "Acme"), new_carrier(admin, "Bolt"))
+    (dana, eli) = (new_driver(admin, acme, "Dana"), new_driver(admin, bolt, "Eli"))
+    for (auditor, carrier, first_day, last_day) in [
+      (ann.id, acme, "2027-01-10", "2027-01-14"),
+      (ann.id, acme, "2027-01-16", "2027-01-20"),
+      (ann.id, acme, "2027-01-16", "2027-01-16"),
+      (ann.id, bolt, "2027-01-15", "2027-01-15"),
+      (bo.id, acme, "2027-01-15", "2027-01-15"),
+    ] {
+      _ = added(send_assignment(admin, auditor, carrier, first_day, last_day))
+    }
+
+    withdrawn = added(send_assignment(admin, ann.id, acme))
+    expect admin.delete("/assignments/{withdrawn}").status() == 204
+    for day in [new_day(admin, dana, "2027-01-16"), new_day(admin, eli, "2027-01-15")] {
+      _ = added(send_finding(ann.client, added(send_edit(admin, day))))
+    }
+
+    hidden = worlds.secretly(owner: admin, outsiders: [ann.client], () => {
+      _ = added(send_edit(admin, new_day(admin, eli, "2027-01-16")))
+      in_gap = send_edit(admin, new_day(admin, dana, "2027-01-15"))
+      _ = added(send_finding(bo.client, added(in_gap)))
+      in_gap
+    })
+
+    expect send_finding(ann.client, added(hidden)).status() == 404
+    worlds.also_get([
+      "/edits?limit=1",
+      "/edits?limit=2",
+      "/findings?limit=2",
+      "/drivers/{dana}/days?limit=1",
+      "/drivers/{dana}/days/2027-01-15",
+      "/drivers/{eli}/days/2027-01-16",
+      with_search("/edits", `carrier = "Acme" and day = 2027-01-15`),
+      with_search("/edits.csv", "", "carrier,-day"),
+      with_search("/findings.csv", `auditor != "ann"`),
+    ])
+  })
+}
