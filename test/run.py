@@ -85,19 +85,29 @@ def version(minutes):
     }
 
 
-def check_replay(opened, original, edits):
-    edited, sizes = original, []
+def history(original, edits):
+    """Yields each edit in the order that they were made, with the day before it and after it."""
+    before = original
     for edit in sorted(edits, key=lambda edit: edit["edited_at"]):
-        before = edited
-        edited = [edit["status"] if edit["start"] <= m < edit["end"] else before[m] for m in range(1440)]
-        sizes.append(sum(a != b for a, b in zip(before, edited)))
+        after = [edit["status"] if edit["start"] <= m < edit["end"] else before[m] for m in range(1440)]
+        yield {**edit, "size": sum(a != b for a, b in zip(before, after))}, before, after
+        before = after
+
+
+def check_replay(opened, steps):
+    original, edited = steps[0][1], steps[-1][2]
+    assert opened["edits"] == [edit for edit, _, _ in steps]
     assert opened["original"] == version(original) and opened["edited"] == version(edited)
-    assert [edit["size"] for edit in opened["edits"]] == sizes
     assert opened["difference"] == [
         {"start": a, "end": b, "from": was, "to": now}
         for a, b, (was, now) in runs(zip(original, edited))
         if was != now
     ]
+
+
+def load(token, day_path, edit):
+    edit["id"] = add(token, f"{day_path}/edits", edit)
+    return edit["id"]
 
 
 def random_edits(count, editor, reason):
@@ -107,7 +117,7 @@ def random_edits(count, editor, reason):
         start = random.randrange(1440)
         edits.append({
             "editor": editor,
-            "edited_at": f"2027-02-01T09:{second // 60:02}:{second % 60:02}Z",
+            "edited_at": f"2027-02-01T09:{second // 60:02}:{second % 60:02}.000Z",
             "reason": reason,
             "start": start,
             "end": min(1440, start + random.randint(1, 90)),
@@ -135,8 +145,9 @@ try:
 
     # The fullest day that's allowed.
     edits = random_edits(1000, LONGEST_NAME, LONGEST_PROSE)
-    ids = [add(admin, f"{days}/2027-01-01/edits", edit) for edit in edits]
-    call(admin, "POST", f"{days}/2027-01-01/edits", edits[0], 409)
+    one_more = dict(edits[0])
+    ids = [load(admin, f"{days}/2027-01-01", edit) for edit in edits]
+    call(admin, "POST", f"{days}/2027-01-01/edits", one_more, 409)
     add(ann, f"/edits/{ids[0]}/findings", {"verdict": "improper", "note": LONGEST_PROSE})
 
     # Eight callers load edits at once, to days that Ann doesn't audit.
@@ -144,22 +155,31 @@ try:
     work = [(day, edit) for day in others for edit in others[day]]
     random.shuffle(work)
     with ThreadPoolExecutor(8) as pool:
-        list(pool.map(lambda job: add(admin, f"{days}/{job[0]}/edits", job[1]), work))
+        list(pool.map(lambda job: load(admin, f"{days}/{job[0]}", job[1]), work))
+
+        # And they record findings at once, two on each edit.
+        finding = {"verdict": "inconclusive", "note": "No receipt"}
+        list(pool.map(lambda id: add(ann, f"/edits/{id}/findings", finding), sorted(ids[1:101] * 2)))
 
     server.kill()
     server.wait()
     server = start()
 
-    check_replay(call(ann, "GET", f"{days}/2027-01-01"), original, edits)
+    steps = list(history(original, edits))
+    check_replay(call(ann, "GET", f"{days}/2027-01-01"), steps)
+    for step in steps[::50] + steps[-1:]:
+        check_replay(call(ann, "GET", f"/edits/{step[0]['id']}"), [step])
     for day in others:
-        check_replay(call(admin, "GET", f"{days}/{day}"), original, others[day])
-    assert call(ann, "GET", f"/edits/{ids[-1]}")["edits"][0]["id"] == ids[-1]
+        check_replay(call(admin, "GET", f"{days}/{day}"), list(history(original, others[day])))
 
     found = all_pages(ann, "/edits", sort="reason,carrier,-size")
-    assert sorted(edit["id"] for edit in found) == sorted(ids)
+    by_size = sorted((edit for edit, _, _ in steps), key=lambda edit: -edit["size"])
+    assert [(edit["id"], edit["size"]) for edit in found] == [(edit["id"], edit["size"]) for edit in by_size]
     sheet = call(ann, "GET", "/edits.csv?sort=reason,carrier,-size")
     assert [(row["id"], row["reason"]) for row in sheet] == [(edit["id"], LONGEST_PROSE) for edit in found]
     assert len(call(admin, "GET", "/edits.csv")) == 1200
-    assert [row["note"] for row in call(ann, "GET", "/findings.csv")] == [LONGEST_PROSE]
+    assert sorted((row["edit_id"], row["note"]) for row in call(ann, "GET", "/findings.csv")) == sorted(
+        [(ids[0], LONGEST_PROSE)] + [(id, "No receipt") for id in ids[1:101] * 2]
+    )
 finally:
     server.kill()
