@@ -133,19 +133,5 @@ pub Migrations is db.Schema {
     db_rules.on_delete("edit_is_kept", "edit", "false"),
     db_rules.on_update("finding_is_final", "finding", "false"),
     db_rules.on_delete("finding_is_kept", "finding", "false"),
-
-    // This only applies as a finding is recorded, since it outlasts the assignment.
-    db_rules.on_insert(
-      "finding_is_in_assignment",
-      "finding",
-      """
-        exists (
-          select 1 from edit
-          join duty_day on duty_day.id = edit.day_id
-          join assignment on assignment.carrier_id = duty_day.carrier_id
-          where edit.id = new.edit_id and assignment.auditor_id = new.auditor_id
-            and assignment.first_day <= duty_day.day and duty_day.day <= assignment.last_day)
-        """,
-    ),
   ]
 }

@@ -3,9 +3,8 @@ import sql
 import server/db
 import server/scenarios
 import server/test_db
-import ./accounts { joined }
-import ./carriers { new_driver }
 import ./days { send_day }
+import ./carriers { new_driver }
 import ./findings { send_finding }
 import ./main { added, with_server }
 import ./search { new_desk }
@@ -60,34 +59,5 @@ test "no statement rewrites or removes a log, an edit or a finding" with scenari
     expect refusal("truncate finding") is not none
     expect recorded() == before
     expect refusal("update edit set size = 0") is none
-  })
-}
-
-test "no statement records a finding outside its author's assignments" with scenarios {
-  with_server(() => {
-    desk = new_desk()
-    _ = joined(desk.admin, "bo")
-    for (author, size, is_allowed) in [
-      ("ann", 100, false),  // the day before her period
-      ("ann", 30, true),
-      ("ann", 20, true),
-      ("ann", 300, false),  // the day after it
-      ("ann", 200, false),  // another carrier's
-      ("bo", 30, false),
-      ("admin", 30, false),
-    ] {
-      refused = refusal("""
-        insert into finding (edit_id, auditor_id, verdict, note)
-        select edit.id, st_member.id, 'improper', 'No receipt' from edit, st_member
-        where edit.size = {size} and st_member.name = {author}
-        """)
-      if is_allowed {
-        expect refused is none
-      } else {
-        expect refused == "it broke the rule finding_is_in_assignment"
-      }
-    }
-
-    expect desk.admin.get("/findings").int_at("total") == 2
   })
 }
