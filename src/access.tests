@@ -1,5 +1,6 @@
 // These tests find each route by themselves, so they also cover routes that are added later.
 import server/access_test { Customer }
+import server/request_search
 import server/scenarios
 import server/test_db
 import server/two_worlds
@@ -68,6 +69,18 @@ test "each route keeps the audits of two carriers apart" with scenarios {
     [:shared_input("POST /join", "code")],
     read_rows: test_db.rows,
   )
+}
+
+type SearchSeed = u8 where it < 8  // Each search takes over ten seconds.
+
+test "no run of requests breaks a rule of the database's, or gets a 500" (seed: SearchSeed)
+    with scenarios {
+  set_time_limit(5m)
+  request_search.run(with_server, seed, name => {
+    // Supervisors send most of the writes, so the search has to act as one too.
+    audit = set_up_audit(name)
+    Customer { people: audit.people + audit.staff }
+  }, requests: 200)
 }
 
 test "an auditor can't tell that there are drivers, days, edits or findings outside their assignment"
