@@ -1,4 +1,4 @@
-import server/scenarios { Reply, TestClient, anonymous, as_user }
+import server/scenarios { Reply, TestClient, anonymous, as_user, move_clock }
 import ./main { added, with_server }
 
 pub data Person { id: Text, client: TestClient }
@@ -99,5 +99,16 @@ test "disabling a supervisor ends the invitations that are still open in their n
     expect accept(way_back).status() == 403
     expect accept(renewed).status() == 204
     expect ann.client.get("/carriers").status() == 200
+  })
+}
+
+test "an invitation's code lasts a week" with scenarios {
+  with_server(() => {
+    admin = logged_in("admin")
+    (ann, bo) = (send_invitation(admin, "ann", "auditor"), send_invitation(admin, "bo", "auditor"))
+    move_clock(7 * 24h - 1m)
+    expect accept(ann).status() == 204
+    move_clock(2m)
+    expect accept(bo).status() == 403
   })
 }

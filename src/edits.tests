@@ -107,7 +107,9 @@ test "an edit says who, when and why, and stays inside a day that has a log" wit
     day = first_day(admin)
     for wrong in [
       SentEdit { editor: "" },
+      SentEdit { editor: "a".repeat(201) },
       SentEdit { reason: " " },
+      SentEdit { reason: "a".repeat(2001) },
       SentEdit { reason: "a\u{0}b" },
       SentEdit { edited_at: "yesterday" },
       SentEdit { start: -1 },

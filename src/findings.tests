@@ -68,6 +68,9 @@ test "a finding is seen by whoever sees its edit, and outlasts its author's assi
     expect bo.client.get("/findings").int_at("total") == 0
     expect send_finding(bo.client, desk.edit_ids[30]).status() == 404
     expect sizes_at(desk.admin, with_search("/findings", `auditor = "bo"`)) == [100, 30]
+
+    expect desk.admin.post("/accounts/{bo.id}/disable", "").status() == 204
+    expect sizes_at(desk.ann.client, with_search("/findings", `auditor = "bo"`)) == [30]
   })
 }
 

@@ -120,3 +120,20 @@ test "a search that makes no sense is refused" with scenarios {
     }
   })
 }
+
+// A cursor leaves out a long sort key, so the server has to look its row up again.
+test "a cursor tells nothing of a row that has since been hidden" with scenarios {
+  with_server(() => {
+    desk = new_desk()
+    ann = desk.ann.client
+    day = new_day(desk.admin, new_driver(desk.admin, desk.acme, "Gus"), "2027-03-03")
+    _ = added(send_edit(desk.admin, day, SentEdit { reason: "!".repeat(2000) }))
+    assignment =
+      added(send_assignment(desk.admin, desk.ann.id, desk.acme, "2027-03-03", "2027-03-03"))
+    next_page = "/edits?sort=reason&after={ann.get("/edits?sort=reason&limit=1").text_at("next")}"
+    expect ann.get(next_page).int_at("items.size") == 4
+
+    expect desk.admin.delete("/assignments/{assignment}").status() == 204
+    expect ann.get(next_page).status() == 400
+  })
+}
