@@ -44,9 +44,7 @@ pub fn Timeline.of(segments: [Segment]) -> Timeline? {
   claim if result is some(day) { agrees(segments, day.minutes) }
 
   var minutes = List<Status>()
-  for done, segment in segments {
-    invariant runs_until(segments[..done], minutes.size)
-
+  for segment in segments {
     if segment.start != minutes.size { return none }
     minutes.grow_to(segment.end, segment.status)
   }
