@@ -70,6 +70,27 @@ pub fn Timeline.segments(self) -> List<Segment> {
   segments
 }
 
+// A log is saved as its segments, so they have to give the same day again.
+pub proof fn segments_read_back(day: Timeline) {
+  claim Timeline.of(day.segments()) == day
+
+  segments = day.segments()
+  prove every minute in 0..1440 {
+    any segment in segments { segment.start <= minute < segment.end }
+  } by {
+    minute_is_covered(segments, 1440, minute)
+  }
+}
+
+proof fn minute_is_covered(segments: [Segment], until: Int, minute: Int) {
+  require runs_until(segments, until), 0 <= minute < until
+  claim any segment in segments { segment.start <= minute < segment.end }
+
+  if segments.last() is some(last) and minute < last.start {
+    minute_is_covered(segments[..segments.size - 1], last.start, minute)
+  }
+}
+
 // Returns the first minute after `start` that has another status, or else the end of the day.
 pub fn Timeline.end_of_status(self, start: Minute) -> Minute {
   require start < minutes_per_day
