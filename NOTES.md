@@ -21,8 +21,8 @@
 - Supervisors see everything, but can't be assigned or record findings. So inviting an assigned auditor again as a supervisor gets 409, until their assignments are withdrawn.
 - Every day has 1440 minutes, even when the clocks change. An edit sets one stretch of one day to one status.
 - Edits that were made at the same instant replay in the order that they were loaded. Loading an earlier edit can change the sizes of later ones.
-- An edit's time is kept as the carrier gave it, even if it's before its day or in the future, since that's for an auditor to judge.
-- Nothing that has been loaded can be corrected or deleted through the service, and a driver's day has one original log.
+- An edit's time is kept as the carrier gave it, to the microsecond, even if it's before its day or in the future, since that's for an auditor to judge.
+- Nothing that has been loaded can be corrected or deleted through the service, and a driver's day has one original log. The database also refuses to change or delete a log, an edit or a finding by hand, apart from an edit's size.
 - Searches are ordered by day, driver and the time of the edit, after any `sort`.
 - A sheet has what its reader could see when they asked for it, and a cell that could run as a formula gets a leading `'`. A download that takes over ten minutes is cut off.
 - An invitation's code works once, within a week, for whoever holds it. It ends if the person is invited again, or whoever invited them is disabled.

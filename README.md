@@ -66,11 +66,27 @@ A status is `off_duty`, `sleeper`, `driving` or `on_duty`. `start` and `end` are
 - A finding also has `edit_id`, `verdict`, `note`, `auditor` and `recorded_at`.
 
 ## What's proved and what's tested
-These are proved for every log and every list of edits, in src/timeline.stet and src/comparison.stet:
-- A list of segments is accepted as a day exactly when it runs from minute 0 to 1440 with no gap or overlap.
+**Proved of every log and every list of edits,** in src/timeline.stet, src/comparison.stet and src/history.stet:
+- A list of segments is accepted as a day exactly when it runs from minute 0 to 1440 with no gap or overlap. The segments that are saved for it give the same day again.
 - A replayed day, original or edited, covers those minutes in the same way, and no two neighboring segments have the same status.
-- Each minute of the edited day has the status of the last edit that covers it, or else its original one. An edit's size is the number of minutes that it changed.
+- Edits replay in the order that they were made, and ties in the order of loading. Each minute of the edited day has the status of the last edit that covers it, or else its original one.
+- An edit's size is the number of the day's minutes that it changed.
 - The difference lists exactly the minutes whose status changed, and applying it to the original gives the edited day.
 - Each status's total is the sum of its segments, and the four add up to 1440.
 
-The rest is only tested. That includes saving logs and sizes, reading a day's edits in the right order and sending the reply, which test/run.py compares with a plain model. It also includes accounts, searches, sheets, and that an auditor can't reach or notice anything outside their assignments, which is tried on every route. How long a search takes may still depend on hidden rows.
+**Proved of the routes,** in src/edits.stet and src/main.stet:
+- Opening a day replays all of the edits that were read for it. Opening an edit shows the day just before it beside the day just after it.
+- Loading an edit only succeeds once it has read its day's edits again, and saved the right size for each whose size was wrong. No other route writes an edit.
+- Every route needs a signed-in caller, apart from logging in, joining and `/healthz`.
+- Every route that writes needs a supervisor, apart from logging in and out, joining, changing a password and recording a finding.
+
+These proofs stop at the SQL, the JSON and the server library. That a statement reads or writes the rows that it should, that a reply is written out correctly, and that the caller and their role are recognized, are only tested. So is that a valid request succeeds.
+
+**Checked by the database at each commit,** whichever route or program makes the change (src/database.stet):
+- A log, an edit or a finding is never changed or deleted, apart from an edit's size.
+- Only an auditor has assignments.
+
+**Only tested:**
+- That an auditor can't see, count, notice or record a finding on anything outside their assignments. The rule is SQL, which a proof can't see into. The compiler does make each statement get its tables from src/access.stet, where that rule is. Every route is tried with and without hidden rows, for an auditor with one assignment and for one with several, and the replies have to be the same. How long a search takes may still depend on hidden rows.
+- Lists, replays, stored sizes, searches, counts, pages and sheets. They're compared with a plain model, on drawn logs, assignments, filters, orders and page sizes (src/model.tests and src/search_model.tests). test/run.py also tries the largest day, and many callers at once.
+- Accounts and invitations, and that a supervisor can't record a finding.
