@@ -77,17 +77,6 @@ pub proof fn segments_read_back(day: Timeline) {
   segments = day.segments()
   prove every minute in 0..1440 {
     any segment in segments { segment.start <= minute < segment.end }
-  } by {
-    minute_is_covered(segments, 1440, minute)
-  }
-}
-
-proof fn minute_is_covered(segments: [Segment], until: Int, minute: Int) {
-  require runs_until(segments, until), 0 <= minute < until
-  claim any segment in segments { segment.start <= minute < segment.end }
-
-  if segments.last() is some(last) and minute < last.start {
-    minute_is_covered(segments[..segments.size - 1], last.start, minute)
   }
 }
 
