@@ -76,7 +76,7 @@ A status is `off_duty`, `sleeper`, `driving` or `on_duty`. `start` and `end` are
 
 **Proved of the routes,** in src/edits.stet and src/main.stet:
 - Opening a day replays all of the edits that were read for it. Opening an edit shows the day just before it beside the day just after it.
-- Loading an edit only succeeds once it has read its day's edits again, and saved the right size for each whose size was wrong. No other route writes an edit.
+- Loading an edit only succeeds once it has read its day's edits again, and saved the right size for each whose size was wrong. No other code may use the function in src/access.stet that lets a statement write edits.
 - Every route needs a signed-in caller, apart from logging in, joining and `/healthz`.
 - Every route that writes needs a supervisor, apart from logging in and out, joining, changing a password and recording a finding.
 
