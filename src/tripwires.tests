@@ -1,0 +1,47 @@
+// How long a search takes tells its author which rows passed their filter, so a filter must never
+// be tried on a hidden row. Tests can't time the database, so these make it fail if that happens.
+import sql
+import server/db
+import server/scenarios
+import server/test_db
+import ./main { with_server }
+import ./search { new_desk, with_search }
+
+// Puts a view in each table's place, which Postgres plans as it would the table. Ids and days are
+// left alone, since the access rule reads them. Nothing can be loaded afterward.
+const wiring: [Sql] = [
+  "create table tripwire (id text primary key)",
+  """
+    create function wired(id anycompatible, value anyelement) returns anyelement
+    language plpgsql stable parallel safe cost 1 as $$
+    begin
+      if exists (select 1 from tripwire where tripwire.id = wired.id::text) then
+        raise 'a hidden row was read';
+      end if;
+      return value;
+    end $$
+    """,
+  "analyze carrier, driver, duty_day, edit, finding, assignment",
+  "alter table carrier rename to plain_carrier",
+  "create view carrier as select id, wired(id, name) as name from plain_carrier",
+]
+
+// From now on, a statement fails if it reads a value from a row that has one of these ids.
+pub fn set_tripwires(ids: [Text]) {
+  with db.Pool = db.new_pool(), db.Db = test_db.of_scene() {
+    for statement in wiring { _ = db.execute(db.unchecked(statement)) }
+    _ = db.execute(db.unchecked("insert into tripwire select unnest({ids}::text[])"))
+  }
+}
+
+test "an auditor's guess at a hidden carrier's name is never tried on that name" with scenarios {
+  with_server(() => {
+    desk = new_desk()
+    guess = with_search("/edits", `carrier starts_with "Car"`)
+    set_tripwires([desk.admin.get(guess).text_at("items.0.carrier_id")])
+    expect desk.admin.get(guess).status() == 500
+
+    reply = desk.ann.client.get(guess)
+    expect reply.status() == 200 and reply.int_at("total") == 0
+  })
+}
