@@ -83,6 +83,14 @@ pub fn Model.sees_day(self, user: User, day: Day) -> Bool {
   })
 }
 
+pub fn Model.ids_hidden_from(self, user: User) -> List<Text> {
+  edits = @days.filter(day => not @sees_day(user, day)).flat_map(day => copy day.edits)
+  @carriers.filter(each => not @sees_carrier(user, each.id)).map(each => copy each.id)
+    + @drivers.filter(each => not @sees_carrier(user, each.carrier_id)).map(each => copy each.id)
+    + edits.map(each => copy each.id)
+    + edits.flat_map(each => each.findings.map(finding => copy finding.id))
+}
+
 fn Day.path(self) -> Text { "/drivers/{@driver.id}/days/{@date}" }
 
 fn Day.after(self, count: Int) -> List<Text> {

@@ -7,6 +7,7 @@ import server/scenarios
 import ./main { with_server }
 import ./model { Day, Model, User, draw_desk, moment, pick }
 import ./search { with_search }
+import ./tripwires { set_tripwires }
 
 // A result's fields, each as it's written in a reply.
 type Row = Map<Text, Text>
@@ -241,22 +242,34 @@ fn check_searches(edit rng: Rng, user: User, route: Str, stored: [Stored], usual
   }
 }
 
+fn check_all_searches(edit rng: Rng, model: Model, user: User) {
+  by_edit: List<Text> = ["day", "driver", "driver_id", "edited_at"]
+  by_finding = by_edit + ["edit_id", "recorded_at"]
+  check_searches(edit rng, user, "/edits", edit_rows(model, user), by_edit + ["id"])
+  check_searches(edit rng, user, "/findings", finding_rows(model, user), by_finding + ["id"])
+}
+
 test "each search, count, page and sheet has just the rows that the model says" (seed: sim.Seed)
     with scenarios {
   set_time_limit(5m)
   with_server(() => {
     var rng = random.new(seed)
     model = draw_desk(edit rng)
-    by_edit: List<Text> = ["day", "driver", "driver_id", "edited_at"]
-    for user in model.users() {
-      check_searches(edit rng, user, "/edits", edit_rows(model, user), by_edit + ["id"])
-      check_searches(
-        edit rng,
-        user,
-        "/findings",
-        finding_rows(model, user),
-        by_edit + ["edit_id", "recorded_at", "id"],
-      )
-    }
+    for user in model.users() { check_all_searches(edit rng, model, user) }
+  })
+}
+
+type DeskSeed = u8 where it < 16
+
+test "no search, count, page or sheet reads a value from a row that's hidden from its author" (
+  seed: DeskSeed,
+) with scenarios {
+  set_time_limit(5m)
+  with_server(() => {
+    var rng = random.new(seed)
+    model = draw_desk(edit rng)
+    auditor = pick(edit rng, model.auditors)
+    set_tripwires(model.ids_hidden_from(auditor))
+    for _ in 0..3 { check_all_searches(edit rng, model, auditor) }
   })
 }

@@ -24,6 +24,23 @@ const wiring: [Sql] = [
   "analyze carrier, driver, duty_day, edit, finding, assignment",
   "alter table carrier rename to plain_carrier",
   "create view carrier as select id, wired(id, name) as name from plain_carrier",
+  "alter table driver rename to plain_driver",
+  "create view driver as select id, carrier_id, wired(id, name) as name from plain_driver",
+  "alter table edit rename to plain_edit",
+  """
+    create view edit as
+    select id, day_id, wired(id, editor) as editor, wired(id, edited_at) as edited_at,
+      wired(id, reason) as reason, wired(id, start) as start, wired(id, "end") as "end",
+      wired(id, status) as status, wired(id, size) as size
+    from plain_edit
+    """,
+  "alter table finding rename to plain_finding",
+  """
+    create view finding as
+    select id, edit_id, auditor_id, wired(id, verdict) as verdict, wired(id, note) as note,
+      wired(id, recorded_at) as recorded_at
+    from plain_finding
+    """,
 ]
 
 // From now on, a statement fails if it reads a value from a row that has one of these ids.
