@@ -87,6 +87,7 @@ These proofs stop at the SQL, the JSON and the server library. That a statement 
 - Only an auditor has assignments.
 
 **Only tested:**
-- That an auditor can't see, count, notice or record a finding on anything outside their assignments. The rule is SQL, which a proof can't see into. The compiler does make each statement get its tables from src/access.stet, where that rule is. Every route is tried with and without hidden rows, for an auditor with one assignment and for one with several, and the replies have to be the same. How long a search takes may still depend on hidden rows.
+- That an auditor can't see, count, notice or record a finding on anything outside their assignments. The rule is SQL, which a proof can't see into. The compiler does make each statement get its tables from src/access.stet, where that rule is. Every route is tried with and without hidden rows, for an auditor with one assignment and for one with several, and the replies have to be the same.
+- That an auditor's filter or order is never tried on a hidden row, so they can't test a guess by timing a search (src/tripwires.tests). How long a request takes can still depend on how many hidden rows there are.
 - Lists, replays, stored sizes, searches, counts, pages and sheets. They're compared with a plain model, on drawn logs, assignments, filters, orders and page sizes (src/model.tests and src/search_model.tests). test/run.py also tries the largest day, and many callers at once.
 - Accounts and invitations, and that a supervisor can't record a finding.

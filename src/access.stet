@@ -2,7 +2,9 @@
 // these functions, so a handler can't forget the rule.
 import error
 import json { Json }
-import sql
+import sql { Row }
+import time { Date }
+import uuid { Uuid }
 import server/http
 import server/members
 import server/members_sql
@@ -109,19 +111,52 @@ pub fn edits(viewer: Viewer) -> sql.Rows<Edits> {
   Edits.rows().read_only().where("day_id in (select duty_day.id from {days(viewer)})")
 }
 
-// These two apply the rule once, to the day, and whatever is joined to a day is seen with it.
-// Applying it to each table misleads Postgres's planner.
+// ## What a viewer may search
 
-pub fn found_edits(viewer: Viewer) -> sql.Rows<FoundEdit> {
+data NamedEdit is Row {
+  id: Uuid,
+  carrier_id: Uuid,
+  carrier: Text,
+  driver_id: Uuid,
+  driver: Text,
+  day: Date,
+  editor: Text,
+  edited_at: Moment,
+  reason: Text,
+  start: Int,
+  end: Int,
+  status: Text,
+  size: Int,
+}
+
+// The rule is applied once, to the day, and whatever is joined to a day is seen with it. Applying
+// it to each table misleads Postgres's planner.
+fn named_edits(viewer: Viewer) -> sql.Rows<NamedEdit> {
   """
     select edit.id, duty_day.carrier_id, carrier.name as carrier, duty_day.driver_id,
       driver.name as driver, duty_day.day, edit.editor, edit.edited_at, edit.reason,
-      edit.start, edit."end", edit.status, edit.size,
-      (select count(*) from {Findings.rows()} where finding.edit_id = edit.id) as findings
+      edit.start, edit."end", edit.status, edit.size
     from {days(viewer)}
     join {Edits.rows()} on edit.day_id = duty_day.id
     join {Drivers.rows()} on driver.id = duty_day.driver_id
     join {Carriers.rows()} on carrier.id = duty_day.carrier_id
+    """
+}
+
+type Fence {}
+
+// Postgres may try a filter on a row before it finds that the row is hidden, and the search's time
+// then tells whether the row passed. It never moves a filter into a subquery that has an offset.
+fn fence(viewer: Viewer) -> sql.Fragment<Fence> {
+  if viewer.staff is none { "offset 0" } else { "" }
+}
+
+// Findings are counted outside the fence, so that it's only done for the edits that need it.
+pub fn found_edits(viewer: Viewer) -> sql.Rows<FoundEdit> {
+  """
+    select seen.*,
+      (select count(*) from {Findings.rows()} where finding.edit_id = seen.id) as findings
+    from (select * from {named_edits(viewer)} named {fence(viewer)}) seen
     """
 }
 
@@ -130,9 +165,10 @@ pub fn found_findings(viewer: Viewer) -> sql.Rows<FoundFinding> {
     select finding.id, finding.verdict, finding.note, author.name as auditor, finding.recorded_at,
       finding.edit_id, about.carrier_id, about.carrier, about.driver_id, about.driver, about.day,
       about.editor, about.edited_at, about.reason, about.start, about."end", about.status, about.size
-    from {found_edits(viewer)} about
+    from {named_edits(viewer)} about
     join {Findings.rows()} on finding.edit_id = about.id
     join {members_sql.member_names()} author on author.id = finding.auditor_id
+    {fence(viewer)}
     """
 }
 
