@@ -32,6 +32,10 @@ def start():
     raise AssertionError("the server didn't start")
 
 
+def rows_of(sheet):
+    return list(csv.DictReader(io.StringIO(sheet, newline="")))
+
+
 def call(token, method, path, body=None, status=200):
     """Checks the status, and returns the reply's JSON, or a sheet's rows."""
     headers = {"Content-Type": "application/json"}
@@ -44,7 +48,7 @@ def call(token, method, path, body=None, status=200):
     connection.close()
     assert response.status == status, (method, path, response.status, text[:500])
     if response.getheader("content-type", "").startswith("text/csv"):
-        return list(csv.DictReader(io.StringIO(text, newline="")))
+        return rows_of(text)
     return json.loads(text) if text else None
 
 
@@ -54,6 +58,24 @@ def add(token, path, body):
 
 def log_in(name):
     return call(None, "POST", "/login", {"name": name, "password": PASSWORD})["token"]
+
+
+def join(invited_by, name, role):
+    """Returns the new member's id and token."""
+    invitation = call(invited_by, "POST", "/accounts", {"name": name, "role": role}, 201)
+    call(None, "POST", "/join", {"code": invitation["code"], "password": PASSWORD}, 204)
+    return invitation["id"], log_in(name)
+
+
+def stalled_download(token, path):
+    """Returns a response that has begun, and whose client reads no more until it's asked to."""
+    connection = http.client.HTTPConnection("127.0.0.1", PORT)
+    connection.sock = socket.socket()
+    connection.sock.setsockopt(socket.SOL_SOCKET, socket.SO_RCVBUF, 65536)
+    connection.sock.settimeout(20)
+    connection.sock.connect(("127.0.0.1", PORT))
+    connection.request("GET", path, headers={"Authorization": f"Bearer {token}"})
+    return connection.getresponse()
 
 
 def all_pages(token, path, **query):
@@ -130,13 +152,11 @@ random.seed(1)
 server = start()
 try:
     admin = log_in("admin")
-    invitation = call(admin, "POST", "/accounts", {"name": "ann", "role": "auditor"}, 201)
-    call(None, "POST", "/join", {"code": invitation["code"], "password": PASSWORD}, 204)
-    ann = log_in("ann")
+    ann_id, ann = join(admin, "ann", "auditor")
     carrier = add(admin, "/carriers", {"name": LONGEST_NAME})
     driver = add(admin, f"/carriers/{carrier}/drivers", {"name": LONGEST_NAME})
     period = {"first_day": "2027-01-01", "last_day": "2027-01-01"}
-    add(admin, "/assignments", {"auditor_id": invitation["id"], "carrier_id": carrier, **period})
+    add(admin, "/assignments", {"auditor_id": ann_id, "carrier_id": carrier, **period})
 
     days = f"/drivers/{driver}/days"
     original = [STATUSES[minute % 4] for minute in range(1440)]
@@ -181,5 +201,14 @@ try:
     assert sorted((row["edit_id"], row["note"]) for row in call(ann, "GET", "/findings.csv")) == sorted(
         [(ids[0], LONGEST_PROSE)] + [(id, "No receipt") for id in ids[1:101] * 2]
     )
+
+    # Slow clients keep nobody else waiting, and each gets the sheet as it was when they asked.
+    everything = call(admin, "GET", "/edits.csv")
+    slow = [join(admin, f"slow-{i}", "supervisor")[1] for i in range(5)]
+    downloads = [stalled_download(token, "/edits.csv") for token in slow]
+    add(admin, f"{days}/2027-01-09/edits", one_more)
+    assert len(call(ann, "GET", "/edits.csv")) == 1000
+    for download in downloads:
+        assert rows_of(download.read().decode("utf-8-sig")) == everything
 finally:
     server.kill()
