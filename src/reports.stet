@@ -27,6 +27,8 @@ fn download_findings(viewer: Viewer, edit out: http.Stream, wanted: Search) {
 
 // Sends the rows as they're read, so that a sheet needn't fit in memory.
 fn send<T: Row + Csv + Owned>(edit out: http.Stream, name: Str, query: Query) {
+  claim never uses db.Db
+
   out.send_with(http.bytes(200, sheets.content_type, []).as_attachment(name), body => {
     var sheet = csv.Writer.for_people(',')
     sheet.write_header<T>()
