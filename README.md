@@ -7,7 +7,7 @@ It keeps its data in Postgres 14 or later. Build it with `stet build`, and start
 
     DATABASE_URL=postgres://… ADMIN_NAME=admin ADMIN_PASSWORD='choose a long one' tmp/main
 
-It listens on `HOST` and `PORT` (127.0.0.1:8080). Set `HOSTS` to its public names when you deploy it. To try it on a development database, leave out `DATABASE_URL` and run `kit/bin/with-database tmp/main`.
+It listens on `HOST` and `PORT` (127.0.0.1:8080). Set `HOSTS` to its public names when you deploy it. A large sheet is written to a private file in `TMPDIR` (or /tmp) before it's sent, which takes about 300 MB for a million edits. To try it on a development database, leave out `DATABASE_URL` and run `kit/bin/with-database tmp/main`.
 
 ## A first audit
 ```sh
@@ -78,7 +78,7 @@ A status is `off_duty`, `sleeper`, `driving` or `on_duty`. `start` and `end` are
 - Opening a day replays all of the edits that were read for it. Opening an edit shows the day just before it beside the day just after it.
 - Loading an edit only succeeds once it has read its day's edits again, and saved the right size for each whose size was wrong. No other code may use the function in src/access.stet that lets a statement write edits.
 - Every route needs a signed-in caller, apart from logging in, joining and `/healthz`.
-- Every route that writes needs a supervisor, apart from logging in and out, joining, changing a password and recording a finding.
+- Every route that writes needs a supervisor, apart from logging in and out, joining, changing a password, recording a finding and downloading a sheet. A download only reads the database, and never uses it while it's sending, so a slow client doesn't hold a connection to it.
 
 These proofs stop at the SQL, the JSON and the server library. That a statement reads or writes the rows that it should, that a reply is written out correctly, and that the caller and their role are recognized, are only tested. So is that a valid request succeeds.
 

@@ -30,12 +30,13 @@ claim before http.Router.adds(_, route, _) {
     or route.text is "POST /login" | "POST /join" | "GET /healthz"
 }
 
-// Apart from their own account, all that an auditor can write is a finding.
+// Apart from their own account, all that an auditor can save is a finding. A download only writes a
+// temporary file, and its handler claims that it only reads the database.
 claim before http.Router.adds(_, route, _) {
   route.entry is :staff
     or not route.writes
     or route.text is "POST /login" | "POST /join" | "POST /logout" | "POST /password"
-      | "POST /edits/:id/findings"
+      | "POST /edits/:id/findings" | "GET /edits.csv" | "GET /findings.csv"
 }
 
 // Edits are only written by the functions whose claims keep their sizes right.

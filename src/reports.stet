@@ -1,5 +1,7 @@
 // Searches of edits and findings, downloaded as sheets for the audit report.
 import csv { Csv }
+import file_changes { Spool }
+import io
 import sql { Row }
 import server/db
 import server/db_query { Query }
@@ -8,37 +10,61 @@ import server/sheets
 import server/verbs { Verbs }
 import ./access { Viewer }
 import ./search { FoundEdit, FoundFinding, Search }
+import ./turns
 
 pub fn add_routes(edit router: http.Router<Text>) {
-  // A download holds a connection to the database, so a slow client can't keep one for ever.
+  // A download may write a temporary file, and a slow client mustn't keep that for ever.
   router.with(http.Options { time_limit: 10m }, group => {
-    group.stream("GET /edits.csv", download_edits)
-    group.stream("GET /findings.csv", download_findings)
+    group.write_stream("GET /edits.csv", download_edits)
+    group.write_stream("GET /findings.csv", download_findings)
   })
 }
 
 fn download_edits(viewer: Viewer, edit out: http.Stream, wanted: Search) {
-  send<FoundEdit>(edit out, "edits.csv", search.edit_query(viewer, wanted))
+  claim never uses db.Db except [db_query.build, db.each_batch]
+
+  download<FoundEdit>(edit out, viewer, "edits.csv", search.edit_query(viewer, wanted))
 }
 
 fn download_findings(viewer: Viewer, edit out: http.Stream, wanted: Search) {
-  send<FoundFinding>(edit out, "findings.csv", search.finding_query(viewer, wanted))
+  claim never uses db.Db except [db_query.build, db.each_batch]
+
+  download<FoundFinding>(edit out, viewer, "findings.csv", search.finding_query(viewer, wanted))
 }
 
-// Sends the rows as they're read, so that a sheet needn't fit in memory.
-fn send<T: Row + Csv + Owned>(edit out: http.Stream, name: Str, query: Query) {
+// A larger sheet is kept in a temporary file.
+const max_bytes_in_memory = 256 << 10
+
+// The whole sheet is written before any of it is sent, so the database never waits for the client.
+// The turn lasts until it's sent, which limits how much disk one person can fill.
+fn download<T: Row + Csv + Owned>(edit out: http.Stream, viewer: Viewer, name: Str, query: Query) {
+  turns.run("download", viewer, () => {
+    file_changes.spool_with(io.temp_folder(), max_bytes_in_memory, spool => {
+      write_sheet<T>(edit spool, query)
+      send(edit out, name, edit spool)
+    })
+  })
+}
+
+fn write_sheet<T: Row + Csv + Owned>(edit spool: Spool, query: Query) {
+  var sheet = csv.Writer.for_people(',')
+  sheet.write_header<T>()
+  spool.add("\u{feff}{sheet.take_text()}")  // Excel needs this mark to read UTF-8.
+  db.each_batch(query.select<T>(), (batch: List<T>) => {
+    for each in batch {
+      sheet.write_record(each) catch _ { panic("each field fits in a cell") }
+    }
+
+    spool.add(sheet.take_text())
+  })
+}
+
+fn send(edit out: http.Stream, name: Str, edit spool: Spool) {
   claim never uses db.Db
 
   out.send_with(http.bytes(200, sheets.content_type, []).as_attachment(name), body => {
-    var sheet = csv.Writer.for_people(',')
-    sheet.write_header<T>()
-    body.add("\u{feff}{sheet.take_text()}")  // Excel needs this mark to read UTF-8.
-    db.each_batch(query.select<T>(), (batch: List<T>) => {
-      for each in batch {
-        sheet.write_record(each) catch _ { panic("each field fits in a cell") }
-      }
-
-      body.add(sheet.take_text())
-    })
+    body.set_length(spool.size)
+    var at: Size = 0
+    while spool.next(edit at) is some(chunk) { body.add(chunk) }
   })
 }

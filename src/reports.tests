@@ -1,5 +1,7 @@
 import json
-import server/scenarios { Reply, anonymous }
+import server/scenarios { Reply, anonymous, set_disk_fault }
+import ./carriers { new_driver }
+import ./edits { SentEdit, new_day, send_edit }
 import ./findings { send_finding }
 import ./main { added, with_server }
 import ./search { new_desk, with_search }
@@ -36,5 +38,22 @@ test "a sheet of findings has each finding beside its edit" with scenarios {
     rows = rows_of<FoundFinding>(ann.get("/findings.csv"))
     expect rows.map(each => each.size) == [40, 10] and rows[1].note == "Two lines,\nand a café"
     expect json.encode(rows) == ann.get("/findings").json_at("items")
+  })
+}
+
+test "a large sheet that doesn't fit on the disk is refused, and not cut short" with scenarios {
+  with_server(() => {
+    desk = new_desk()
+    ann = desk.ann.client
+    day = new_day(desk.admin, new_driver(desk.admin, desk.acme, "Gus"), "2027-01-15")
+    for _ in 0..40 {
+      _ = added(send_edit(desk.admin, day, SentEdit { reason: "🚚".repeat(2000) }))
+    }
+
+    set_disk_fault(:full)
+    for _ in 0..3 { expect ann.get("/edits.csv").status() == 507 }
+
+    set_disk_fault(:ok)
+    expect rows_of<FoundEdit>(ann.get("/edits.csv")).size == 44
   })
 }

@@ -11,7 +11,7 @@ import random
 import socket
 import subprocess
 import time
-from concurrent.futures import ThreadPoolExecutor
+from concurrent.futures import ThreadPoolExecutor, wait
 from urllib.parse import urlencode
 
 PORT = int(os.environ["PORT"])
@@ -210,5 +210,13 @@ try:
     assert len(call(ann, "GET", "/edits.csv")) == 1000
     for download in downloads:
         assert rows_of(download.read().decode("utf-8-sig")) == everything
+
+    # One person's third download waits for one of the others, so their files can't fill the disk.
+    first, second = (stalled_download(ann, "/edits.csv") for _ in range(2))
+    with ThreadPoolExecutor(1) as pool:
+        third = pool.submit(call, ann, "GET", "/edits.csv")
+        assert not wait([third], timeout=2).done
+        first.close()
+        assert third.result() == rows_of(second.read().decode("utf-8-sig"))
 finally:
     server.kill()
