@@ -9,12 +9,16 @@ import ./findings { send_finding }
 import ./main { added, with_server }
 import ./search { new_desk }
 
+// Changes the scene's database behind the server's back.
+pub fn by_hand(statement: Sql) {
+  with db.Pool = db.new_pool(), db.Db = test_db.of_scene() {
+    _ = db.execute(db.unchecked(statement))
+  }
+}
+
 // Returns why the statement was refused, or none if it was saved.
 fn refusal(statement: Sql) -> Text? {
-  with db.Pool = db.new_pool(), db.Db = test_db.of_scene() {
-    _ = db.execute(db.unchecked(statement)) catch e { return "{e}" }
-  }
-
+  by_hand(statement) catch e { return "{e}" }
   none
 }
 

@@ -1,6 +1,7 @@
 import json
 import server/scenarios { Reply, anonymous, set_disk_fault }
 import ./carriers { new_driver }
+import ./database { by_hand }
 import ./edits { SentEdit, new_day, send_edit }
 import ./findings { send_finding }
 import ./main { added, with_server }
@@ -55,5 +56,19 @@ test "a large sheet that doesn't fit on the disk is refused, and not cut short" 
 
     set_disk_fault(:ok)
     expect rows_of<FoundEdit>(ann.get("/edits.csv")).size == 44
+  })
+}
+
+test "an id is written as it is, even if it resembles a number" with scenarios {
+  with_server(() => {
+    desk = new_desk()
+    by_hand("alter table edit alter id set default '23612576-e442-4191-9895-342053231864'")
+    day = new_day(desk.admin, new_driver(desk.admin, desk.acme, "007"), "2027-01-15")
+    id = added(send_edit(desk.admin, day))
+    row = csv.rows(desk.ann.client.get(with_search("/edits.csv", `driver = "007"`)).body, ',')[1]
+    expect row[0] == id
+
+    // A spreadsheet would show this name as 7.
+    expect row[4] == "'007"
   })
 }

@@ -1,9 +1,8 @@
 // How long a search takes tells its author which rows passed their filter, so a filter must never
 // be tried on a hidden row. Tests can't time the database, so these make it fail if that happens.
 import sql
-import server/db
 import server/scenarios
-import server/test_db
+import ./database { by_hand }
 import ./main { with_server }
 import ./search { new_desk, with_search }
 
@@ -45,10 +44,8 @@ const wiring: [Sql] = [
 
 // From now on, a statement fails if it reads a value from a row that has one of these ids.
 pub fn set_tripwires(ids: [Text]) {
-  with db.Pool = db.new_pool(), db.Db = test_db.of_scene() {
-    for statement in wiring { _ = db.execute(db.unchecked(statement)) }
-    _ = db.execute(db.unchecked("insert into tripwire select unnest({ids}::text[])"))
-  }
+  for statement in wiring { by_hand(statement) }
+  by_hand("insert into tripwire select unnest({ids}::text[])")
 }
 
 test "an auditor's guess at a hidden carrier's name is never tried on that name" with scenarios {
