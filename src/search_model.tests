@@ -3,7 +3,9 @@ import csv
 import json
 import random { Rng }
 import sim
+import sql
 import server/scenarios
+import ./database { by_hand }
 import ./main { with_server }
 import ./model { Day, Model, User, draw_desk, moment, pick }
 import ./search { with_search }
@@ -271,5 +273,25 @@ test "no search, count, page or sheet reads a value from a row that's hidden fro
     auditor = pick(edit rng, model.auditors)
     set_tripwires(model.ids_hidden_from(auditor))
     for _ in 0..3 { check_all_searches(edit rng, model, auditor) }
+  })
+}
+
+test "each cell of a sheet is what the model says, even if every id resembles a number" (
+  seed: DeskSeed,
+) with scenarios {
+  set_time_limit(5m)
+  with_server(() => {
+    by_hand("""
+      create function digits_id() returns uuid language sql
+      return translate(gen_random_uuid()::text, 'abcdef', '123456')::uuid
+      """)
+    tables: [Literal] = ["carrier", "driver", "edit", "finding"]
+    for name in tables {
+      by_hand("alter table {Sql.name(name)} alter id set default digits_id()")
+    }
+
+    var rng = random.new(seed)
+    model = draw_desk(edit rng)
+    check_all_searches(edit rng, model, model.admin)
   })
 }
