@@ -24,7 +24,8 @@
 - An edit's time is kept as the carrier gave it, to the microsecond, even if it's before its day or in the future, since that's for an auditor to judge.
 - Nothing that has been loaded can be corrected or deleted through the service, and a driver's day has one original log. The database also refuses to change or delete a log, an edit or a finding by hand, apart from an edit's size.
 - Searches are ordered by day, driver and the time of the edit, after any `sort`.
-- A sheet has what its reader could see when it was written, and a cell that could run as a formula gets a leading `'`. A download that takes over ten minutes is cut off.
+- A sheet has what its reader could see when it was written. A download that takes over ten minutes is cut off.
+- In a sheet, a `'` goes before text that could run as a formula, and before a name, a reason or a note that a spreadsheet would change, such as 007. An id never gets one.
 - One person can have two downloads running. Another waits up to 20 seconds for its turn, and then gets 429.
 - An invitation's code works once, within a week, for whoever holds it. It ends if the person is invited again, or whoever invited them is disabled.
 - Nobody can set another's password. Someone who forgets theirs needs a new account.

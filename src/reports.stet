@@ -46,8 +46,16 @@ fn download<T: Row + Csv + Owned>(edit out: http.Stream, viewer: Viewer, name: S
   })
 }
 
+// Any cell that could run as a formula is marked with a '. So is one in these columns that a
+// spreadsheet would turn into a number or a date, such as a driver who's called 007.
+const written_by_people: [Str] = ["carrier", "driver", "editor", "reason", "note", "auditor"]
+
+fn format_of(column: Str) -> csv.ColumnFormat {
+  if written_by_people.has(column) { :words } else { :general }
+}
+
 fn write_sheet<T: Row + Csv + Owned>(edit spool: Spool, query: Query) {
-  var sheet = csv.Writer.for_people(',')
+  var sheet = csv.Writer.for_people(',', csv.column_names<T>().map(column => format_of(column)))
   sheet.write_header<T>()
   spool.add("\u{feff}{sheet.take_text()}")  // Excel needs this mark to read UTF-8.
   db.each_batch(query.select<T>(), (batch: List<T>) => {
