@@ -67,15 +67,19 @@ def join(invited_by, name, role):
     return invitation["id"], log_in(name)
 
 
-def stalled_download(token, path):
-    """Returns a response that has begun, and whose client reads no more until it's asked to."""
+def begin_get(token, path):
+    """Returns a connection that has sent the request, and reads nothing until it's asked to."""
     connection = http.client.HTTPConnection("127.0.0.1", PORT)
     connection.sock = socket.socket()
     connection.sock.setsockopt(socket.SOL_SOCKET, socket.SO_RCVBUF, 65536)
     connection.sock.settimeout(20)
     connection.sock.connect(("127.0.0.1", PORT))
     connection.request("GET", path, headers={"Authorization": f"Bearer {token}"})
-    return connection.getresponse()
+    return connection
+
+
+def stalled_download(token, path):
+    return begin_get(token, path).getresponse()
 
 
 def all_pages(token, path, **query):
@@ -218,5 +222,16 @@ try:
         assert not wait([third], timeout=2).done
         first.close()
         assert third.result() == rows_of(second.read().decode("utf-8-sig"))
+
+    # One person's slow searches keep nobody else waiting, and end when they hang up.
+    slow_filter = " or ".join(f'reason like "%🚚{"_" * 1000}{i}"' for i in range(20))
+    searches = [begin_get(ann, f"/edits?{urlencode({'filter': slow_filter})}") for _ in range(20)]
+    time.sleep(1)
+    began = time.monotonic()
+    assert call(log_in("admin"), "GET", "/edits?limit=1")["total"] == 1201
+    for search in searches:
+        search.close()
+    assert call(ann, "GET", "/edits?limit=1")["total"] == 1000
+    assert time.monotonic() - began < 15, "the slow searches held up the others"
 finally:
     server.kill()
