@@ -8,6 +8,7 @@ import settings
 import server/account
 import server/config
 import server/db { Db }
+import server/db_query
 import server/http
 import server/members
 import server/members_sql
@@ -23,6 +24,7 @@ import ./edits
 import ./findings
 import ./reports
 import ./search
+import ./turns
 
 // A stranger can only log in, join, or ask whether the server is up.
 claim before http.Router.adds(_, route, _) {
@@ -49,6 +51,11 @@ claim never uses edits.save_size except [edits.update_sizes]
 claim never uses http.Stream.send_with except [reports.send]
 claim never uses http.Stream.send_file
 claim never uses http.Stream.write except [reports.send]
+
+// A client's filter can be slow, so it's only run in one of that person's turns.
+claim before db_query.Query.page_in(_, _, _, _) inside turns.run { true }
+claim before db_query.Query.select_count(_) inside turns.run { true }
+claim before db_query.Query.select(_) inside turns.run { true }
 
 fn add_routes(edit router: http.Router<Text>) {
   accounts.add_routes(edit router)
