@@ -26,7 +26,7 @@
 - Searches are ordered by day, driver and the time of the edit, after any `sort`.
 - A sheet has what its reader could see when it was written. A download that takes over ten minutes is cut off.
 - In a sheet, a `'` goes before text that could run as a formula, and before a name, a reason or a note that a spreadsheet would change, such as 007. An id never gets one.
-- One person can have two downloads running. Another waits up to 20 seconds for its turn, and then gets 429.
+- One person can have two searches and two downloads running on each server. Another waits up to 20 seconds for its turn, and then gets 429. A search is stopped after 30 seconds.
 - An invitation's code works once, within a week, for whoever holds it. It ends if the person is invited again, or whoever invited them is disabled.
 - Nobody can set another's password. Someone who forgets theirs needs a new account.
 - A supervisor can disable only auditors. The admin can also disable supervisors.

@@ -6,7 +6,7 @@ import json { Json }
 import sql { Row }
 import time { Date }
 import uuid { Uuid }
-import server/db { Tx }
+import server/db
 import server/db_query { Query, column }
 import server/http
 import server/row
@@ -15,10 +15,11 @@ import ./access { Viewer }
 import ./fields { Paging }
 import ./findings { Verdict }
 import ./timeline { Status }
+import ./turns
 
 pub fn add_routes(edit router: http.Router<Text>) {
-  router.query("GET /edits", search_edits)
-  router.query("GET /findings", search_findings)
+  router.read("GET /edits", search_edits)
+  router.read("GET /findings", search_findings)
 }
 
 // As in ?filter=carrier = "Acme" and size >= 30&sort=-size
@@ -28,26 +29,21 @@ pub data Search is http.Query { filter: Text = "", sort: Text = "" }
 data Results<T> { items: List<T>, next: Text?, total: Int }
 Results<T: Json> is Json
 
-fn search_edits(viewer: Viewer, edit tx: Tx, search: Search, paging: Paging) -> Results<FoundEdit> {
-  results<FoundEdit>(edit tx, edit_query(viewer, search), paging)
+fn search_edits(viewer: Viewer, search: Search, paging: Paging) -> Results<FoundEdit> {
+  results<FoundEdit>(viewer, edit_query(viewer, search), paging)
 }
 
-fn search_findings(
-  viewer: Viewer,
-  edit tx: Tx,
-  search: Search,
-  paging: Paging,
-) -> Results<FoundFinding> {
-  results<FoundFinding>(edit tx, finding_query(viewer, search), paging)
+fn search_findings(viewer: Viewer, search: Search, paging: Paging) -> Results<FoundFinding> {
+  results<FoundFinding>(viewer, finding_query(viewer, search), paging)
 }
 
-fn results<T: Row + Owned>(edit tx: Tx, query: Query, paging: Paging) -> Results<T> {
-  page = query.page_in<T>(edit tx, paging.page())
-  Results {
-    items: page.items,
-    next: page.next,
-    total: row.required(tx.one<Int>(query.select_count())),
-  }
+// The turn comes first, so that a search holds no connection while it waits.
+fn results<T: Row + Owned>(viewer: Viewer, query: Query, paging: Paging) -> Results<T> {
+  turns.run("search", viewer, () => db.snapshot(tx => {
+    page = query.page_in<T>(edit tx, paging.page())
+    total = row.required(tx.one<Int>(query.select_count()))
+    Results { items: page.items, next: page.next, total }
+  }))
 }
 
 pub fn edit_query(viewer: Viewer, search: Search) -> Query {
