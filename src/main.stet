@@ -46,8 +46,9 @@ claim never uses access.edits_to_write except [edits.insert_edit, edits.save_siz
 claim never uses edits.insert_edit except [edits.add_edit]
 claim never uses edits.save_size except [edits.update_sizes]
 
-// A slow client holds nothing of the database's, since a download is only sent by a function that
-// doesn't use it.
+// A slow client holds nothing of the database's. One function reads a sheet's rows and sends
+// nothing, and another sends it and reads no rows.
+claim never uses db.each_batch except [reports.write_sheet]
 claim never uses http.Stream.send_with except [reports.send]
 claim never uses http.Stream.send_file
 claim never uses http.Stream.write except [reports.send]

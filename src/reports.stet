@@ -55,6 +55,8 @@ fn format_of(column: Str) -> csv.ColumnFormat {
 }
 
 fn write_sheet<T: Row + Csv + Owned>(edit spool: Spool, query: Query) {
+  claim never uses send
+
   var sheet = csv.Writer.for_people(',', csv.column_names<T>().map(column => format_of(column)))
   sheet.write_header<T>()
   spool.add("\u{feff}{sheet.take_text()}")  // Excel needs this mark to read UTF-8.
