@@ -1,5 +1,13 @@
 # Notes
 
+## Open questions
+1. Must the desk stop a supervisor from acting as an auditor? Whoever invites someone is given their code, so any supervisor can invite again an auditor who hasn't joined yet, join as them, and record findings in their name. Mailing the code to the auditor would narrow that.
+2. Should a loading mistake be correctable? A wrong log stays for good, and so does an edit that's sent twice without an `Idempotency-Key`. A supervisor could instead mark it as void, and leave it on record.
+3. Should a finding keep the size that its edit had then? It shows today's size, which changes if an earlier edit is loaded afterward.
+4. Should an admin be removable? Nobody can disable one, not even a second admin from the settings.
+5. Are `Acme`, `acme` and `Acme` with a trailing space one carrier? They're three today, and an auditor of one sees nothing that's loaded under another.
+6. Should `contains` ignore the case of every letter? It only does for A to Z, so `"peña"` doesn't find PEÑA.
+
 ## Rules that must always hold
 1. A replayed day, original or edited, covers all 1440 minutes from midnight, with no gap or overlap, and no two neighboring segments have the same status.
 2. The edited day is the original with each edit applied in the order that the carrier made them.
@@ -21,9 +29,9 @@
 - Supervisors see everything, but can't be assigned or record findings. So inviting an assigned auditor again as a supervisor gets 409, until their assignments are withdrawn.
 - Every day has 1440 minutes, even when the clocks change. An edit sets one stretch of one day to one status.
 - Edits that were made at the same instant replay in the order that they were loaded. Loading an earlier edit can change the sizes of later ones.
-- An edit's time is kept as the carrier gave it, to the microsecond, even if it's before its day or in the future, since that's for an auditor to judge.
+- An edit's time is kept to the microsecond and shown in UTC, even if it's before its day or in the future, since that's for an auditor to judge.
 - Nothing that has been loaded can be corrected or deleted through the service, and a driver's day has one original log. The database also refuses to change or delete a log, an edit or a finding by hand, apart from an edit's size.
-- Searches are ordered by day, driver and the time of the edit, after any `sort`.
+- Searches are ordered by day, driver and the time of the edit, after any `sort`. Edits that still tie are ordered by id, so only a replay shows which came first.
 - A sheet has what its reader could see when it was written. A download that takes over ten minutes is cut off.
 - In a sheet, a `'` goes before text that could run as a formula, and before a name, a reason or a note that a spreadsheet would change, such as 007. An id never gets one.
 - One person can have two searches and two downloads running on each server. Another waits up to 20 seconds for its turn, and then gets 429. A search is stopped after 30 seconds.

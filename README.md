@@ -60,7 +60,7 @@ api $ann /findings.csv
 
 A status is `off_duty`, `sleeper`, `driving` or `on_duty`. `start` and `end` are minutes since midnight, and the minute at `end` isn't included. Searches and lists, apart from accounts, give up to 100 `items`, or `limit`. Pass a page's `next` as `after` to get the following one. To retry a write safely, send an `Idempotency-Key` header.
 
-**Searches** take a `filter`, such as `day >= 2027-01-01 and (reason contains "forgot" or size > 60)`, and a `sort`, such as `carrier,-size`. A filter has `=`, `!=`, `<`, `<=`, `>`, `>=`, `in`, `contains`, `starts_with`, `and`, `or` and `not`. Both can use any field of the results:
+**Searches** take a `filter`, such as `day >= 2027-01-01 and (reason contains "forgot" or size > 60)`, and a `sort`, such as `carrier,-size`. A filter has `=`, `!=`, `<`, `<=`, `>`, `>=`, `in`, `contains`, `starts_with`, `and`, `or` and `not`. `contains` and `starts_with` ignore the case of A to Z, and other comparisons and sorts go by bytes. A date that's compared with a time means its first midnight, in UTC. A filter and a sort can use any field of the results:
 - Edits and findings have `id`, `carrier`, `carrier_id`, `driver`, `driver_id`, `day`, `editor`, `edited_at`, `reason`, `start`, `end`, `status` and `size`.
 - An edit also has its count of `findings`, so `findings = 0` lists those still to review.
 - A finding also has `edit_id`, `verdict`, `note`, `auditor` and `recorded_at`.
@@ -74,11 +74,13 @@ A status is `off_duty`, `sleeper`, `driving` or `on_duty`. `start` and `end` are
 - The difference lists exactly the minutes whose status changed, and applying it to the original gives the edited day.
 - Each status's total is the sum of its segments, and the four add up to 1440.
 
-**Proved of the routes,** in src/edits.stet and src/main.stet:
+**Proved of the routes,** in src/edits.stet, src/reports.stet and src/main.stet:
 - Opening a day replays all of the edits that were read for it. Opening an edit shows the day just before it beside the day just after it.
 - Loading an edit only succeeds once it has read its day's edits again, and saved the right size for each whose size was wrong. No other code may use the function in src/access.stet that lets a statement write edits.
 - Every route needs a signed-in caller, apart from logging in, joining and `/healthz`.
-- Every route that writes needs a supervisor, apart from logging in and out, joining, changing a password, recording a finding and downloading a sheet. A download only reads the database, and never uses it while it's sending, so a slow client doesn't hold a connection to it.
+- Every route that writes needs a supervisor, apart from logging in and out, joining, changing a password, recording a finding and downloading a sheet.
+- A download only reads the database. The code that reads a sheet's rows sends nothing, and the code that sends it doesn't use the database.
+- A search or a sheet only runs in a turn (src/turns.stet). That each person gets just two at once is only tested.
 
 These proofs stop at the SQL, the JSON and the server library. That a statement reads or writes the rows that it should, that a reply is written out correctly, and that the caller and their role are recognized, are only tested. So is that a valid request succeeds.
 
@@ -89,5 +91,5 @@ These proofs stop at the SQL, the JSON and the server library. That a statement 
 **Only tested:**
 - That an auditor can't see, count, notice or record a finding on anything outside their assignments. The rule is SQL, which a proof can't see into. The compiler does make each statement get its tables from src/access.stet, where that rule is. Every route is tried with and without hidden rows, for an auditor with one assignment and for one with several, and the replies have to be the same.
 - That an auditor's filter or order is never tried on a hidden row, so they can't test a guess by timing a search (src/tripwires.tests). How long a request takes can still depend on how many hidden rows there are.
-- Lists, replays, stored sizes, searches, counts, pages and sheets. They're compared with a plain model, on drawn logs, assignments, filters, orders and page sizes (src/model.tests and src/search_model.tests). test/run.py also tries the largest day, and many callers at once.
+- Lists, replays, stored sizes, searches, counts, pages and sheets. They're compared with a plain model, on drawn logs, assignments, filters, orders and page sizes (src/model.tests and src/search_model.tests). test/run.py also tries the largest day, many callers at once, and that slow downloads and one person's slow searches keep nobody else waiting. Several people's slow searches together still can.
 - Accounts and invitations, and that a supervisor can't record a finding.
