@@ -1,12 +1,7 @@
 # Notes
 
 ## Open questions
-1. Must the desk stop a supervisor from acting as an auditor? Whoever invites someone is given their code, so any supervisor can invite again an auditor who hasn't joined yet, join as them, and record findings in their name. Mailing the code to the auditor would narrow that.
-2. Should a loading mistake be correctable? A wrong log stays for good, and so does an edit that's sent twice without an `Idempotency-Key`. A supervisor could instead mark it as void, and leave it on record.
-3. Should a finding keep the size that its edit had then? It shows today's size, which changes if an earlier edit is loaded afterward.
-4. Should an admin be removable? Nobody can disable one, not even a second admin from the settings.
-5. Are `Acme`, `acme` and `Acme` with a trailing space one carrier? They're three today, and an auditor of one sees nothing that's loaded under another.
-6. Should `contains` ignore the case of every letter? It only does for A to Z, so `"peña"` doesn't find PEÑA.
+1. Should naming an admin in `ADMIN_NAME` let them back in, if they were disabled before that? It doesn't, since a server that's started with old settings would then give every right back to someone who has left. Nobody can enable them until the settings name another admin.
 
 ## Rules that must always hold
 1. A replayed day, original or edited, covers all 1440 minutes from midnight, with no gap or overlap, and no two neighboring segments have the same status.
@@ -16,13 +11,16 @@
 5. An auditor can't see, count or record a finding on anything outside their assignments, or tell that it exists.
 6. Only a supervisor decides who audits what, and loads logs and edits.
 7. An original log, an edit or a finding is never rewritten or lost once it's recorded.
+8. An auditor saves nothing but findings and their own account.
+9. A search that's refused gets the same reply whatever lies outside the caller's assignments.
+10. Nobody can shut out the admin whom the settings name, while they name that admin.
 
 ## Other rules
 - An audit period is a range of log days, with both ends included. It doesn't limit when an auditor may work, and an assignment lasts until a supervisor withdraws it.
 - An auditor sees each driver of an assigned carrier, even one who has no log in the period.
 - Each status has its own total, so the on-duty total leaves out driving, and the four add up to 1440. Add `driving` and `on_duty` for the hours-of-service figure.
 - Supervisors load logs and edits from the carrier's records. Carriers have no accounts.
-- An edit's size is the number of minutes whose status it changed, in the day as the earlier edits left it.
+- An edit's size is the number of minutes whose status it changed, in the day as the earlier edits left it. A finding shows that size as it is today.
 - An auditor may have any number of assignments, which may overlap. The same one can't be given twice.
 - Whatever is outside an auditor's assignments gets the same 404 as something that doesn't exist.
 - A finding is seen by everyone who sees its edit, and stays after its author is withdrawn or disabled. To revise one, record another.
@@ -37,5 +35,6 @@
 - One person can have two searches and two downloads running on each server. Another waits up to 20 seconds for its turn, and then gets 429. A search is stopped after 30 seconds.
 - An invitation's code works once, within a week, for whoever holds it. It ends if the person is invited again, or whoever invited them is disabled.
 - Nobody can set another's password. Someone who forgets theirs needs a new account.
-- A supervisor can disable only auditors. The admin can also disable supervisors.
-- A carrier's name is unique, and a driver's needn't be. The name of a carrier, a driver or an editor has up to 200 characters, a reason or a note up to 2,000, and a day up to 1,000 edits.
+- A supervisor can disable and enable only auditors, and an admin supervisors too. The admin whom `ADMIN_NAME` names, in any case, can do so to the other admins. If it's unset or names no admin, nobody can.
+- A new carrier gets 409 `name_taken` if its name differs from another's only in the case of A to Z, or in spaces at its start or end. A tab or a no-break space isn't a space. A name is kept as it was sent, and so are twins from before this rule.
+- A driver's name needn't be unique. The name of a carrier, a driver or an editor has up to 200 characters, a reason or a note up to 2,000, and a day up to 1,000 edits.
