@@ -3,6 +3,7 @@ import ./accounts { Person, joined, logged_in }
 import ./assignments { send_assignment }
 import ./carriers { new_carrier, new_driver }
 import ./edits { SentEdit, new_day, send_edit }
+import ./findings { send_finding }
 import ./main { added, with_server }
 
 pub data Desk { admin: TestClient, ann: Person, acme: Text, edit_ids: Map<Int, Text> }
@@ -36,6 +37,25 @@ pub fn new_desk() -> Desk {
   }
 
   Desk { admin, ann, acme, edit_ids }
+}
+
+pub data Audit { admin: TestClient, ann: Person, acme: Text, bolt: Text, day_paths: List<Text> }
+
+// Acme and Bolt each have one day with one edit, which Ann has found improper.
+pub fn new_audit() -> Audit {
+  admin = logged_in("admin")
+  (ann, acme, bolt) = (joined(admin, "ann"), new_carrier(admin, "Acme"), new_carrier(admin, "Bolt"))
+  day_paths = [acme, bolt].map(carrier => {
+    _ = added(send_assignment(admin, ann.id, carrier, "2027-01-01", "2027-01-31"))
+    day = new_day(admin, new_driver(admin, carrier, "Dana"), "2027-01-04")
+    _ = added(send_finding(ann.client, added(send_edit(admin, day, SentEdit {
+      status: "sleeper",
+    }))))
+
+    day
+  })
+
+  Audit { admin, ann, acme, bolt, day_paths }
 }
 
 pub fn with_search(path: Str, filter: Str, sort: Str = "") -> Text {
