@@ -14,6 +14,7 @@ import server/password_reset
 import server/verbs { Verbs }
 import ./access { Role, Supervisor }
 import ./database { accounts }
+import ./parameters
 
 pub fn add_routes(edit router: http.Router<Text>) {
   // These hash a password, so they get a longer time limit.
@@ -83,7 +84,8 @@ fn log_out(caller: SignedIn<Text>, request: Request) -> Response {
 
 data Accounts is Json { items: List<Account> }
 
-fn list_accounts(_: Supervisor) -> Accounts {
+fn list_accounts(_: Supervisor, request: Request) -> Accounts {
+  parameters.allow_only(request, [])
   Accounts { items: members_sql.list().items.map(member => Account.of(member)) }
 }
 

@@ -5,12 +5,13 @@ import sql { Row }
 import time { Date }
 import uuid { Uuid }
 import server/db { Page, Tx }
-import server/http { Created }
+import server/http { Created, Request }
 import server/members_sql
 import server/verbs { Verbs }
 import ./access { Role, Supervisor, Viewer }
 import ./carriers { Carrier }
 import ./fields { Added, Paging }
+import ./parameters
 
 pub fn add_routes(edit router: http.Router<Text>) {
   router.read("GET /assignments", list_assignments)
@@ -26,7 +27,8 @@ data Assignment is Json, Row {
   last_day: Date,
 }
 
-fn list_assignments(viewer: Viewer, paging: Paging) -> Page<Assignment> {
+fn list_assignments(viewer: Viewer, request: Request, paging: Paging) -> Page<Assignment> {
+  parameters.allow_only(request, ["limit", "after"])
   db.page<Assignment>(access.assignments(viewer), "first_day, last_day, id", paging.page())
 }
 

@@ -4,11 +4,12 @@ import json { Json }
 import sql { Row }
 import uuid { Uuid }
 import server/db { Page, Tx }
-import server/http { Created }
+import server/http { Created, Request }
 import server/row
 import server/verbs { Verbs }
 import ./access { Supervisor, Viewer }
 import ./fields { Added, Name, Paging }
+import ./parameters
 
 pub fn add_routes(edit router: http.Router<Text>) {
   router.read("GET /carriers", list_carriers)
@@ -19,7 +20,8 @@ pub fn add_routes(edit router: http.Router<Text>) {
 
 pub data Carrier is Json, Row { id: Uuid, name: Text }
 
-fn list_carriers(viewer: Viewer, paging: Paging) -> Page<Carrier> {
+fn list_carriers(viewer: Viewer, request: Request, paging: Paging) -> Page<Carrier> {
+  parameters.allow_only(request, ["limit", "after"])
   db.page<Carrier>(access.carriers(viewer), "name, id", paging.page())
 }
 
@@ -36,7 +38,13 @@ fn add_carrier(supervisor: Supervisor, edit tx: Tx, new: Named) -> Created<Added
 pub data Driver is Json, Row { id: Uuid, carrier_id: Uuid, name: Text }
 data DriverFilter is http.Query { carrier_id: Uuid? = none }
 
-fn list_drivers(viewer: Viewer, filter: DriverFilter, paging: Paging) -> Page<Driver> {
+fn list_drivers(
+  viewer: Viewer,
+  request: Request,
+  filter: DriverFilter,
+  paging: Paging,
+) -> Page<Driver> {
+  parameters.allow_only(request, ["carrier_id", "limit", "after"])
   var rows = access.drivers(viewer)
   if filter.carrier_id is some(carrier_id) { rows = rows.where("carrier_id = {carrier_id}") }
   db.page<Driver>(rows, "name, id", paging.page())

@@ -5,11 +5,12 @@ import sql { Row }
 import time { Date }
 import uuid { Uuid }
 import server/db { Page, Tx }
-import server/http { Created }
+import server/http { Created, Request }
 import server/verbs { Verbs }
 import ./access { Supervisor, Viewer }
 import ./carriers { Driver }
 import ./fields { Added, Paging }
+import ./parameters
 import ./timeline { Segment, Timeline }
 
 pub fn add_routes(edit router: http.Router<Text>) {
@@ -37,7 +38,14 @@ pub fn find(edit tx: Tx, days: sql.Rows<access.Days>, driver_id: Uuid, day: Date
 
 data ListedDay is Json, Row { id: Uuid, day: Date }
 
-fn list_days(viewer: Viewer, edit tx: Tx, driver_id: Uuid, paging: Paging) -> Page<ListedDay> {
+fn list_days(
+  viewer: Viewer,
+  edit tx: Tx,
+  request: Request,
+  driver_id: Uuid,
+  paging: Paging,
+) -> Page<ListedDay> {
+  parameters.allow_only(request, ["limit", "after"])
   driver = error.found(tx.find<Driver>(access.drivers(viewer), driver_id))
   tx.page<ListedDay>(access.days(viewer).where("driver_id = {driver.id}"), "day", paging.page())
 }

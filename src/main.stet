@@ -22,6 +22,7 @@ import ./database
 import ./days
 import ./edits
 import ./findings
+import ./parameters
 import ./reports
 import ./search
 import ./turns
@@ -57,6 +58,19 @@ claim never uses http.Stream.write except [reports.send]
 claim before db_query.Query.page_in(_, _, _, _) inside turns.run { true }
 claim before db_query.Query.select_count(_) inside turns.run { true }
 claim before db_query.Query.select(_) inside turns.run { true }
+
+// No search, sheet or list is read until its request's parameters have been checked.
+spec fn has_known_parameters() -> Bool { parameters.allow_only returned _ }
+
+claim before db_query.build(_, _, _, _, _) inside http.run_route,
+    reports.download_edits,
+    reports.download_findings {
+  has_known_parameters()
+}
+
+claim before db.page(_, _, _) inside http.run_route { has_known_parameters() }
+claim before db.Tx.page(_, _, _, _) inside http.run_route { has_known_parameters() }
+claim before members_sql.list(_, _) inside http.run_route { has_known_parameters() }
 
 fn add_routes(edit router: http.Router<Text>) {
   accounts.add_routes(edit router)

@@ -7,7 +7,10 @@ import ./search { new_audit, with_search }
 
 fn expect_refused(reply: Reply, parameter: Str) {
   expect reply.status() == 400
-  expect reply.text_at("field") == parameter and reply.text_at("error").contains(parameter)
+  expect reply.text_at("error").contains(parameter)
+
+  // As in ?=1, which has no name to give.
+  if not parameter.is_empty() { expect reply.text_at("field") == parameter }
 }
 
 fn row_count(sheet: Reply) -> Int { csv.rows(sheet.body, ',').size - 1 }

@@ -5,10 +5,11 @@ import io
 import sql { Row }
 import server/db
 import server/db_query { Query }
-import server/http
+import server/http { Request }
 import server/sheets
 import server/verbs { Verbs }
 import ./access { Viewer }
+import ./parameters
 import ./search { FoundEdit, FoundFinding, Search }
 import ./turns
 
@@ -20,15 +21,17 @@ pub fn add_routes(edit router: http.Router<Text>) {
   })
 }
 
-fn download_edits(viewer: Viewer, edit out: http.Stream, wanted: Search) {
+fn download_edits(viewer: Viewer, edit out: http.Stream, request: Request, wanted: Search) {
   claim never uses db.Db except [db_query.build, db.each_batch]
 
+  parameters.allow_only(request, search.parameter_names)
   download<FoundEdit>(edit out, viewer, "edits.csv", search.edit_query(viewer, wanted))
 }
 
-fn download_findings(viewer: Viewer, edit out: http.Stream, wanted: Search) {
+fn download_findings(viewer: Viewer, edit out: http.Stream, request: Request, wanted: Search) {
   claim never uses db.Db except [db_query.build, db.each_batch]
 
+  parameters.allow_only(request, search.parameter_names)
   download<FoundFinding>(edit out, viewer, "findings.csv", search.finding_query(viewer, wanted))
 }
 

@@ -8,12 +8,13 @@ import time { Date }
 import uuid { Uuid }
 import server/db
 import server/db_query { Query, column }
-import server/http
+import server/http { Request }
 import server/row
 import server/verbs { Verbs }
 import ./access { Viewer }
 import ./fields { Paging }
 import ./findings { Verdict }
+import ./parameters
 import ./timeline { Status }
 import ./turns
 
@@ -25,15 +26,30 @@ pub fn add_routes(edit router: http.Router<Text>) {
 // As in ?filter=carrier = "Acme" and size >= 30&sort=-size
 pub data Search is http.Query { filter: Text = "", sort: Text = "" }
 
+// A sheet takes these too, so that a search's query can be sent to it unchanged. It has no pages.
+pub const parameter_names: [Str] = ["filter", "sort", "limit", "after"]
+
 // One page. `total` counts the matches on all of the pages.
 data Results<T> { items: List<T>, next: Text?, total: Int }
 Results<T: Json> is Json
 
-fn search_edits(viewer: Viewer, search: Search, paging: Paging) -> Results<FoundEdit> {
+fn search_edits(
+  viewer: Viewer,
+  request: Request,
+  search: Search,
+  paging: Paging,
+) -> Results<FoundEdit> {
+  parameters.allow_only(request, parameter_names)
   results<FoundEdit>(viewer, edit_query(viewer, search), paging)
 }
 
-fn search_findings(viewer: Viewer, search: Search, paging: Paging) -> Results<FoundFinding> {
+fn search_findings(
+  viewer: Viewer,
+  request: Request,
+  search: Search,
+  paging: Paging,
+) -> Results<FoundFinding> {
+  parameters.allow_only(request, parameter_names)
   results<FoundFinding>(viewer, finding_query(viewer, search), paging)
 }
 
