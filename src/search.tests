@@ -157,3 +157,32 @@ test "a cursor tells nothing of a row that has since been hidden" with scenarios
     expect ann.get(next_page).status() == 400
   })
 }
+
+const all_verdicts: Str = "honest_correction, improper, inconclusive"
+const all_statuses: Str = "off_duty, sleeper, driving, on_duty"
+
+fn expect_misspelled(reply: Reply, values: Str) {
+  expect reply.status() == 400 and reply.text_at("error").ends_with(values)
+}
+
+test "a misspelled status or verdict is refused, and doesn't read as a clean audit" with scenarios {
+  with_server(() => {
+    ann = new_audit().ann.client
+    for path in ["/findings", "/findings.csv"] {
+      for filter in [`verdict = "Improper"`, `size > 0 or not (verdict != "honest")`] {
+        expect_misspelled(ann.get(with_search(path, filter)), all_verdicts)
+      }
+    }
+
+    misspelled = `status in ("sleeper", "drivng")`
+    expect_misspelled(ann.get(with_search("/edits", misspelled)), all_statuses)
+
+    for (filter, total) in [
+      (`verdict = "improper"`, 2),
+      (`verdict starts_with "honest"`, 0),
+      (`status contains "sleep"`, 2),
+    ] {
+      expect ann.get(with_search("/findings", filter)).int_at("total") == total
+    }
+  })
+}
