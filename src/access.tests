@@ -123,6 +123,12 @@ test "an auditor can't tell that there are drivers, days, edits or findings outs
       with_search("/edits", "findings > 0"),
       with_search("/edits", "day > 2027-01-10", "-findings"),
       with_search("/findings", `auditor = "bo"`),
+
+      // These are refused.
+      "/drivers/{dana}/days?day=2027-01-09",
+      "/findings.csv?carrier=Bolt",
+      with_search("/findings", `carrier = "Bolt" and verdict = "Improper"`),
+      with_search("/edits.csv", `status = "drivng"`),
     ])
   })
 }

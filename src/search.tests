@@ -1,3 +1,5 @@
+import random { Rng }
+import sim
 import server/scenarios { Reply, TestClient }
 import ./accounts { Person, joined, logged_in }
 import ./assignments { send_assignment }
@@ -5,6 +7,7 @@ import ./carriers { new_carrier, new_driver }
 import ./edits { SentEdit, new_day, send_edit }
 import ./findings { send_finding }
 import ./main { added, with_server }
+import ./model { pick }
 
 pub data Desk { admin: TestClient, ann: Person, acme: Text, edit_ids: Map<Int, Text> }
 
@@ -183,6 +186,66 @@ test "a misspelled status or verdict is refused, and doesn't read as a clean aud
       (`status contains "sleep"`, 2),
     ] {
       expect ann.get(with_search("/findings", filter)).int_at("total") == total
+    }
+  })
+}
+
+// Returns a filter that has `comparison` somewhere inside it.
+fn bury(edit rng: Rng, comparison: Str) -> Text {
+  var filter = Text(comparison)
+  for _ in 0..rng.below(5) {
+    other = pick(edit rng, ["true", "false", "size > 0", `status = "driving"`])
+    joined_by = pick(edit rng, ["and", "or"])
+    filter = match rng.below(3) {
+      0 => "not ({filter})"
+      1 => "({filter}) {joined_by} {other}"
+      else => "{other} {joined_by} ({filter})"
+    }
+  }
+
+  filter
+}
+
+test "a filter is refused just when it says that a status or a verdict is or isn't some other text" (
+  seed: sim.Seed,
+) with scenarios {
+  with_server(() => {
+    var rng = random.new(seed)
+    admin = logged_in("admin")
+    for (route, field, values) in [
+      ("/edits", "status", all_statuses),
+      ("/findings", "status", all_statuses),
+      ("/findings", "verdict", all_verdicts),
+    ] {
+      right = pick(edit rng, values.split_text(", ").list())
+      wrong = pick(edit rng, [
+        "",
+        right.upper_ascii(),
+        "{right} ",
+        right[1..],
+        if field == "status" { "improper" } else { "driving" },
+      ])
+
+      for (form, needs_a_value) in [
+        ("F = V", true),
+        ("V = F", true),
+        ("F != V", true),
+        ("V != `F`", true),
+        ("F in (V, '{right}')", true),
+        ("F not in ('{right}', V)", true),
+        ("F contains V", false),
+        ("V starts_with F", false),
+        ("F like V", false),
+        ("F <= V", false),
+        ("V < F", false),
+        ("reason = V or F = reason", false),
+      ] {
+        filter = bury(edit rng, form.replace("F", field))
+        path = "{route}{pick(edit rng, ["", ".csv"])}"
+        expect admin.get(with_search(path, filter.replace("V", "'{right}'"))).status() == 200
+        reply = admin.get(with_search(path, filter.replace("V", "'{wrong}'")))
+        if needs_a_value { expect_misspelled(reply, values) } else { expect reply.status() == 200 }
+      }
     }
   })
 }
