@@ -1,7 +1,8 @@
 // Filtering, sorting and counting edits and findings. The rows come from access.stet, so a search
 // only ever meets those that its viewer may see.
 import csv { Csv }
-import filters
+import error
+import filters { Filter }
 import json { Json }
 import sql { Row }
 import time { Date }
@@ -63,25 +64,64 @@ fn results<T: Row + Owned>(viewer: Viewer, query: Query, paging: Paging) -> Resu
 }
 
 pub fn edit_query(viewer: Viewer, search: Search) -> Query {
-  build(edits_table(viewer), search, usual_order: ["day", "driver", "driver_id", "edited_at"])
+  filter = search.parsed_filter()
+  check_spelling(filter, "status", statuses)
+  build(edits_table(viewer), filter, search.sort, usual_order: [
+    "day", "driver", "driver_id", "edited_at",
+  ])
 }
 
 pub fn finding_query(viewer: Viewer, search: Search) -> Query {
-  build(findings_table(viewer), search, usual_order: [
+  filter = search.parsed_filter()
+  check_spelling(filter, "status", statuses)
+  check_spelling(filter, "verdict", verdicts)
+  build(findings_table(viewer), filter, search.sort, usual_order: [
     "day", "driver", "driver_id", "edited_at", "edit_id", "recorded_at",
   ])
 }
 
-// Rows that the search's own order leaves tied are in the usual order.
-fn build(table: db_query.Table, search: Search, usual_order: [Str]) -> Query {
-  filter = if search.filter.is_blank() {
-    filters.everything()
-  } else {
-    filters.parse(search.filter)
-  }
+fn Search.parsed_filter(self) -> Filter {
+  if @filter.is_blank() { filters.everything() } else { filters.parse(@filter) }
+}
 
-  sort = filters.parse_sort(search.sort) + usual_order.map(field => filters.Sort { path: [field] })
+// Rows that the search's own order leaves tied are in the usual order.
+fn build(table: db_query.Table, filter: Filter, order: Str, usual_order: [Str]) -> Query {
+  sort = filters.parse_sort(order) + usual_order.map(field => filters.Sort { path: [field] })
   db_query.build("rows", filter, sort, _ => copy table)
+}
+
+// ## Fields that have only a few values
+
+const statuses: List<Literal> = Status.all.map(status => status.name)
+const verdicts: List<Literal> = Verdict.all.map(verdict => verdict.name)
+
+// A misspelled value would match nothing, which reads as a clean audit. So this fails with a 400
+// that lists `values` if the filter tests whether the field is any other text.
+fn check_spelling(filter: Filter, field: Literal, values: [Literal]) {
+  match filter {
+    // `!=` and `not in` are read as a `none_of`.
+    :all_of(parts) | :any_of(parts) | :none_of(parts) => for part in parts {
+      check_spelling(part, field, values)
+    }
+    :compare(:field(name), :equal, :value(value))
+      | :compare(:value(value), :equal, :field(name)) => if name.text == field {
+        check_value(value, field, values)
+      }
+    :one_of(:field(name), listed) => if name.text == field {
+      for value in listed { check_value(value, field, values) }
+    }
+
+    // A search has no relations, so any `exists` is refused later.
+    :compare(_, _, _) | :one_of(_, _) | :is_null(_) | :exists(_, _) => {}
+  }
+}
+
+fn check_value(value: filters.Value, field: Literal, values: [Literal]) {
+  if value is :text(text) and not values.any(each => each == text) {
+    var listed: error.Sentence = "{values[0]}"
+    for each in values[1..] { listed = "{listed}, {each}" }
+    fail error.with_field(error.bad_request("a {field} is one of {listed}"), "filter")
+  }
 }
 
 // ## Edits
