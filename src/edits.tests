@@ -162,3 +162,17 @@ test "a retry doesn't load an edit twice, even if a reply is lost" with scenario
     expect sizes(admin.get(day)) == [60]
   })
 }
+
+test "an edit's time has to be in the years 0001 to 9999, in UTC" with scenarios {
+  with_server(() => {
+    admin = logged_in("admin")
+    day = first_day(admin)
+    _ = added(send_edit(admin, day))
+    for edited_at in ["9999-12-31T23:59:59-10:00", "0001-01-01T00:00:00+10:00"] {
+      expect send_edit(admin, day, SentEdit { edited_at }).status() == 400
+    }
+
+    expect sizes(admin.get(day)).size == 1
+    _ = added(send_edit(admin, day, SentEdit { edited_at: "9999-12-31T23:59:59Z" }))
+  })
+}
