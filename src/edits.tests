@@ -5,6 +5,7 @@ import ./assignments { send_assignment }
 import ./carriers { new_carrier, new_driver }
 import ./days { send_day }
 import ./main { added, with_server }
+import ./model { moment }
 
 pub data SentEdit is Json {
   editor: Text = "Dispatch",
@@ -174,5 +175,31 @@ test "an edit's time has to be in the years 0001 to 9999, in UTC" with scenarios
 
     expect sizes(admin.get(day)).size == 1
     _ = added(send_edit(admin, day, SentEdit { edited_at: "9999-12-31T23:59:59Z" }))
+  })
+}
+
+type Offset = Int where -1440 < it < 1440  // minutes ahead of UTC
+
+test "a time near either end is loaded just if its year in UTC fits, and comes back as that time" (
+  drawn: Offset,
+) with scenarios {
+  with_server(() => {
+    admin = logged_in("admin")
+    day = first_day(admin)
+    for offset in [drawn, -1, 0, 1] {
+      zone = "{if offset < 0 { "-" } else { "+" }}{(offset.abs() / 60).zero_pad(2)}:{(offset.abs() % 60).zero_pad(2)}"
+      for (local, fits) in [
+        ("0000-12-31T23:59:59.999999", offset < 0),
+        ("0001-01-01T00:00:00", offset <= 0),
+        ("9999-12-31T23:59:00", offset >= 0),
+        ("9999-12-31T23:59:59.999999999", offset >= 0),
+      ] {
+        reply = send_edit(admin, day, SentEdit { edited_at: "{local}{zone}" })
+        expect reply.status() == if fits { 201 } else { 400 }
+        if not fits { continue }
+        shown = admin.get("/edits/{added(reply)}").text_at("edits.0.edited_at")
+        expect moment(shown) == moment("{local}{zone}")
+      }
+    }
   })
 }
