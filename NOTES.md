@@ -27,7 +27,7 @@
 - Supervisors see everything, but can't be assigned or record findings. So inviting an assigned auditor again as a supervisor gets 409, until their assignments are withdrawn.
 - Every day has 1440 minutes, even when the clocks change. An edit sets one stretch of one day to one status.
 - Edits that were made at the same instant replay in the order that they were loaded. Loading an earlier edit can change the sizes of later ones.
-- An edit's time is kept to the microsecond and shown in UTC, even if it's before its day or in the future, since that's for an auditor to judge.
+- An edit's time is kept to the microsecond and shown in UTC, even if it's before its day or in the future, since that's for an auditor to judge. A new edit gets 400 unless its year in UTC is from 0001 to 9999.
 - Nothing that has been loaded can be corrected or deleted through the service, and a driver's day has one original log. The database also refuses to change or delete a log, an edit or a finding by hand, apart from an edit's size.
 - Searches are ordered by day, driver and the time of the edit, after any `sort`. Edits that still tie are ordered by id, so only a replay shows which came first.
 - A sheet has what its reader could see when it was written. A download that takes over ten minutes is cut off.

@@ -2,7 +2,7 @@
 import error
 import format { Flat }
 import json { Json }
-import sql { Row }
+import sql
 import time { Date }
 import uuid { Uuid }
 import server/db { Tx }
@@ -88,9 +88,15 @@ fn open_edit(viewer: Viewer, edit tx: Tx, id: Uuid) -> Replay {
   replay(edit tx, viewer, log, history, from: at, until: at + 1)
 }
 
-data NewEdit is Json, Row {
+const earliest: Moment = Date { year: 1, month: 1, day: 1 }.start_of_day()
+const too_late: Moment = Date { year: 9999, month: 12, day: 31 }.start_of_day() + 24h
+
+// Only a new edit has to fit this. One that's already saved may have any time.
+type EditTime = Moment where earliest <= it < too_late, "must be in the years 0001 to 9999, in UTC"
+
+data NewEdit is Json {
   editor: Name,
-  edited_at: Moment,
+  edited_at: EditTime,
   reason: Prose,
   start: Minute,
   end: Minute,

@@ -3,6 +3,7 @@ import server/scenarios { Reply, TestClient, kill, start }
 import ./accounts { joined, logged_in }
 import ./assignments { send_assignment }
 import ./carriers { new_carrier, new_driver }
+import ./database { by_hand }
 import ./days { send_day }
 import ./main { added, with_server }
 import ./model { moment }
@@ -175,6 +176,21 @@ test "an edit's time has to be in the years 0001 to 9999, in UTC" with scenarios
 
     expect sizes(admin.get(day)).size == 1
     _ = added(send_edit(admin, day, SentEdit { edited_at: "9999-12-31T23:59:59Z" }))
+  })
+}
+
+test "an edit that was saved with a later year still replays" with scenarios {
+  with_server(() => {
+    admin = logged_in("admin")
+    day = first_day(admin)
+    by_hand("""
+      insert into edit (day_id, load_order, editor, edited_at, reason, start, "end", status, size)
+      select id, 0, 'Dispatch', '9999-12-31T23:59:59-10:00', 'Forgot', 1080, 1140, 'sleeper', 60
+      from duty_day
+      """)
+    _ = added(send_edit(admin, day))
+    expect admin.get(day).text_at("edits.1.edited_at") == "+010000-01-01T09:59:59.000Z"
+    expect admin.get("/edits").int_at("total") == 2
   })
 }
 
