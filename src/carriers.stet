@@ -28,9 +28,10 @@ fn list_carriers(viewer: Viewer, request: Request, paging: Paging) -> Page<Carri
 data Named is Json { name: Name }
 
 fn add_carrier(supervisor: Supervisor, edit tx: Tx, new: Named) -> Created<Added> {
+  // An index in database.stet says which names are the same.
   added = tx.execute_one<Added>("""
     insert into {access.all_carriers(supervisor)} (name) values ({new.name})
-    on conflict (name) do nothing returning id
+    on conflict do nothing returning id
     """)
   Created(added else fail error.conflict("a carrier already has that name", code: "name_taken"))
 }

@@ -1,7 +1,14 @@
-import server/scenarios { TestClient, anonymous }
+import random
+import sim
+import tasks
+import server/db { Schema }
+import server/scenarios { Reply, TestClient, anonymous }
+import server/test_db
 import ./accounts { joined, logged_in }
 import ./assignments { send_assignment }
-import ./main { added, with_server }
+import ./database
+import ./main { added, first_admin, with_server }
+import ./model { pick }
 
 fn named(name: Str) -> Text { json.object().put("name", name).finish() }
 
@@ -22,6 +29,76 @@ test "only a supervisor adds a carrier, and it needs a name of its own" with sce
     expect admin.post("/carriers", named("Acme")).status() == 409
     expect admin.post("/carriers", named(" ")).status() == 400
   })
+}
+
+fn expect_taken(reply: Reply) {
+  expect reply.status() == 409 and reply.text_at("code") == "name_taken"
+}
+
+fn carrier_names(viewer: TestClient) -> List<Text> {
+  listed = viewer.get("/carriers")
+  List.filled_by(listed.int_at("items.size"), i => listed.text_at("items.{i}.name")).sorted()
+}
+
+test "a name that differs only in case or in outer spaces is taken" with scenarios {
+  with_server(() => {
+    admin = logged_in("admin")
+    _ = new_carrier(admin, "Acme")
+    for twin in ["acme", "ACME", " Acme "] { expect_taken(admin.post("/carriers", named(twin))) }
+    _ = new_carrier(admin, "Acme Freight")
+  })
+}
+
+test "a name is kept as it was sent, unless it's an earlier one's twin" (seed: sim.Seed)
+    with scenarios {
+  with_server(() => {
+    admin = logged_in("admin")
+    var rng = random.new(seed), kept = Map<Text, Text>()
+    for _ in 0..60 {
+      edges = List.filled_by(2, _ => pick(edit rng, ["", "", " ", "  ", "\t", "\u{a0}"]))
+      middle = pick(edit rng, ["Peña", "PEñA", "PEÑA", "A i", "a I", "a  i", "a İ", "a_i"])
+      name = "{edges[0]}{middle}{edges[1]}"
+      (reply, folded) = (admin.post("/carriers", named(name)), name.trim_chars(" ").lower_ascii())
+      if kept.has(folded) {
+        expect_taken(reply)
+      } else {
+        _ = added(reply)
+        kept[folded] = name
+      }
+    }
+
+    expect carrier_names(admin) == kept.values().sorted()
+  })
+}
+
+test "when twins are added at once, just one of them is saved" with scenarios {
+  with_server(() => {
+    admin = logged_in("admin")
+    names: [Str] = ["Acme", "ACME", "acme "]
+    statuses = simulate(only: [], () => {
+      tasks.map_index(3, i => admin.post("/carriers", named(names[i])).status())
+    })
+
+    expect statuses.sorted() == [201, 409, 409] and carrier_names(admin).size == 1
+  })
+}
+
+test "an upgrade keeps the twins that there are, and allows no more" with scenarios {
+  inserts: [Sql] = ["insert into carrier (name) values ('Acme'), ('acme'), ('Acme '), ('Bolt')"]
+  test_db.run(
+    main.main,
+    database.Migrations.steps[..21],
+    settings: first_admin,
+    inserts: inserts,
+    () => {
+      admin = logged_in("admin")
+      for name in ["Acme", "acme", "Acme ", "ACME", "bolt"] {
+        expect_taken(admin.post("/carriers", named(name)))
+      }
+
+      expect carrier_names(admin) == ["Acme", "Acme ", "Bolt", "acme"]
+    },
+  )
 }
 
 test "an auditor sees only the drivers of their carriers" with scenarios {

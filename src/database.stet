@@ -133,5 +133,19 @@ pub Migrations is db.Schema {
     db_rules.on_delete("edit_is_kept", "edit", "false"),
     db_rules.on_update("finding_is_final", "finding", "false"),
     db_rules.on_delete("finding_is_kept", "finding", "false"),
+
+    // Names that differ only in the case of A to Z, or in spaces at either end, are one name. Where
+    // carriers already share one, they all stay, and just one of them holds it in the index.
+    db.step(
+      "refuse_twin_carriers",
+      """
+        alter table carrier add column is_old_twin boolean not null default false;
+        update carrier set is_old_twin = true where id in (
+          select id from carrier
+          except select distinct on (lower(btrim(name, ' ') collate "C")) id from carrier);
+        create unique index carrier_by_folded_name on carrier (lower(btrim(name, ' ') collate "C"))
+          where not is_old_twin
+        """,
+    ),
   ]
 }
