@@ -9,6 +9,10 @@ It keeps its data in Postgres 14 or later. Build it with `stet build`, and start
 
 It listens on `HOST` and `PORT` (127.0.0.1:8080). Set `HOSTS` to its public names when you deploy it. A large sheet is written to a private file in `TMPDIR` (or /tmp) before it's sent, which takes about 300 MB for a million edits. To try it on a development database, leave out `DATABASE_URL` and run `kit/bin/with-database tmp/main`.
 
+**To replace an admin,** restart every server with `ADMIN_NAME` set to a name that no account has, and `ADMIN_PASSWORD` to the new admin's password. They log in, find the old admin's id in `GET /accounts`, and send `POST /accounts/:id/disable`. That ends the old admin's sessions and open invitations. Only the admin whom `ADMIN_NAME` names can disable or enable another, and nobody can disable them. The setting can also name an existing admin, but it never promotes an account, changes a password or enables someone who's disabled.
+
+**Supervisors are trusted with invitations.** Whoever invites someone is given their code. So any supervisor can invite again an auditor who hasn't joined yet, join as them, and record findings in their name. Someone whose code is refused should tell the admin.
+
 ## A first audit
 ```sh
 api() { token=$1 route=$2; shift 2; curl -s "127.0.0.1:8080$route" -H "Authorization: Bearer $token" "$@"; }

@@ -12,5 +12,5 @@ limits src/main.stet
 
   // Nor can any other file go round a safe default.
   only src/access may use members_sql.member_names
-  only src/accounts may use password_reset.invite_by_hand
+  only src/accounts may use password_reset.invite_by_hand, members.allowed_by_app
   nobody may use other opt-outs

@@ -4,6 +4,7 @@
 // their name. People are invited, and choose their own.
 import error
 import json { Json }
+import settings { Given }
 import server/account { Password }
 import server/auth
 import server/db { Tx }
@@ -104,9 +105,33 @@ fn invite(supervisor: Supervisor, edit tx: Tx, invitation: Invitation) -> Respon
   account_response(201, members.Member { ..member, role }).with_token("code", code)
 }
 
+// The admin whom ADMIN_NAME names, if there's one. They can disable and enable the other admins.
+pub data NamedAdmin { id: Text? }
+
+// A name and a role of admin never change, so this can be looked up once, as the server starts.
+pub fn find_named_admin() -> NamedAdmin {
+  nobody = NamedAdmin { id: none }
+  name = settings.text("ADMIN_NAME") else return nobody
+  member = members_sql.by_name(name) else return nobody
+  if member.role == Int(Role.admin) { NamedAdmin { id: member.id } } else { nobody }
+}
+
+// `as_staff` covers only lower ranks, and so no admin. `allowed_by_app` covers everyone.
+fn permission_over(id: Str, supervisor: Supervisor, named: NamedAdmin) -> members.Permission {
+  // Only the named admin reaches other admins, and nobody reaches the named admin.
+  claim before members.allowed_by_app() { named.id == some(supervisor.id) }
+  claim if named.id == some(Text(id)) { members.allowed_by_app never called }
+
+  if named.id == some(supervisor.id) and id != supervisor.id {
+    members.allowed_by_app()
+  } else {
+    members.as_staff(supervisor)
+  }
+}
+
 // Accounts are disabled and never removed, so that each finding keeps its author.
 fn disable(supervisor: Supervisor, edit tx: Tx, id: Str) {
-  permission = members.as_staff(supervisor)
+  permission = permission_over(id, supervisor, Given<NamedAdmin>.get())
   members.disable(edit tx, id, permission, accounts)
 
   // Otherwise they could come back by a code that they'd kept. Ending sessions ends a code too.
@@ -119,5 +144,5 @@ fn disable(supervisor: Supervisor, edit tx: Tx, id: Str) {
 }
 
 fn enable(supervisor: Supervisor, edit tx: Tx, id: Str) {
-  members.enable(edit tx, id, members.as_staff(supervisor), accounts)
+  members.enable(edit tx, id, permission_over(id, supervisor, Given<NamedAdmin>.get()), accounts)
 }

@@ -1,4 +1,5 @@
-import server/scenarios { Reply, TestClient, anonymous, as_user, move_clock }
+import tasks
+import server/scenarios { Reply, TestClient, anonymous, as_user, move_clock, start }
 import ./main { added, with_server }
 
 pub data Person { id: Text, client: TestClient }
@@ -110,5 +111,97 @@ test "an invitation's code lasts a week" with scenarios {
     expect accept(ann).status() == 204
     move_clock(2m)
     expect accept(bo).status() == 403
+  })
+}
+
+// ## Admins
+
+// Starts the server again with this ADMIN_NAME, which adds that admin if the name is new.
+fn name_admin(name: Str) {
+  start(["ADMIN_NAME={name}", "ADMIN_PASSWORD=a password for {name}"])
+}
+
+fn person(name: Str) -> Person {
+  login = send_login(name, "a password for {name}")
+  Person { id: login.text_at("id"), client: as_user(name).with_login(login) }
+}
+
+fn Person.send(self, action: Str, to: Person) -> Int {
+  @client.post("/accounts/{to.id}/{action}", "").status()
+}
+
+test "the admin whom the settings name disables and enables another" with scenarios {
+  with_server(() => {
+    name_admin("rosa")
+    (admin, rosa) = (person("admin"), person("rosa"))
+    way_back = send_invitation(admin.client, "sam", "supervisor")
+    expect admin.send("disable", rosa) == 403
+    expect rosa.send("disable", rosa) == 403
+
+    expect rosa.send("disable", admin) == 204
+    expect admin.client.get("/accounts").status() == 401
+    login = send_login("admin", "a password for admin")
+    expect login.status() == 403 and login.text_at("code") == "shut_out"
+    expect accept(way_back).status() == 403
+
+    // An invitation would let someone else choose the admin's password, or lower their role.
+    expect send_invitation(rosa.client, "admin", "auditor").status() == 409
+    expect rosa.client.post("/accounts/nobody/disable", "").status() == 404
+
+    expect rosa.send("enable", admin) == 204
+    expect send_login("admin", "a password for admin").text_at("role") == "admin"
+    expect admin.client.get("/accounts").status() == 401
+  })
+}
+
+test "an account is disabled or enabled only by a higher rank, or by the named admin"
+    with scenarios {
+  with_server(() => {
+    name_admin("rosa")
+    _ = (joined(logged_in("rosa"), "sue", "supervisor"), joined(logged_in("rosa"), "ann"))
+    ranks: [(Str, Int)] = [("admin", 2), ("rosa", 2), ("sue", 1), ("ann", 0)]
+
+    // Sue isn't an admin, and "newcomer" isn't added, for want of a password.
+    setting = each("admin", "rosa", "ROSA", "sue", "newcomer", "")
+    start(["ADMIN_NAME={setting}", "ADMIN_PASSWORD="])
+    for (actor_name, actor_rank) in ranks {
+      is_named = actor_rank == 2 and actor_name == setting.lower_ascii()
+      for (target_name, target_rank) in ranks {
+        (actor, target) = (person(actor_name), person(target_name))
+        is_allowed = actor_rank > target_rank or (is_named and target_name != actor_name)
+        expect actor.send("disable", target) == if is_allowed { 204 } else { 403 }
+        expect target.client.get("/carriers").status() == if is_allowed { 401 } else { 200 }
+        expect actor.send("enable", target) == if is_allowed { 204 } else { 403 }
+      }
+    }
+  })
+}
+
+test "naming an admin who's disabled doesn't let them back in" with scenarios {
+  with_server(() => {
+    name_admin("rosa")
+    (admin, rosa) = (person("admin"), person("rosa"))
+    expect rosa.send("disable", admin) == 204
+    name_admin("admin")
+    expect send_login("admin", "a password for admin").status() == 403
+    expect rosa.send("enable", admin) == 403
+  })
+}
+
+test "when two admins disable each other at once, the named one stays, and the other's code ends"
+    with scenarios {
+  with_server(() => {
+    name_admin("rosa")
+    (admin, rosa) = (person("admin"), person("rosa"))
+    replies = simulate(only: [], () => tasks.map_index(3, i => match i {
+      0 => rosa.client.post("/accounts/{admin.id}/disable", "")
+      1 => admin.client.post("/accounts/{rosa.id}/disable", "")
+      else => send_invitation(admin.client, "sam", "supervisor")
+    }))
+
+    // The admin gets 401 once they've been disabled.
+    expect replies.map(reply => reply.status()) is [204, 401 | 403, 201 | 401]
+    expect rosa.client.get("/accounts").status() == 200
+    if replies[2].status() == 201 { expect accept(replies[2]).status() == 403 }
   })
 }

@@ -1,7 +1,7 @@
 // A desk where auditors review the edits that carriers made to duty logs. NOTES.md lists its rules.
 //
-// Settings: DATABASE_URL, HOST, PORT, HOSTS, and ADMIN_NAME and ADMIN_PASSWORD for the first
-// account.
+// Settings: DATABASE_URL, HOST, PORT, HOSTS, and ADMIN_NAME and ADMIN_PASSWORD for the admin
+// who's added at startup, and who can disable other admins.
 
 import cores
 import settings
@@ -41,6 +41,9 @@ claim before http.Router.adds(_, route, _) {
     or route.text is "POST /login" | "POST /join" | "POST /logout" | "POST /password"
       | "POST /edits/:id/findings" | "GET /edits.csv" | "GET /findings.csv"
 }
+
+// One function decides when the ranks don't protect an account.
+claim never uses members.allowed_by_app except [accounts.permission_over]
 
 // Edits are only written by the functions whose claims keep their sizes right.
 claim never uses access.edits_to_write except [edits.insert_edit, edits.save_size]
@@ -100,12 +103,15 @@ fn main() {
   // when it commits.
   var opened = db.open_from_settings(db.all_serializable())
   opened.migrate<database.Migrations>()
-  with Db = opened {
+  named_admin = with Db = opened {
     members.add_admin_from_env("ADMIN_NAME", "ADMIN_PASSWORD", database.accounts, Int(Role.admin))
+    accounts.find_named_admin()
   }
 
   cores.each(config.core_count(port), _ => {
-    with Db = opened, session.Sessions = session_sql.in_db() {
+    with Db = opened,
+        session.Sessions = session_sql.in_db(),
+        settings.Given = settings.give(named_admin) {
       http.serve(
         host,
         port,
