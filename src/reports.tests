@@ -1,11 +1,12 @@
 import json
 import server/scenarios { Reply, anonymous, set_disk_fault }
+import ./assignments { send_assignment }
 import ./carriers { new_driver }
 import ./database { by_hand }
 import ./edits { SentEdit, new_day, send_edit }
 import ./findings { send_finding }
 import ./main { added, with_server }
-import ./search { new_desk, with_search }
+import ./search { new_audit, new_desk, with_search }
 
 fn rows_of<T: Csv + Owned>(sheet: Reply) -> List<T> {
   csv.decode<T>(sheet.body, ',', csv.RecordOptions { unescape_formulas: true })
@@ -70,5 +71,15 @@ test "an id is written as it is, even if it resembles a number" with scenarios {
 
     // A spreadsheet would show this name as 7.
     expect row[4] == "'007"
+  })
+}
+
+test "an auditor's downloads leave even their oldest assignment alone" with scenarios {
+  with_server(() => {
+    audit = new_audit()
+    ann = audit.ann.client
+    _ = added(send_assignment(audit.admin, audit.ann.id, audit.acme, "1999-01-01", "1999-12-31"))
+    for path in ["/edits.csv", "/findings.csv"] { expect ann.get(path).status() == 200 }
+    expect ann.get("/assignments").int_at("items.size") == 3
   })
 }
