@@ -34,13 +34,31 @@ claim before http.Router.adds(_, route, _) {
 }
 
 // Apart from their own account, all that an auditor can save is a finding. A download only writes a
-// temporary file, and its handler claims that it only reads the database.
-claim before http.Router.adds(_, route, _) {
+// temporary file, since it has to be added by reports.add_routes, whose claims cover its handler.
+claim never uses http.Router.writes_stream except [reports.add_routes]
+
+claim before http.Router.adds(_, route, streams) {
   route.entry is :staff
     or not route.writes
     or route.text is "POST /login" | "POST /join" | "POST /logout" | "POST /password"
-      | "POST /edits/:id/findings" | "GET /edits.csv" | "GET /findings.csv"
+      | "POST /edits/:id/findings"
+    or (streams and route.text is "GET /edits.csv" | "GET /findings.csv")
 }
+
+// Nor can a new handler on one of those routes save anything else. All of these need a supervisor,
+// apart from the first two.
+claim never uses db.Db.write except [
+  accounts.join,
+  findings.record,
+  accounts.invite,
+  accounts.disable,
+  assignments.assign,
+  assignments.withdraw,
+  carriers.add_carrier,
+  carriers.add_driver,
+  days.add_day,
+  edits.add_edit,
+]
 
 // One function decides when the ranks don't protect an account.
 claim never uses members.allowed_by_app except [accounts.permission_over]

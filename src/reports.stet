@@ -14,6 +14,10 @@ import ./search { FoundEdit, FoundFinding, Search }
 import ./turns
 
 pub fn add_routes(edit router: http.Router<Text>) {
+  // These routes count as writes, but whatever handles them only reads rows and fills a spool.
+  claim never uses db.Db except [db_query.build, db.each_batch]
+  claim never uses files except [io.temp_folder, file_changes.spool_with, Spool.add, Spool.next]
+
   // A download may write a temporary file, and a slow client mustn't keep that for ever.
   router.with(http.Options { time_limit: 10m }, group => {
     group.write_stream("GET /edits.csv", download_edits)
@@ -22,15 +26,11 @@ pub fn add_routes(edit router: http.Router<Text>) {
 }
 
 fn download_edits(viewer: Viewer, edit out: http.Stream, request: Request, wanted: Search) {
-  claim never uses db.Db except [db_query.build, db.each_batch]
-
   parameters.allow_only(request, search.parameter_names)
   download<FoundEdit>(edit out, viewer, "edits.csv", search.edit_query(viewer, wanted))
 }
 
 fn download_findings(viewer: Viewer, edit out: http.Stream, request: Request, wanted: Search) {
-  claim never uses db.Db except [db_query.build, db.each_batch]
-
   parameters.allow_only(request, search.parameter_names)
   download<FoundFinding>(edit out, viewer, "findings.csv", search.finding_query(viewer, wanted))
 }
