@@ -28,13 +28,13 @@
 - Every day has 1440 minutes, even when the clocks change. An edit sets one stretch of one day to one status.
 - Edits that were made at the same instant replay in the order that they were loaded. Loading an earlier edit can change the sizes of later ones.
 - An edit's time is kept to the microsecond and shown in UTC, even if it's before its day or in the future, since that's for an auditor to judge. A new edit gets 400 unless its year in UTC is from 0001 to 9999.
-- Nothing that has been loaded can be corrected or deleted through the service, and a driver's day has one original log. The database also refuses to change or delete a log, an edit or a finding by hand, apart from an edit's size.
+- Nothing that has been loaded can be corrected, voided or deleted through the service, and a driver's day has one original log. The database also refuses to change or delete a log, an edit or a finding by hand, apart from an edit's size.
 - Searches are ordered by day, driver and the time of the edit, after any `sort`. Edits that still tie are ordered by id, so only a replay shows which came first.
 - A sheet has what its reader could see when it was written. A download that takes over ten minutes is cut off.
 - In a sheet, a `'` goes before text that could run as a formula, and before a name, a reason or a note that a spreadsheet would change, such as 007. An id never gets one.
 - One person can have two searches and two downloads running on each server. Another waits up to 20 seconds for its turn, and then gets 429. A search is stopped after 30 seconds.
 - An invitation's code works once, within a week, for whoever holds it. It ends if the person is invited again, or whoever invited them is disabled.
 - Nobody can set another's password. Someone who forgets theirs needs a new account.
-- A supervisor can disable and enable only auditors, and an admin supervisors too. The admin whom `ADMIN_NAME` names, in any case, can do so to the other admins. If it's unset or names no admin, nobody can.
+- A supervisor can disable and enable only auditors, and an admin supervisors too. The admin whom `ADMIN_NAME` names can do so to the other admins. If it's unset or names no admin, nobody can. As in a login, the name's case is ignored.
 - A new carrier gets 409 `name_taken` if its name differs from another's only in the case of A to Z, or in spaces at its start or end. A tab or a no-break space isn't a space. A name is kept as it was sent, and so are twins from before this rule.
 - A driver's name needn't be unique. The name of a carrier, a driver or an editor has up to 200 characters, a reason or a note up to 2,000, and a day up to 1,000 edits.

@@ -62,9 +62,9 @@ api $ann /findings.csv
 | `GET /edits.csv`, `/findings.csv` | Signed in | Downloads all that the same search matches |
 | `POST /edits/:id/findings` | Auditor | Records a `note` and a `verdict`, which is `honest_correction`, `improper` or `inconclusive` |
 
-A status is `off_duty`, `sleeper`, `driving` or `on_duty`. `start` and `end` are minutes since midnight, and the minute at `end` isn't included. Searches and lists, apart from accounts, give up to 100 `items`, or `limit`. Pass a page's `next` as `after` to get the following one. To retry a write safely, send an `Idempotency-Key` header.
+A status is `off_duty`, `sleeper`, `driving` or `on_duty`. `start` and `end` are minutes since midnight, and the minute at `end` isn't included. Searches and lists, apart from accounts, give up to 100 `items`, or `limit`. Pass a page's `next` as `after` to get the following one. A search, a sheet or a list gives 400 for a query parameter that it doesn't take, and names it in `field`. `/accounts` takes none. A sheet may be sent `limit` and `after`, and still has every match. To retry a write safely, send an `Idempotency-Key` header.
 
-**Searches** take a `filter`, such as `day >= 2027-01-01 and (reason contains "forgot" or size > 60)`, and a `sort`, such as `carrier,-size`. A filter has `=`, `!=`, `<`, `<=`, `>`, `>=`, `in`, `contains`, `starts_with`, `and`, `or` and `not`. `contains` and `starts_with` ignore the case of A to Z, and other comparisons and sorts go by bytes. A date that's compared with a time means its first midnight, in UTC. A filter and a sort can use any field of the results:
+**Searches** take a `filter`, such as `day >= 2027-01-01 and (reason contains "forgot" or size > 60)`, and a `sort`, such as `carrier,-size`. A filter has `=`, `!=`, `<`, `<=`, `>`, `>=`, `in`, `contains`, `starts_with`, `and`, `or` and `not`. `contains` and `starts_with` ignore the case of A to Z, and other comparisons and sorts go by bytes. A date that's compared with a time means its first midnight, in UTC. Comparing `status` or `verdict` with text that isn't one of its values, by `=`, `!=` or `in`, gets a 400 that lists them. A filter and a sort can use any field of the results:
 - Edits and findings have `id`, `carrier`, `carrier_id`, `driver`, `driver_id`, `day`, `editor`, `edited_at`, `reason`, `start`, `end`, `status` and `size`.
 - An edit also has its count of `findings`, so `findings = 0` lists those still to review.
 - A finding also has `edit_id`, `verdict`, `note`, `auditor` and `recorded_at`.
@@ -78,22 +78,27 @@ A status is `off_duty`, `sleeper`, `driving` or `on_duty`. `start` and `end` are
 - The difference lists exactly the minutes whose status changed, and applying it to the original gives the edited day.
 - Each status's total is the sum of its segments, and the four add up to 1440.
 
-**Proved of the routes,** in src/edits.stet, src/reports.stet and src/main.stet:
+**Proved of the routes,** in src/accounts.stet, src/edits.stet, src/reports.stet and src/main.stet:
 - Opening a day replays all of the edits that were read for it. Opening an edit shows the day just before it beside the day just after it.
 - Loading an edit only succeeds once it has read its day's edits again, and saved the right size for each whose size was wrong. No other code may use the function in src/access.stet that lets a statement write edits.
 - Every route needs a signed-in caller, apart from logging in, joining and `/healthz`.
 - Every route that writes needs a supervisor, apart from logging in and out, joining, changing a password, recording a finding and downloading a sheet.
-- A download only reads the database. The code that reads a sheet's rows sends nothing, and the code that sends it doesn't use the database.
+- Of the routes that an auditor may use, only the handlers for joining and for recording a finding can write the desk's own tables. Which rows those two write is only tested.
+- A download only reads the database, and its only file is the temporary one, whichever handler its route is given. The code that reads a sheet's rows sends nothing, and the code that sends it doesn't use the database.
 - A search or a sheet only runs in a turn (src/turns.stet). That each person gets just two at once is only tested.
+- No search, sheet or list is read until its request has passed the check for unknown query parameters (src/parameters.stet). That the check refuses the right names is only tested.
+- One function can waive the rule that an account is only changed by a higher rank. It does so only for the admin whom it's given as the named one, and never over that admin's own account. Finding that admin from `ADMIN_NAME`, and the rule on ranks itself, are only tested.
 
 These proofs stop at the SQL, the JSON and the server library. That a statement reads or writes the rows that it should, that a reply is written out correctly, and that the caller and their role are recognized, are only tested. So is that a valid request succeeds.
 
 **Checked by the database at each commit,** whichever route or program makes the change (src/database.stet):
 - A log, an edit or a finding is never changed or deleted, apart from an edit's size.
 - Only an auditor has assignments.
+- A new carrier's name differs from every other's by more than the case of A to Z and spaces at its ends.
 
 **Only tested:**
 - That an auditor can't see, count, notice or record a finding on anything outside their assignments. The rule is SQL, which a proof can't see into. The compiler does make each statement get its tables from src/access.stet, where that rule is. Every route is tried with and without hidden rows, for an auditor with one assignment and for one with several, and the replies have to be the same.
 - That an auditor's filter or order is never tried on a hidden row, so they can't test a guess by timing a search (src/tripwires.tests). How long a request takes can still depend on how many hidden rows there are.
 - Lists, replays, stored sizes, searches, counts, pages and sheets. They're compared with a plain model, on drawn logs, assignments, filters, orders and page sizes (src/model.tests and src/search_model.tests). test/run.py also tries the largest day, many callers at once, and that slow downloads and one person's slow searches keep nobody else waiting. Several people's slow searches together still can.
-- Accounts and invitations, and that a supervisor can't record a finding.
+- That a misspelled status or verdict is refused anywhere in a filter, that a refused search's reply doesn't depend on hidden rows, and that an edit's time is refused outside the years 0001 to 9999.
+- Accounts and invitations, who can disable whom, and that a supervisor can't record a finding.
