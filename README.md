@@ -83,10 +83,10 @@ A status is `off_duty`, `sleeper`, `driving` or `on_duty`. `start` and `end` are
 - Loading an edit only succeeds once it has read its day's edits again, and saved the right size for each whose size was wrong. No other code may use the function in src/access.stet that lets a statement write edits.
 - Every route needs a signed-in caller, apart from logging in, joining and `/healthz`.
 - Every route that writes needs a supervisor, apart from logging in and out, joining, changing a password, recording a finding and downloading a sheet.
-- Of the routes that an auditor may use, only the handlers for joining and for recording a finding can write the desk's own tables. Which rows those two write is only tested.
-- A download only reads the database, and its only file is the temporary one, whichever handler its route is given. The code that reads a sheet's rows sends nothing, and the code that sends it doesn't use the database.
+- An auditor's request can write the desk's own tables only through the code for joining or for recording a finding. Which rows those two write is only tested.
+- A download only reads the database, and touches only temporary files, whichever handler its route is given. The code that reads a sheet's rows sends nothing, and the code that sends it doesn't use the database.
 - A search or a sheet only runs in a turn (src/turns.stet). That each person gets just two at once is only tested.
-- No search, sheet or list is read until its request has passed the check for unknown query parameters (src/parameters.stet). That the check refuses the right names is only tested.
+- No search, sheet, page of a list or list of accounts is read until its request has passed the check for unknown query parameters (src/parameters.stet). That the check refuses the right names is only tested.
 - One function can waive the rule that an account is only changed by a higher rank. It does so only for the admin whom it's given as the named one, and never over that admin's own account. Finding that admin from `ADMIN_NAME`, and the rule on ranks itself, are only tested.
 
 These proofs stop at the SQL, the JSON and the server library. That a statement reads or writes the rows that it should, that a reply is written out correctly, and that the caller and their role are recognized, are only tested. So is that a valid request succeeds.
