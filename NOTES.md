@@ -1,7 +1,7 @@
 # Notes
 
 ## Open questions
-1. Should naming an admin in `ADMIN_NAME` let them back in, if they were disabled before that? It doesn't, since a server that's started with old settings would then give every right back to someone who has left. Nobody can enable them until the settings name another admin.
+None.
 
 ## Rules that must always hold
 1. A replayed day, original or edited, covers all 1440 minutes from midnight, with no gap or overlap, and no two neighboring segments have the same status.
@@ -14,27 +14,30 @@
 8. An auditor saves nothing but findings and their own account.
 9. A search that's refused gets the same reply whatever lies outside the caller's assignments.
 10. Nobody can shut out the admin whom the settings name, while they name that admin.
+11. A replay's breaches are exactly the minutes that break each limit in the segments that they're shown with, and its breach totals match them.
+12. An edit's six changes in hours agree with its own replay, wherever they're shown and in whatever order the edits were loaded. So over a day's edits, each adds up to the edited day's total minus the original's.
 
 ## Other rules
 - An audit period is a range of log days, with both ends included. It doesn't limit when an auditor may work, and an assignment lasts until a supervisor withdraws it.
 - An auditor sees each driver of an assigned carrier, even one who has no log in the period.
 - Each status has its own total, so the on-duty total leaves out driving, and the four add up to 1440. Add `driving` and `on_duty` for the hours-of-service figure.
 - Supervisors load logs and edits from the carrier's records. Carriers have no accounts.
-- An edit's size is the number of minutes whose status it changed, in the day as the earlier edits left it. A finding shows that size as it is today.
+- An edit's size is the number of minutes whose status it changed, in the day as the earlier edits left it. A finding shows that size, and the edit's changes in hours, as they are today.
 - An auditor may have any number of assignments, which may overlap. The same one can't be given twice.
 - Whatever is outside an auditor's assignments gets the same 404 as something that doesn't exist.
 - A finding is seen by everyone who sees its edit, and stays after its author is withdrawn or disabled. To revise one, record another.
 - Supervisors see everything, but can't be assigned or record findings. So inviting an assigned auditor again as a supervisor gets 409, until their assignments are withdrawn.
 - Every day has 1440 minutes, even when the clocks change. An edit sets one stretch of one day to one status.
-- Edits that were made at the same instant replay in the order that they were loaded. Loading an earlier edit can change the sizes of later ones.
+- Edits that were made at the same instant replay in the order that they were loaded. Loading an earlier edit can change the sizes of later ones, and their changes in hours.
 - An edit's time is kept to the microsecond and shown in UTC, even if it's before its day or in the future, since that's for an auditor to judge. A new edit gets 400 unless its year in UTC is from 0001 to 9999.
-- Nothing that has been loaded can be corrected, voided or deleted through the service, and a driver's day has one original log. The database also refuses to change or delete a log, an edit or a finding by hand, apart from an edit's size.
+- Nothing that has been loaded can be corrected, voided or deleted through the service, and a driver's day has one original log. The database also refuses to change or delete a log, an edit or a finding by hand, apart from an edit's size and its changes in hours.
 - Searches are ordered by day, driver and the time of the edit, after any `sort`. Edits that still tie are ordered by id, so only a replay shows which came first.
 - A sheet has what its reader could see when it was written. A download that takes over ten minutes is cut off.
-- In a sheet, a `'` goes before text that could run as a formula, and before a name, a reason or a note that a spreadsheet would change, such as 007. An id never gets one.
+- In a sheet, a `'` goes before text that could run as a formula, and before a name, a reason or a note that a spreadsheet would change, such as 007. An id or a negative change in hours never gets one.
 - One person can have two searches and two downloads running on each server. Another waits up to 20 seconds for its turn, and then gets 429. A search is stopped after 30 seconds.
 - An invitation's code works once, within a week, for whoever holds it. It ends if the person is invited again, or whoever invited them is disabled.
 - Nobody can set another's password. Someone who forgets theirs needs a new account.
 - A supervisor can disable and enable only auditors, and an admin supervisors too. The admin whom `ADMIN_NAME` names can do so to the other admins. If it's unset or names no admin, nobody can. As in a login, the name's case is ignored.
+- Naming a disabled admin in `ADMIN_NAME` doesn't let them back in. Nobody can enable them until the settings name another admin.
 - A new carrier gets 409 `name_taken` if its name differs from another's only in the case of A to Z, or in spaces at its start or end. A tab or a no-break space isn't a space. A name is kept as it was sent, and so are twins from before this rule.
 - A driver's name needn't be unique. The name of a carrier, a driver or an editor has up to 200 characters, a reason or a note up to 2,000, and a day up to 1,000 edits.
