@@ -56,7 +56,7 @@ api $ann /findings.csv
 | `POST /carriers`, `/carriers/:id/drivers` | Supervisor | Adds a carrier or a driver |
 | `POST /drivers/:id/days`, `/drivers/:id/days/:day/edits` | Supervisor | Loads an original log or an edit |
 | `GET /assignments`, `/carriers`, `/drivers?carrier_id=`, `/drivers/:id/days` | Signed in | Lists those that the caller may see |
-| `GET /drivers/:id/days/:day` | Signed in | Replays a day, with its `edits`, the `original` and `edited` segments and totals, and the `difference` |
+| `GET /drivers/:id/days/:day` | Signed in | Replays a day, with its `edits`, the `original` and `edited` segments, totals and breaches, and the `difference` |
 | `GET /edits/:id` | Signed in | Replays one edit in the same form, where `original` is the day just before it |
 | `GET /edits`, `/findings` | Signed in | Searches, and gives the `total` of matches |
 | `GET /edits.csv`, `/findings.csv` | Signed in | Downloads all that the same search matches |
@@ -68,6 +68,16 @@ A status is `off_duty`, `sleeper`, `driving` or `on_duty`. `start` and `end` are
 - Edits and findings have `id`, `carrier`, `carrier_id`, `driver`, `driver_id`, `day`, `editor`, `edited_at`, `reason`, `start`, `end`, `status` and `size`.
 - An edit also has its count of `findings`, so `findings = 0` lists those still to review.
 - A finding also has `edit_id`, `verdict`, `note`, `auditor` and `recorded_at`.
+
+## The hours limits
+Rest is `off_duty` or `sleeper`, in any mix. A shift starts at the day's first minute that isn't rest, and a new one at the first such minute after 600 or more minutes of unbroken rest. Only a minute of driving can break a limit, and it may break several:
+- `eleven_hour`: its shift already has 660 minutes of driving.
+- `fourteen_hour`: it begins 840 or more minutes after its shift started. A shorter rest doesn't stop that clock.
+- `rest_break`: there have already been 480 minutes of driving since the last break, or since midnight if there was none. A break is 30 or more minutes in a row without driving.
+
+**Each day is judged alone, as if the driver were fully rested at midnight, so this can miss a breach in a shift that crosses midnight. The weekly limits, split sleeper rests and other exceptions aren't applied.**
+
+In a replay, `original` and `edited` each have `breaches`, with a `start`, an `end` and a `limit` for each unbroken stretch that breaks that limit. They're ordered by `start`, and then as the limits are above. `breach_totals` has the minutes that break each limit, and `any`, which counts each such minute once.
 
 ## What's proved and what's tested
 **Proved of every log and every list of edits,** in src/timeline.stet, src/comparison.stet and src/history.stet:

@@ -1,10 +1,18 @@
-// Two versions of a day side by side, with their totals and the minutes that differ.
+// Two versions of a day side by side, with their totals, their breaches and the minutes that
+// differ.
 import json { Json }
+import ./hours { Breach, BreachTotals }
 import ./timeline { Minute, Segment, Status, Timeline, minutes_per_day }
 
 // The minutes in each status. `on_duty` doesn't include driving.
 pub data Totals is Json { off_duty: Int, sleeper: Int, driving: Int, on_duty: Int }
-pub data Version is Json { segments: List<Segment>, totals: Totals }
+
+pub data Version is Json {
+  segments: List<Segment>,
+  totals: Totals,
+  breaches: List<Breach>,
+  breach_totals: BreachTotals,
+}
 
 // The minutes from `start` up to, but not including, `end` went from one status to another.
 pub data Change is Json { start: Minute, end: Minute, from: Status, to: Status } where start < end
@@ -86,7 +94,12 @@ fn version_of(day: Timeline) -> Version {
     }
   }
 
-  Version { segments, totals }
+  Version {
+    segments,
+    totals,
+    breaches: hours.breaches(day),
+    breach_totals: hours.breach_totals(day),
+  }
 }
 
 fn difference(original: Timeline, edited: Timeline) -> List<Change> {

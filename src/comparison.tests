@@ -1,3 +1,7 @@
+import random
+import sim
+import ./model
+
 fn segment(start: Minute, end: Minute, status: Status) -> Segment { Segment { start, end, status } }
 
 fn day_of(segments: [Segment]) -> Timeline {
@@ -35,4 +39,20 @@ test "a difference leads from the original to the edited day" (
     == day_of(compared.edited.segments)
   expect compared.edited.totals.driving == edited.minutes.count(status => status == :driving)
   expect compared.edited.totals.on_duty == edited.minutes.count(status => status == :on_duty)
+}
+
+// Sums of these often fall on a limit, or a minute to either side of it.
+const lengths: [Int] = [1, 1, 15, 29, 30, 31, 60, 150, 179, 180, 300, 479, 480, 599, 600]
+
+test "a day's totals and breaches are what the model says" (seed: sim.Seed) {
+  var rng = random.new(seed), minutes = List<Status>()
+  while minutes.size < 1440 {
+    status = if rng.chance(0.4) { Status.driving } else { model.pick(edit rng, Status.all) }
+    minutes.grow_by(model.pick(edit rng, lengths), status)
+  }
+
+  minutes.truncate(1440)
+  day = day_of(List.filled_by(1440, at => segment(at, at + 1, minutes[at])))
+  expect json.encode(version_of(day))
+    == json.encode(model.version_of(minutes.map(status => Text(status.name))))
 }

@@ -1,5 +1,6 @@
-// A plain model of the desk, written from SPEC.md and NOTES.md. It shares no code with the server.
-// Drawn steps are taken in both, and then everyone has to be sent what the model says.
+// A plain model of the desk, written from SPEC.md, NOTES.md and README.md's hours limits. It shares
+// no code with the server. Drawn steps are taken in both, and then everyone has to be sent what the
+// model says.
 import format
 import json { Json }
 import random { Rng }
@@ -105,6 +106,33 @@ fn Day.after(self, count: Int) -> List<Text> {
 pub fn Day.size_of(self, at: Int) -> Int {
   (before, after) = (@after(at), @after(at + 1))
   List.filled_by(1440, minute => before[minute] != after[minute]).count(differs => differs)
+}
+
+const limits: [Str] = ["eleven_hour", "fourteen_hour", "rest_break"]
+
+// Returns whether each minute breaks the limit.
+fn breaking(minutes: [Text], limit: Str) -> List<Bool> {
+  is_rest = minutes.map(status => status == "off_duty" or status == "sleeper")
+  is_driving = minutes.map(status => status == "driving")
+
+  // The limit counts from the end of the latest of these, or else from midnight.
+  resets = if limit == "rest_break" {
+    runs(at => is_driving[at]).filter(((start, end)) => not is_driving[start] and end - start >= 30)
+  } else {
+    runs(at => is_rest[at])
+      .filter(((start, end)) => is_rest[start] and (start == 0 or end - start >= 600))
+  }
+
+  drives = runs(at => is_driving[at]).filter(((start, _)) => is_driving[start])
+  List.filled_by(1440, minute => {
+    since = resets.last_where(((_, end)) => end <= minute)?.1 else 0
+    driven = drives.sum(((start, end)) => max(min(end, minute) - max(start, since), 0))
+    is_driving[minute] and match limit {
+      "eleven_hour" => driven >= 660
+      "fourteen_hour" => minute - since >= 840
+      else => driven >= 480
+    }
+  })
 }
 
 pub fn moment(text: Str) -> Moment { time.parse(text) else panic("it's a time") }
@@ -214,9 +242,17 @@ fn Model.record_finding(edit self, edit rng: Rng) {
 
 // ## Replies
 
-data Segment is Json { start: Int, end: Int, status: Text }
+pub data Segment is Json { start: Int, end: Int, status: Text }
 data Change is Json { start: Int, end: Int, from: Text, to: Text }
-data Version is Json { segments: List<Segment>, totals: Map<Text, Int> }
+pub data Breach is Json { start: Int, end: Int, limit: Text }
+
+pub data Version is Json {
+  segments: List<Segment>,
+  totals: Map<Text, Int>,
+  breaches: List<Breach>,
+  breach_totals: Map<Text, Int>,
+}
+
 data ShownEdit is Json { id: Text, sent: format.Flat<SentEdit>, size: Int }
 data ListedDay is Json { id: Text, day: Text }
 
@@ -242,11 +278,25 @@ fn runs<T: Equal + Copy>(value_at: fn(Int) -> T) -> List<(Int, Int)> {
   found
 }
 
-fn version_of(minutes: [Text]) -> Version {
+pub fn version_of(minutes: [Text]) -> Version {
+  var breaches = List<Breach>(), breach_totals = Map<Text, Int>()
+  for limit in limits {
+    is_broken = breaking(minutes, limit)
+    breach_totals[limit] = is_broken.count(each => each)
+    for (start, end) in runs(at => is_broken[at]) {
+      if is_broken[start] { breaches.push(Breach { start, end, limit }) }
+    }
+  }
+
+  breach_totals["any"] = List
+    .filled_by(1440, at => breaches.any(each => each.start <= at < each.end))
+    .count(each => each)
   Version {
     segments: runs(at => copy minutes[at])
       .map(((start, end)) => Segment { start, end, status: minutes[start] }),
     totals: Map.of(statuses, status => (Text(status), minutes.count(each => each == status))),
+    breaches: breaches.sorted_by(each => each.start),
+    breach_totals,
   }
 }
 

@@ -8,6 +8,7 @@ import itertools
 import json
 import os
 import random
+import re
 import socket
 import subprocess
 import time
@@ -17,6 +18,7 @@ from urllib.parse import urlencode
 PORT = int(os.environ["PORT"])
 PASSWORD = "a password for tests"
 STATUSES = ["off_duty", "sleeper", "driving", "on_duty"]
+LIMITS = ["eleven_hour", "fourteen_hour", "rest_break"]
 LONGEST_NAME, LONGEST_PROSE = "🚚" * 200, "🚚" * 2000
 
 
@@ -104,10 +106,36 @@ def runs(values):
         start = end
 
 
+def breaking(minutes):
+    """Returns the set of minutes that break each limit."""
+    log = "".join({"driving": "D", "on_duty": "W"}.get(status, "r") for status in minutes)
+    shifts = [found.end() for found in re.finditer("^r*|r{600,}", log)]
+    breaks = [0] + [found.end() for found in re.finditer("[^D]{30,}", log)]
+    broken = {limit: set() for limit in LIMITS}
+    for minute in (found.start() for found in re.finditer("D", log)):
+        shift, last_break = (max(at for at in ends if at <= minute) for ends in (shifts, breaks))
+        if log.count("D", shift, minute) >= 660:
+            broken["eleven_hour"].add(minute)
+        if minute - shift >= 840:
+            broken["fourteen_hour"].add(minute)
+        if log.count("D", last_break, minute) >= 480:
+            broken["rest_break"].add(minute)
+    return broken
+
+
 def version(minutes):
+    broken = breaking(minutes)
+    breaches = [
+        {"start": a, "end": b, "limit": limit}
+        for limit in LIMITS
+        for a, b, is_broken in runs(minute in broken[limit] for minute in range(1440))
+        if is_broken
+    ]
     return {
         "segments": [{"start": a, "end": b, "status": status} for a, b, status in runs(minutes)],
         "totals": {status: minutes.count(status) for status in STATUSES},
+        "breaches": sorted(breaches, key=lambda breach: breach["start"]),
+        "breach_totals": {**{limit: len(broken[limit]) for limit in LIMITS}, "any": len(set().union(*broken.values()))},
     }
 
 

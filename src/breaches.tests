@@ -1,0 +1,103 @@
+// An audit of Crest, whose edits hide some breaches of the hours limits and cause another.
+import json
+import server/scenarios { TestClient }
+import ./accounts { joined, logged_in }
+import ./assignments { send_assignment }
+import ./carriers { new_carrier, new_driver }
+import ./days { send_day }
+import ./edits { SentEdit, send_edit }
+import ./main { added, with_server }
+import ./model { Segment }
+
+// February 1 to 4. A minute that isn't mentioned is off duty.
+fn log_of(day: Int) -> List<Segment> {
+  mentioned: List<(Str, Int, Int)> = match day {
+    1 => [("on_duty", 360, 390), ("driving", 390, 690), ("driving", 720, 1140)]
+    2 => [
+      ("on_duty", 300, 420),
+      ("driving", 420, 720),
+      ("sleeper", 720, 960),
+      ("driving", 960, 1200),
+    ]
+    3 => [("driving", 0, 900)]
+    else => [("driving", 0, 400), ("sleeper", 700, 1000), ("driving", 1000, 1400)]
+  }
+
+  var segments = List<Segment>(), until = 0
+  for (status, start, end) in mentioned {
+    if until < start {
+      segments.push(Segment { start: until, end: start, status: "off_duty" })
+    }
+
+    segments.push(Segment { start, end, status })
+    until = end
+  }
+
+  segments + [Segment { start: until, end: 1440, status: "off_duty" }]
+}
+
+data Crest {
+  admin: TestClient,
+  ann: TestClient,
+  id: Text,
+  driver_id: Text,
+  edit_ids: List<Text> = [],
+}
+
+fn Crest.path(self, day: Int) -> Text { "/drivers/{@driver_id}/days/2027-02-0{day}" }
+
+fn Crest.load_edit(edit self, day: Int, made_at: Str, start: Int, end: Int, status: Str) {
+  sent = SentEdit { edited_at: "2027-02-10T{made_at}:00Z", start, end, status }
+  @edit_ids.push(added(send_edit(@admin, @path(day), sent)))
+}
+
+fn new_crest() -> Crest {
+  admin = logged_in("admin")
+  (ann, id) = (joined(admin, "ann"), new_carrier(admin, "Crest"))
+  _ = added(send_assignment(admin, ann.id, id, "2027-02-01", "2027-02-28"))
+  var crest = Crest { admin, ann: ann.client, id, driver_id: new_driver(admin, id, "Dana") }
+  for day in 1..=4 {
+    _ = added(send_day(admin, crest.driver_id, "2027-02-0{day}", json.encode(log_of(day))))
+  }
+
+  crest.load_edit(1, "10:00", 1080, 1140, "on_duty")
+  crest.load_edit(2, "10:00", 300, 360, "off_duty")
+  crest.load_edit(3, "10:00", 480, 509, "on_duty")
+  crest.load_edit(3, "11:00", 509, 510, "sleeper")
+  crest.load_edit(4, "10:00", 999, 1000, "on_duty")
+  crest
+}
+
+test "a replay shows the breaches in the original day and in the edited one" with scenarios {
+  with_server(() => {
+    crest = new_crest()
+    first = crest.ann.get(crest.path(1))
+    expect first.json_at("original.breaches") == `[{"start":1080,"end":1140,"limit":"eleven_hour"}]`
+    expect first.json_at("original.breach_totals")
+      == `{"eleven_hour":60,"fourteen_hour":0,"rest_break":0,"any":60}`
+    expect first.json_at("edited.breaches") == "[]"
+    expect first.json_at("edited.breach_totals")
+      == `{"eleven_hour":0,"fourteen_hour":0,"rest_break":0,"any":0}`
+
+    second = crest.ann.get(crest.path(2))
+    expect second.json_at("original.breaches")
+      == `[{"start":1140,"end":1200,"limit":"fourteen_hour"}]`
+    expect second.json_at("edited.breaches") == "[]"
+
+    third = crest.ann.get(crest.path(3))
+    expect third.json_at("original.breaches")
+      == `[{"start":480,"end":900,"limit":"rest_break"},{"start":660,"end":900,"limit":"eleven_hour"},{"start":840,"end":900,"limit":"fourteen_hour"}]`
+    expect third.int_at("original.breach_totals.any") == 420
+
+    completing_a_break = crest.ann.get("/edits/{crest.edit_ids[3]}")
+    expect completing_a_break.int_at("original.breach_totals.any") == 391
+    expect completing_a_break.int_at("edited.breach_totals.any") == 210
+    expect completing_a_break.json_at("edited.breaches")
+      == `[{"start":690,"end":900,"limit":"eleven_hour"},{"start":840,"end":900,"limit":"fourteen_hour"}]`
+
+    fourth = crest.ann.get(crest.path(4))
+    expect fourth.json_at("original.breaches") == "[]"
+    expect fourth.json_at("edited.breaches")
+      == `[{"start":1000,"end":1400,"limit":"fourteen_hour"},{"start":1260,"end":1400,"limit":"eleven_hour"}]`
+  })
+}
