@@ -1,6 +1,8 @@
 // Two versions of a day side by side, with their totals, their breaches and the minutes that
 // differ.
+import csv { Csv }
 import json { Json }
+import sql { Row }
 import ./hours { Breach, BreachTotals }
 import ./timeline { Minute, Segment, Status, Timeline, minutes_per_day }
 
@@ -18,6 +20,16 @@ pub data Version is Json {
 pub data Change is Json { start: Minute, end: Minute, from: Status, to: Status } where start < end
 
 pub data Comparison is Json { original: Version, edited: Version, difference: List<Change> }
+
+// Totals after an edit minus the same totals before it, so a negative one means minutes removed.
+pub data HoursChange is Csv, Json, Row {
+  driving_change: Int,
+  on_duty_change: Int,
+  eleven_hour_change: Int,
+  fourteen_hour_change: Int,
+  rest_break_change: Int,
+  breach_change: Int,
+}
 
 spec fn segment_minutes(segments: [Segment], status: Status) -> Int {
   segments.sum(segment => if segment.status == status { segment.end - segment.start } else { 0 })
@@ -69,7 +81,7 @@ pub fn compare(original: Timeline, edited: Timeline) -> Comparison {
   }
 }
 
-fn version_of(day: Timeline) -> Version {
+pub fn version_of(day: Timeline) -> Version {
   claim shows(result, day)
 
   // No minute of the day is left out of the totals, or counted twice.
@@ -99,6 +111,17 @@ fn version_of(day: Timeline) -> Version {
     totals,
     breaches: hours.breaches(day),
     breach_totals: hours.breach_totals(day),
+  }
+}
+
+pub fn HoursChange.between(before: Version, after: Version) -> HoursChange {
+  HoursChange {
+    driving_change: after.totals.driving - before.totals.driving,
+    on_duty_change: after.totals.on_duty - before.totals.on_duty,
+    eleven_hour_change: after.breach_totals.eleven_hour - before.breach_totals.eleven_hour,
+    fourteen_hour_change: after.breach_totals.fourteen_hour - before.breach_totals.fourteen_hour,
+    rest_break_change: after.breach_totals.rest_break - before.breach_totals.rest_break,
+    breach_change: after.breach_totals.any - before.breach_totals.any,
   }
 }
 

@@ -2,6 +2,7 @@
 import json { Json }
 import sql { Row }
 import uuid { Uuid }
+import ./comparison { HoursChange }
 import ./timeline { Minute, Segment, Status, Timeline }
 
 pub data Edit {
@@ -80,4 +81,17 @@ proof fn changes_stay_inside(history: History, at: Size, until: Minute) {
       .count(minute => history.status_after(at, minute) != change.status)
 
   if until > 0 { changes_stay_inside(history, at, until - 1) }
+}
+
+// Returns what each edit did to the day's totals.
+pub fn History.hours_changes(self) -> List<HoursChange> {
+  var day = copy @original, before = comparison.version_of(@original), changes = List<HoursChange>()
+  for change in @segments() {
+    _ = day.apply(change)
+    after = comparison.version_of(day)
+    changes.push(HoursChange.between(before, after))
+    before = after
+  }
+
+  changes
 }

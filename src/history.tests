@@ -24,3 +24,19 @@ test "rows in any order are replayed by their time, and ties by their loading" {
   expect history.day_after(0) == history.original
   expect history.day_after(4).minutes[0] == :on_duty
 }
+
+test "an edit's changes in hours are measured against the day as the earlier edits left it" {
+  history = History(timeline.all_day(:driving), [
+    Edit { ..made_at(2, 0, :sleeper), start: 509, end: 510 },
+    Edit { ..made_at(1, 1, :on_duty), start: 480, end: 509 },
+  ])
+  changes = history.hours_changes()
+  expect changes.map(each => each.driving_change) == [-29, -1]
+  expect changes.map(each => each.on_duty_change) == [29, 0]
+  expect changes.map(each => each.eleven_hour_change) == [-29, -1]
+  expect changes.map(each => each.fourteen_hour_change) == [0, 0]
+
+  // The second edit completes a break, which allows driving until 990.
+  expect changes.map(each => each.rest_break_change) == [-29, -481]
+  expect changes.map(each => each.breach_change) == [-29, -181]
+}
