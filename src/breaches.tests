@@ -5,7 +5,7 @@ import ./accounts { joined, logged_in }
 import ./assignments { send_assignment }
 import ./carriers { new_carrier, new_driver }
 import ./days { send_day }
-import ./edits { SentEdit, send_edit }
+import ./edits { SentEdit, changes_in, send_edit }
 import ./main { added, with_server }
 import ./model { Segment }
 
@@ -99,5 +99,24 @@ test "a replay shows the breaches in the original day and in the edited one" wit
     expect fourth.json_at("original.breaches") == "[]"
     expect fourth.json_at("edited.breaches")
       == `[{"start":1000,"end":1400,"limit":"fourteen_hour"},{"start":1260,"end":1400,"limit":"eleven_hour"}]`
+  })
+}
+
+test "a replay shows each edit's changes in hours, which follow the order that edits were made in"
+    with scenarios {
+  with_server(() => {
+    var crest = new_crest()
+    expect changes_in(crest.ann.get(crest.path(1)), "edits") == [[-60, 60, -60, 0, 0, -60]]
+    expect changes_in(crest.ann.get(crest.path(2)), "edits") == [[0, -60, 0, -60, 0, -60]]
+    expect changes_in(crest.ann.get(crest.path(3)), "edits")
+      == [[-29, 29, -29, 0, -29, -29], [-1, 0, -1, 0, -391, -181]]
+    expect changes_in(crest.ann.get(crest.path(4)), "edits") == [[0, 1, 140, 400, 0, 400]]
+
+    crest.load_edit(1, "09:00", 1110, 1140, "off_duty")
+    expect changes_in(crest.ann.get(crest.path(1)), "edits")
+      == [[-30, 0, -30, 0, 0, -30], [-30, 60, -30, 0, 0, -30]]
+    first_loaded = crest.ann.get("/edits/{crest.edit_ids[0]}")
+    expect first_loaded.int_at("edits.0.size") == 60
+    expect changes_in(first_loaded, "edits") == [[-30, 60, -30, 0, 0, -30]]
   })
 }

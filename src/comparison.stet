@@ -81,7 +81,7 @@ pub fn compare(original: Timeline, edited: Timeline) -> Comparison {
   }
 }
 
-pub fn version_of(day: Timeline) -> Version {
+fn version_of(day: Timeline) -> Version {
   claim shows(result, day)
 
   // No minute of the day is left out of the totals, or counted twice.
@@ -114,14 +114,25 @@ pub fn version_of(day: Timeline) -> Version {
   }
 }
 
-pub fn HoursChange.between(before: Version, after: Version) -> HoursChange {
+// The totals that an edit has changes in. They're much quicker to work out than a whole Version.
+pub data Hours { driving: Int, on_duty: Int, in_breach: BreachTotals }
+
+pub fn Hours.of(day: Timeline) -> Hours {
+  Hours {
+    driving: day.minutes.count(status => status == :driving),
+    on_duty: day.minutes.count(status => status == :on_duty),
+    in_breach: hours.breach_totals(day),
+  }
+}
+
+pub fn HoursChange.between(before: Hours, after: Hours) -> HoursChange {
   HoursChange {
-    driving_change: after.totals.driving - before.totals.driving,
-    on_duty_change: after.totals.on_duty - before.totals.on_duty,
-    eleven_hour_change: after.breach_totals.eleven_hour - before.breach_totals.eleven_hour,
-    fourteen_hour_change: after.breach_totals.fourteen_hour - before.breach_totals.fourteen_hour,
-    rest_break_change: after.breach_totals.rest_break - before.breach_totals.rest_break,
-    breach_change: after.breach_totals.any - before.breach_totals.any,
+    driving_change: after.driving - before.driving,
+    on_duty_change: after.on_duty - before.on_duty,
+    eleven_hour_change: after.in_breach.eleven_hour - before.in_breach.eleven_hour,
+    fourteen_hour_change: after.in_breach.fourteen_hour - before.in_breach.fourteen_hour,
+    rest_break_change: after.in_breach.rest_break - before.in_breach.rest_break,
+    breach_change: after.in_breach.any - before.in_breach.any,
   }
 }
 

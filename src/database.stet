@@ -118,8 +118,8 @@ pub Migrations is db.Schema {
       message: "a supervisor can't have an assignment",
     ),
 
-    // What's recorded is final, whoever sends the statement. Only an edit's size can change, since
-    // it depends on the edits before it.
+    // What's recorded is final, whoever sends the statement. Only an edit's size and its changes
+    // in hours can change, since they depend on the edits before it.
     db_rules.on_update("log_is_final", "duty_day", "false"),
     db_rules.on_delete("log_is_kept", "duty_day", "false"),
     db_rules.on_update(
@@ -147,5 +147,27 @@ pub Migrations is db.Schema {
           where not is_old_twin
         """,
     ),
+
+    // The columns are left with no default, so that an older build that's still serving can't load
+    // an edit. It would leave that day's changes wrong.
+    db.step(
+      "add_hours_changes",
+      """
+        alter table edit
+          add column driving_change int not null default 0,
+          add column on_duty_change int not null default 0,
+          add column eleven_hour_change int not null default 0,
+          add column fourteen_hour_change int not null default 0,
+          add column rest_break_change int not null default 0,
+          add column breach_change int not null default 0;
+        alter table edit
+          alter driving_change drop default,
+          alter on_duty_change drop default,
+          alter eleven_hour_change drop default,
+          alter fourteen_hour_change drop default,
+          alter rest_break_change drop default,
+          alter breach_change drop default
+        """,
+    ).block_rollback(),
   ]
 }

@@ -62,6 +62,19 @@ test "no statement rewrites or removes a log, an edit or a finding" with scenari
     for (rule, statement) in cases { expect refusal(statement) == "it broke the rule {rule}" }
     expect refusal("truncate finding") is not none
     expect recorded() == before
-    expect refusal("update edit set size = 0") is none
+    expect refusal("update edit set size = 0, breach_change = 0") is none
+  })
+}
+
+test "an older build can't load an edit without its changes in hours" with scenarios {
+  with_server(() => {
+    _ = new_desk()
+    before = recorded()
+    expect refusal("""
+      insert into edit (day_id, load_order, editor, edited_at, reason, start, "end", status, size)
+      select id, 1, 'Dispatch', now(), 'Forgot', 1080, 1140, 'sleeper', 60 from duty_day
+      """)
+      is not none
+    expect recorded() == before
   })
 }

@@ -11,7 +11,7 @@ import server/row
 import server/verbs { Verbs }
 import ./access { Supervisor, Viewer }
 import ./carriers { Driver }
-import ./comparison { Comparison }
+import ./comparison { Comparison, HoursChange }
 import ./days { Log }
 import ./fields { Added, Name, Prose }
 import ./history { Edit, History }
@@ -111,12 +111,12 @@ fn add_edit(
   new: NewEdit,
 ) -> Created<Added> {
   claim if succeeds {
-    after insert_edit(log: changed) returned _ { update_sizes(log: changed) returned _ }
+    after insert_edit(log: changed) returned _ { update_measures(log: changed) returned _ }
   }
 
   log = days.find(edit tx, access.all_days(supervisor).read_only(), driver_id, day)
   added = insert_edit(edit tx, supervisor, log, new)
-  update_sizes(edit tx, supervisor, log)
+  update_measures(edit tx, supervisor, log)
   Created(added)
 }
 
@@ -128,34 +128,56 @@ fn insert_edit(edit tx: Tx, supervisor: Supervisor, log: Log, new: NewEdit) -> A
   }
 
   row.required(tx.execute_one<Added>("""
-    insert into {edits} (day_id, load_order, editor, edited_at, reason, start, "end", status, size)
-    values ({log.id}, {loaded}, {new.editor}, {new.edited_at}, {new.reason}, {new.start}, {new.end}, {new.status}, 0)
+    insert into {edits} (day_id, load_order, editor, edited_at, reason, start, "end", status,
+      size, driving_change, on_duty_change, eleven_hour_change, fourteen_hour_change,
+      rest_break_change, breach_change)
+    values ({log.id}, {loaded}, {new.editor}, {new.edited_at}, {new.reason}, {new.start}, {new.end}, {new.status},
+      0, 0, 0, 0, 0, 0, 0)
     returning id
     """))
 }
 
-// Sizes are stored so that searches can use them. An edit that's loaded late changes what the
-// later ones replaced, so this measures them all.
-fn update_sizes(edit tx: Tx, supervisor: Supervisor, log: Log) {
-  // No wrong size is saved.
-  claim before save_size(_, _, id, size) {
-    last read_history(log: log) returned saved
-      and any at, each in saved.edits { each.id == id and size == saved.sizes()[at] }
+// An edit's size and its changes in hours are stored so that searches can use them. An edit that's
+// loaded late changes what the later ones replaced, so this measures them all.
+fn update_measures(edit tx: Tx, supervisor: Supervisor, log: Log) {
+  // No wrong measure is saved.
+  claim before save_measures(_, _, id, size, hours) {
+    last read_history(log: log) returned saved and any at, each in saved.edits {
+      each.id == id and size == saved.sizes()[at] and hours == saved.hours_changes()[at]
+    }
   }
 
   // And none is left.
   claim if succeeds {
     last read_history(log: log) returned saved and every at, each in saved.edits {
-      each.size == saved.sizes()[at] or save_size(id: each.id, size: saved.sizes()[at]) returned _
+      (each.size == saved.sizes()[at] and each.hours.value == saved.hours_changes()[at])
+        or save_measures(
+          id: each.id,
+          size: saved.sizes()[at],
+          hours: saved.hours_changes()[at],
+        ) returned _
     }
   }
 
   history = read_history(edit tx, access.all_edits(supervisor), log)
-  for at, size in history.sizes() {
-    if size != history.edits[at].size { save_size(edit tx, supervisor, history.edits[at].id, size) }
+  (sizes, changes) = (history.sizes(), history.hours_changes())
+  for at, each in history.edits {
+    if each.size != sizes[at] or each.hours.value != changes[at] {
+      save_measures(edit tx, supervisor, each.id, sizes[at], changes[at])
+    }
   }
 }
 
-fn save_size(edit tx: Tx, supervisor: Supervisor, id: Uuid, size: Minute) {
-  tx.must_change("update {access.edits_to_write(supervisor)} set size = {size} where id = {id}")
+fn save_measures(edit tx: Tx, supervisor: Supervisor, id: Uuid, size: Minute, hours: HoursChange) {
+  tx.must_change("""
+    update {access.edits_to_write(supervisor)}
+    set size = {size},
+      driving_change = {hours.driving_change},
+      on_duty_change = {hours.on_duty_change},
+      eleven_hour_change = {hours.eleven_hour_change},
+      fourteen_hour_change = {hours.fourteen_hour_change},
+      rest_break_change = {hours.rest_break_change},
+      breach_change = {hours.breach_change}
+    where id = {id}
+    """)
 }

@@ -6,7 +6,7 @@ import ./carriers { new_carrier, new_driver }
 import ./database { by_hand }
 import ./days { send_day }
 import ./main { added, with_server }
-import ./model { moment }
+import ./model { change_names, moment }
 
 pub data SentEdit is Json {
   editor: Text = "Dispatch",
@@ -33,6 +33,13 @@ fn first_day(admin: TestClient) -> Text {
 
 fn sizes(opened: Reply) -> List<Int> {
   List.filled_by(opened.int_at("edits.size"), i => opened.int_at("edits.{i}.size"))
+}
+
+// Returns the six changes in hours of each item in a reply's list.
+pub fn changes_in(reply: Reply, list: Str) -> List<List<Int>> {
+  List.filled_by(reply.int_at("{list}.size"), i => {
+    change_names.map(name => reply.int_at("{list}.{i}.{name}"))
+  })
 }
 
 test "a day opens with the original beside the edited version, even after a kill" with scenarios {
@@ -152,6 +159,10 @@ test "when edits to one day arrive at once, each is kept and measured against th
 
     expect statuses == [201, 201, 201]
     expect sizes(admin.get(day)) == [10, 20, 20]
+
+    // The second completes a break, which allows driving until 1110.
+    expect changes_in(admin.get(day), "edits")
+      == [[-10, 0, -10, 0, -10, -10], [-20, 0, -20, 0, -200, -200], [-20, 0, -20, 0, -20, -20]]
   })
 }
 
@@ -184,8 +195,11 @@ test "an edit that was saved with a later year still replays" with scenarios {
     admin = logged_in("admin")
     day = first_day(admin)
     by_hand("""
-      insert into edit (day_id, load_order, editor, edited_at, reason, start, "end", status, size)
-      select id, 0, 'Dispatch', '9999-12-31T23:59:59-10:00', 'Forgot', 1080, 1140, 'sleeper', 60
+      insert into edit (day_id, load_order, editor, edited_at, reason, start, "end", status,
+        size, driving_change, on_duty_change, eleven_hour_change, fourteen_hour_change,
+        rest_break_change, breach_change)
+      select id, 0, 'Dispatch', '9999-12-31T23:59:59-10:00', 'Forgot', 1080, 1140, 'sleeper',
+        60, -60, 0, -60, 0, -60, -60
       from duty_day
       """)
     _ = added(send_edit(admin, day))

@@ -1,8 +1,9 @@
 // A day's original log with its edits, and what they make of it.
+import format { Flat }
 import json { Json }
 import sql { Row }
 import uuid { Uuid }
-import ./comparison { HoursChange }
+import ./comparison { Hours, HoursChange }
 import ./timeline { Minute, Segment, Status, Timeline }
 
 pub data Edit {
@@ -15,6 +16,7 @@ pub data Edit {
   end: Minute,
   status: Status,
   size: Minute,
+  hours: Flat<HoursChange>,
 } where start < end
 
 pub Edit is Json { skip load_order }
@@ -85,10 +87,10 @@ proof fn changes_stay_inside(history: History, at: Size, until: Minute) {
 
 // Returns what each edit did to the day's totals.
 pub fn History.hours_changes(self) -> List<HoursChange> {
-  var day = copy @original, before = comparison.version_of(@original), changes = List<HoursChange>()
+  var day = copy @original, before = Hours.of(@original), changes = List<HoursChange>()
   for change in @segments() {
     _ = day.apply(change)
-    after = comparison.version_of(day)
+    after = Hours.of(day)
     changes.push(HoursChange.between(before, after))
     before = after
   }

@@ -1,4 +1,5 @@
 fn made_at(second: u8, load_order: Int, status: Status) -> Edit {
+  unchanged = Hours.of(timeline.all_day(:off_duty))
   Edit {
     id: uuid.nil,
     load_order,
@@ -9,6 +10,7 @@ fn made_at(second: u8, load_order: Int, status: Status) -> Edit {
     end: 60,
     status,
     size: 0,
+    hours: Flat(HoursChange.between(unchanged, unchanged)),
   }
 }
 

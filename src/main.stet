@@ -63,10 +63,10 @@ claim never uses db.Db.write except [
 // One function decides when the ranks don't protect an account.
 claim never uses members.allowed_by_app except [accounts.permission_over]
 
-// Edits are only written by the functions whose claims keep their sizes right.
-claim never uses access.edits_to_write except [edits.insert_edit, edits.save_size]
+// Edits are only written by the functions whose claims keep their measures right.
+claim never uses access.edits_to_write except [edits.insert_edit, edits.save_measures]
 claim never uses edits.insert_edit except [edits.add_edit]
-claim never uses edits.save_size except [edits.update_sizes]
+claim never uses edits.save_measures except [edits.update_measures]
 
 // A slow client holds nothing of the database's. One function reads a sheet's rows and sends
 // nothing, and another sends it and reads no rows.

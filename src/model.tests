@@ -135,6 +135,27 @@ fn breaking(minutes: [Text], limit: Str) -> List<Bool> {
   })
 }
 
+pub const change_names: [Str] = [
+  "driving_change",
+  "on_duty_change",
+  "eleven_hour_change",
+  "fourteen_hour_change",
+  "rest_break_change",
+  "breach_change",
+]
+
+// The totals that those are changes in, once the first `count` edits have been made.
+fn Day.hours_after(self, count: Int) -> List<Int> {
+  version = version_of(@after(count))
+  ["driving", "on_duty"].map(status => version.totals.get(status) else panic("it has a total"))
+    + version.breach_totals.values()
+}
+
+pub fn Day.changes_of(self, at: Int) -> List<Int> {
+  (before, after) = (@hours_after(at), @hours_after(at + 1))
+  List.filled_by(6, i => after[i] - before[i])
+}
+
 pub fn moment(text: Str) -> Moment { time.parse(text) else panic("it's a time") }
 
 // ## Drawn steps
@@ -253,7 +274,18 @@ pub data Version is Json {
   breach_totals: Map<Text, Int>,
 }
 
-data ShownEdit is Json { id: Text, sent: format.Flat<SentEdit>, size: Int }
+data ShownEdit is Json {
+  id: Text,
+  sent: format.Flat<SentEdit>,
+  size: Int,
+  driving_change: Int,
+  on_duty_change: Int,
+  eleven_hour_change: Int,
+  fourteen_hour_change: Int,
+  rest_break_change: Int,
+  breach_change: Int,
+}
+
 data ListedDay is Json { id: Text, day: Text }
 
 data Replay is Json {
@@ -300,16 +332,27 @@ pub fn version_of(minutes: [Text]) -> Version {
   }
 }
 
+fn Day.shown_edit(self, at: Int) -> ShownEdit {
+  changes = @changes_of(at)
+  ShownEdit {
+    id: @edits[at].id,
+    sent: format.Flat(@edits[at].sent),
+    size: @size_of(at),
+    driving_change: changes[0],
+    on_duty_change: changes[1],
+    eleven_hour_change: changes[2],
+    fourteen_hour_change: changes[3],
+    rest_break_change: changes[4],
+    breach_change: changes[5],
+  }
+}
+
 fn Day.replay(self, from: Int, until: Int) -> Replay {
   (before, after) = (@after(from), @after(until))
   Replay {
     driver: @driver,
     day: @date,
-    edits: List.filled_by(until - from, i => ShownEdit {
-      id: @edits[from + i].id,
-      sent: format.Flat(@edits[from + i].sent),
-      size: @size_of(from + i),
-    }),
+    edits: List.filled_by(until - from, i => @shown_edit(from + i)),
     original: version_of(before),
     edited: version_of(after),
     difference: runs(at => (copy before[at], copy after[at]))

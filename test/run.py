@@ -19,6 +19,7 @@ PORT = int(os.environ["PORT"])
 PASSWORD = "a password for tests"
 STATUSES = ["off_duty", "sleeper", "driving", "on_duty"]
 LIMITS = ["eleven_hour", "fourteen_hour", "rest_break"]
+CHANGES = [f"{total}_change" for total in ["driving", "on_duty", *LIMITS, "breach"]]
 LONGEST_NAME, LONGEST_PROSE = "🚚" * 200, "🚚" * 2000
 
 
@@ -123,6 +124,10 @@ def breaking(minutes):
     return broken
 
 
+def breach_totals(broken):
+    return {**{limit: len(broken[limit]) for limit in LIMITS}, "any": len(set().union(*broken.values()))}
+
+
 def version(minutes):
     broken = breaking(minutes)
     breaches = [
@@ -135,8 +140,13 @@ def version(minutes):
         "segments": [{"start": a, "end": b, "status": status} for a, b, status in runs(minutes)],
         "totals": {status: minutes.count(status) for status in STATUSES},
         "breaches": sorted(breaches, key=lambda breach: breach["start"]),
-        "breach_totals": {**{limit: len(broken[limit]) for limit in LIMITS}, "any": len(set().union(*broken.values()))},
+        "breach_totals": breach_totals(broken),
     }
+
+
+def hours(minutes):
+    """Returns the totals that an edit has changes in, in the order of CHANGES."""
+    return [minutes.count("driving"), minutes.count("on_duty"), *breach_totals(breaking(minutes)).values()]
 
 
 def history(original, edits):
@@ -144,7 +154,8 @@ def history(original, edits):
     before = original
     for edit in sorted(edits, key=lambda edit: edit["edited_at"]):
         after = [edit["status"] if edit["start"] <= m < edit["end"] else before[m] for m in range(1440)]
-        yield {**edit, "size": sum(a != b for a, b in zip(before, after))}, before, after
+        changes = {name: now - was for name, was, now in zip(CHANGES, hours(before), hours(after))}
+        yield {**edit, "size": sum(a != b for a, b in zip(before, after)), **changes}, before, after
         before = after
 
 
