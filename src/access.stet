@@ -33,6 +33,13 @@ pub Auditor is verbs.Caller<Text> {
   }
 }
 
+// Whoever may read any day's edits and save their measures. That's a supervisor who loads an edit,
+// or the server itself as it starts.
+pub check Measurer {}
+
+pub fn Measurer.of(_: Supervisor) -> Measurer { Measurer {} }
+pub fn Measurer.at_startup() -> Measurer { Measurer {} }
+
 // ## Tables
 
 pub type OpenInvitations {}
@@ -68,6 +75,9 @@ Edits is tables.Shared {
   name = "edit"
   fixed = ["day_id", "load_order", "editor", "edited_at", "reason", "start", "end", "status"]
 }
+
+pub type UnmeasuredDays {}
+UnmeasuredDays is tables.Shared { name = "unmeasured_day" }
 
 pub type Findings {}
 
@@ -201,5 +211,14 @@ pub fn all_assignments(_: Supervisor) -> sql.Writable<Assignments, sql.Everyone>
 
 pub fn all_drivers(_: Supervisor) -> sql.Writable<Drivers, sql.Everyone> { Drivers.rows() }
 pub fn all_days(_: Supervisor) -> sql.Writable<Days, sql.Everyone> { Days.rows() }
-pub fn all_edits(_: Supervisor) -> sql.Rows<Edits> { Edits.rows().read_only() }
 pub fn edits_to_write(_: Supervisor) -> sql.Writable<Edits, sql.Everyone> { Edits.rows() }
+
+// ## What a measurer may read and write
+
+pub fn days_to_measure(_: Measurer) -> sql.Rows<Days> { Days.rows().read_only() }
+pub fn all_edits(_: Measurer) -> sql.Rows<Edits> { Edits.rows().read_only() }
+pub fn edits_to_measure(_: Measurer) -> sql.Writable<Edits, sql.Everyone> { Edits.rows() }
+
+pub fn unmeasured_days(_: Measurer) -> sql.Writable<UnmeasuredDays, sql.Everyone> {
+  UnmeasuredDays.rows()
+}

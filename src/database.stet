@@ -169,5 +169,14 @@ pub Migrations is db.Schema {
           alter breach_change drop default
         """,
     ).block_rollback(),
+
+    // The days whose edits still have those zeros. A server measures them before it listens.
+    db.step(
+      "create_unmeasured_day",
+      """
+        create table unmeasured_day (day_id uuid primary key);
+        insert into unmeasured_day select distinct day_id from edit
+        """,
+    ),
   ]
 }

@@ -9,7 +9,7 @@ import server/db { Tx }
 import server/http { Created }
 import server/row
 import server/verbs { Verbs }
-import ./access { Supervisor, Viewer }
+import ./access { Measurer, Supervisor, Viewer }
 import ./carriers { Driver }
 import ./comparison { Comparison, HoursChange }
 import ./days { Log }
@@ -116,7 +116,7 @@ fn add_edit(
 
   log = days.find(edit tx, access.all_days(supervisor).read_only(), driver_id, day)
   added = insert_edit(edit tx, supervisor, log, new)
-  update_measures(edit tx, supervisor, log)
+  update_measures(edit tx, Measurer.of(supervisor), log)
   Created(added)
 }
 
@@ -139,7 +139,7 @@ fn insert_edit(edit tx: Tx, supervisor: Supervisor, log: Log, new: NewEdit) -> A
 
 // An edit's size and its changes in hours are stored so that searches can use them. An edit that's
 // loaded late changes what the later ones replaced, so this measures them all.
-fn update_measures(edit tx: Tx, supervisor: Supervisor, log: Log) {
+pub fn update_measures(edit tx: Tx, measurer: Measurer, log: Log) {
   // No wrong measure is saved.
   claim before save_measures(_, _, id, size, hours) {
     last read_history(log: log) returned saved and any at, each in saved.edits {
@@ -159,18 +159,18 @@ fn update_measures(edit tx: Tx, supervisor: Supervisor, log: Log) {
     }
   }
 
-  history = read_history(edit tx, access.all_edits(supervisor), log)
+  history = read_history(edit tx, access.all_edits(measurer), log)
   (sizes, changes) = (history.sizes(), history.hours_changes())
   for at, each in history.edits {
     if each.size != sizes[at] or each.hours.value != changes[at] {
-      save_measures(edit tx, supervisor, each.id, sizes[at], changes[at])
+      save_measures(edit tx, measurer, each.id, sizes[at], changes[at])
     }
   }
 }
 
-fn save_measures(edit tx: Tx, supervisor: Supervisor, id: Uuid, size: Minute, hours: HoursChange) {
+fn save_measures(edit tx: Tx, measurer: Measurer, id: Uuid, size: Minute, hours: HoursChange) {
   tx.must_change("""
-    update {access.edits_to_write(supervisor)}
+    update {access.edits_to_measure(measurer)}
     set size = {size},
       driving_change = {hours.driving_change},
       on_duty_change = {hours.on_duty_change},

@@ -26,6 +26,7 @@ import ./parameters
 import ./reports
 import ./search
 import ./turns
+import ./upgrade
 
 // A stranger can only log in, join, or ask whether the server is up.
 claim before http.Router.adds(_, route, _) {
@@ -46,7 +47,7 @@ claim before http.Router.adds(_, route, streams) {
 }
 
 // Nor can a new handler on one of those routes save anything else. All of these need a supervisor,
-// apart from the first two.
+// apart from the first two, and the last, which no route reaches.
 claim never uses db.Db.write except [
   accounts.join,
   findings.record,
@@ -58,13 +59,15 @@ claim never uses db.Db.write except [
   carriers.add_driver,
   days.add_day,
   edits.add_edit,
+  upgrade.measure_old_edits,
 ]
 
 // One function decides when the ranks don't protect an account.
 claim never uses members.allowed_by_app except [accounts.permission_over]
 
 // Edits are only written by the functions whose claims keep their measures right.
-claim never uses access.edits_to_write except [edits.insert_edit, edits.save_measures]
+claim never uses access.edits_to_write except [edits.insert_edit]
+claim never uses access.edits_to_measure except [edits.save_measures]
 claim never uses edits.insert_edit except [edits.add_edit]
 claim never uses edits.save_measures except [edits.update_measures]
 
@@ -94,6 +97,9 @@ claim before db.Tx.page(_, _, _, _) inside http.run_route { has_known_parameters
 claim before members_sql.list(_, _) inside http.run_route { has_known_parameters() }
 
 fn add_routes(edit router: http.Router<Text>) {
+  // No request can act as the server itself, which reads every day and every edit.
+  claim never uses access.Measurer.at_startup
+
   accounts.add_routes(edit router)
   carriers.add_routes(edit router)
   assignments.add_routes(edit router)
@@ -122,6 +128,7 @@ fn main() {
   var opened = db.open_from_settings(db.all_serializable())
   opened.migrate<database.Migrations>()
   named_admin = with Db = opened {
+    upgrade.measure_old_edits()
     members.add_admin_from_env("ADMIN_NAME", "ADMIN_PASSWORD", database.accounts, Int(Role.admin))
     accounts.find_named_admin()
   }
