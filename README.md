@@ -65,7 +65,7 @@ api $ann /findings.csv
 A status is `off_duty`, `sleeper`, `driving` or `on_duty`. `start` and `end` are minutes since midnight, and the minute at `end` isn't included. Searches and lists, apart from accounts, give up to 100 `items`, or `limit`. Pass a page's `next` as `after` to get the following one. A search, a sheet or a list gives 400 for a query parameter that it doesn't take, and names it in `field`. `/accounts` takes none. A sheet may be sent `limit` and `after`, and still has every match. To retry a write safely, send an `Idempotency-Key` header.
 
 **Searches** take a `filter`, such as `day >= 2027-01-01 and (reason contains "forgot" or size > 60)`, and a `sort`, such as `carrier,-size`. A filter has `=`, `!=`, `<`, `<=`, `>`, `>=`, `in`, `contains`, `starts_with`, `and`, `or` and `not`. `contains` and `starts_with` ignore the case of A to Z, and other comparisons and sorts go by bytes. A date that's compared with a time means its first midnight, in UTC. Comparing `status` or `verdict` with text that isn't one of its values, by `=`, `!=` or `in`, gets a 400 that lists them. A filter and a sort can use any field of the results:
-- Edits and findings have `id`, `carrier`, `carrier_id`, `driver`, `driver_id`, `day`, `editor`, `edited_at`, `reason`, `start`, `end`, `status` and `size`.
+- Edits and findings have `id`, `carrier`, `carrier_id`, `driver`, `driver_id`, `day`, `editor`, `edited_at`, `reason`, `start`, `end`, `status`, `size` and the six changes in hours below.
 - An edit also has its count of `findings`, so `findings = 0` lists those still to review.
 - A finding also has `edit_id`, `verdict`, `note`, `auditor` and `recorded_at`.
 
@@ -78,6 +78,8 @@ Rest is `off_duty` or `sleeper`, in any mix. A shift starts at the day's first m
 **Each day is judged alone, as if the driver were fully rested at midnight, so this can miss a breach in a shift that crosses midnight. The weekly limits, split sleeper rests and other exceptions aren't applied.**
 
 In a replay, `original` and `edited` each have `breaches`, with a `start`, an `end` and a `limit` for each unbroken stretch that breaks that limit. They're ordered by `start`, and then as the limits are above. `breach_totals` has the minutes that break each limit, and `any`, which counts each such minute once.
+
+An edit has six **changes in hours**, in replays, searches and sheets. Each is a total of minutes for the day just after the edit, minus the same total just before it. `driving_change` and `on_duty_change` come from those statuses' totals. `eleven_hour_change`, `fourteen_hour_change` and `rest_break_change` come from `breach_totals`, and `breach_change` from its `any`. So the filter `breach_change < 0` with the sort `breach_change` lists the edits that hid a breach, worst first. They're a sheet's last six columns, in that order. Like `size`, they can change when an earlier edit is loaded.
 
 ## What's proved and what's tested
 **Proved of every log and every list of edits,** in src/timeline.stet, src/comparison.stet and src/history.stet:

@@ -10,7 +10,8 @@ import server/members
 import server/members_sql
 import server/tables
 import server/verbs
-import ./search { FoundEdit, FoundFinding }
+import ./comparison { HoursChange }
+import ./search { FoundEdit, FoundFinding, WithHours }
 
 // In order of rank, since the library knows a role by its number. An admin is a supervisor who
 // comes from the server's settings, and who can disable other supervisors.
@@ -137,6 +138,7 @@ data NamedEdit is Row {
   end: Int,
   status: Text,
   size: Int,
+  hours: HoursChange,
 }
 
 // The rule is applied once, to the day, and whatever is joined to a day is seen with it. Applying
@@ -145,7 +147,8 @@ fn named_edits(viewer: Viewer) -> sql.Rows<NamedEdit> {
   """
     select edit.id, duty_day.carrier_id, carrier.name as carrier, duty_day.driver_id,
       driver.name as driver, duty_day.day, edit.editor, edit.edited_at, edit.reason,
-      edit.start, edit."end", edit.status, edit.size
+      edit.start, edit."end", edit.status, edit.size, edit.driving_change, edit.on_duty_change,
+      edit.eleven_hour_change, edit.fourteen_hour_change, edit.rest_break_change, edit.breach_change
     from {days(viewer)}
     join {Edits.rows()} on edit.day_id = duty_day.id
     join {Drivers.rows()} on driver.id = duty_day.driver_id
@@ -162,7 +165,7 @@ fn fence(viewer: Viewer) -> sql.Fragment<Fence> {
 }
 
 // Findings are counted outside the fence, so that it's only done for the edits that need it.
-pub fn found_edits(viewer: Viewer) -> sql.Rows<FoundEdit> {
+pub fn found_edits(viewer: Viewer) -> sql.Rows<WithHours<FoundEdit>> {
   """
     select seen.*,
       (select count(*) from {Findings.rows()} where finding.edit_id = seen.id) as findings
@@ -170,11 +173,13 @@ pub fn found_edits(viewer: Viewer) -> sql.Rows<FoundEdit> {
     """
 }
 
-pub fn found_findings(viewer: Viewer) -> sql.Rows<FoundFinding> {
+pub fn found_findings(viewer: Viewer) -> sql.Rows<WithHours<FoundFinding>> {
   """
     select finding.id, finding.verdict, finding.note, author.name as auditor, finding.recorded_at,
       finding.edit_id, about.carrier_id, about.carrier, about.driver_id, about.driver, about.day,
-      about.editor, about.edited_at, about.reason, about.start, about."end", about.status, about.size
+      about.editor, about.edited_at, about.reason, about.start, about."end", about.status, about.size,
+      about.driving_change, about.on_duty_change, about.eleven_hour_change,
+      about.fourteen_hour_change, about.rest_break_change, about.breach_change
     from {named_edits(viewer)} about
     join {Findings.rows()} on finding.edit_id = about.id
     join {members_sql.member_names()} author on author.id = finding.auditor_id

@@ -123,6 +123,7 @@ test "an auditor can't tell that there are drivers, days, edits or findings outs
       with_search("/edits", "findings > 0"),
       with_search("/edits", "day > 2027-01-10", "-findings"),
       with_search("/findings", `auditor = "bo"`),
+      with_search("/edits", "breach_change < 0", "breach_change"),
 
       // These are refused.
       "/drivers/{dana}/days?day=2027-01-09",

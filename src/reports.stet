@@ -9,8 +9,9 @@ import server/http { Request }
 import server/sheets
 import server/verbs { Verbs }
 import ./access { Viewer }
+import ./comparison { HoursChange }
 import ./parameters
-import ./search { FoundEdit, FoundFinding, Search }
+import ./search { FoundEdit, FoundFinding, Search, WithHours }
 import ./turns
 
 pub fn add_routes(edit router: http.Router<Text>) {
@@ -60,16 +61,35 @@ fn format_of(column: Str) -> csv.ColumnFormat {
 fn write_sheet<T: Row + Csv + Owned>(edit spool: Spool, query: Query) {
   claim never uses send
 
-  var sheet = csv.Writer.for_people(',', csv.column_names<T>().map(column => format_of(column)))
-  sheet.write_header<T>()
-  spool.add("\u{feff}{sheet.take_text()}")  // Excel needs this mark to read UTF-8.
-  db.each_batch(query.select<T>(), (batch: List<T>) => {
+  header = csv.column_names<WithHours<T>>().join(",")
+  spool.add("\u{feff}{header}\r\n")  // Excel needs this mark to read UTF-8.
+
+  columns = csv.column_names<T>()
+  var sheet = csv.Writer.for_people(',', columns.map(column => format_of(column)))
+  sheet.use_header(columns)
+  db.each_batch(query.select<WithHours<T>>(), (batch: List<WithHours<T>>) => {
+    var rows = ""
     for each in batch {
-      sheet.write_record(each) catch _ { panic("each field fits in a cell") }
+      sheet.write_record(each.found.value) catch _ { panic("each field fits in a cell") }
+      rows.add("{sheet.take_text().trim_suffix("\r\n")},{cells_of(each.hours.value)}\r\n")
     }
 
-    spool.add(sheet.take_text())
+    spool.add(rows)
   })
+}
+
+// These go round the Writer, which would quote every cell of a row that has a negative number.
+fn cells_of(hours: HoursChange) -> Text {
+  [
+    hours.driving_change,
+    hours.on_duty_change,
+    hours.eleven_hour_change,
+    hours.fourteen_hour_change,
+    hours.rest_break_change,
+    hours.breach_change,
+  ]
+    .map(minutes => "{minutes}")
+    .join(",")
 }
 
 fn send(edit out: http.Stream, name: Str, edit spool: Spool) {

@@ -8,8 +8,8 @@ import ./findings { send_finding }
 import ./main { added, with_server }
 import ./search { new_audit, new_desk, with_search }
 
-fn rows_of<T: Csv + Owned>(sheet: Reply) -> List<T> {
-  csv.decode<T>(sheet.body, ',', csv.RecordOptions { unescape_formulas: true })
+fn rows_of<T: Csv + Owned>(sheet: Reply) -> List<WithHours<T>> {
+  csv.decode<WithHours<T>>(sheet.body, ',', csv.RecordOptions { unescape_formulas: true })
 }
 
 test "a sheet of edits has the same rows as the search, in the same order" with scenarios {
@@ -18,7 +18,7 @@ test "a sheet of edits has the same rows as the search, in the same order" with 
     sheet = ann.get(with_search("/edits.csv", "size >= 20", "-size"))
     expect sheet.header("content-type") == sheets.content_type
     expect sheet.header("content-disposition").contains("edits.csv")
-    expect rows_of<FoundEdit>(sheet).map(each => each.size) == [40, 30, 20]
+    expect rows_of<FoundEdit>(sheet).map(each => each.found.value.size) == [40, 30, 20]
     expect json.encode(rows_of<FoundEdit>(sheet))
       == ann.get(with_search("/edits", "size >= 20", "-size")).json_at("items")
 
@@ -38,7 +38,8 @@ test "a sheet of findings has each finding beside its edit" with scenarios {
     _ = added(send_finding(ann, desk.edit_ids[10], "inconclusive", "Two lines,\nand a café"))
     _ = added(send_finding(ann, desk.edit_ids[40]))
     rows = rows_of<FoundFinding>(ann.get("/findings.csv"))
-    expect rows.map(each => each.size) == [40, 10] and rows[1].note == "Two lines,\nand a café"
+    expect rows.map(each => each.found.value.size) == [40, 10]
+    expect rows[1].found.value.note == "Two lines,\nand a café"
     expect json.encode(rows) == ann.get("/findings").json_at("items")
   })
 }
@@ -81,5 +82,17 @@ test "an auditor's downloads leave even their oldest assignment alone" with scen
     _ = added(send_assignment(audit.admin, audit.ann.id, audit.acme, "1999-01-01", "1999-12-31"))
     for path in ["/edits.csv", "/findings.csv"] { expect ann.get(path).status() == 200 }
     expect ann.get("/assignments").int_at("items.size") == 3
+  })
+}
+
+test "changes in hours are plain numbers, even beside text that's marked and quoted"
+    with scenarios {
+  with_server(() => {
+    desk = new_desk()
+    day = new_day(desk.admin, new_driver(desk.admin, desk.acme, "Gus"), "2027-01-15")
+    _ = added(send_edit(desk.admin, day, SentEdit { reason: "-1+1;=2\r\n" }))
+    sheet = desk.ann.client.get(with_search("/edits.csv", `driver = "Gus"`))
+    expect sheet.body.contains("'-1+1;'=2\r\n")
+    expect sheet.body.ends_with(",-60,0,-60,0,-60,-60\r\n")
   })
 }

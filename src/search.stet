@@ -3,6 +3,7 @@
 import csv { Csv }
 import error
 import filters { Filter }
+import format { Flat }
 import json { Json }
 import sql { Row }
 import time { Date }
@@ -13,6 +14,7 @@ import server/http { Request }
 import server/row
 import server/verbs { Verbs }
 import ./access { Viewer }
+import ./comparison { HoursChange }
 import ./fields { Paging }
 import ./findings { Verdict }
 import ./parameters
@@ -30,6 +32,12 @@ pub data Search is http.Query { filter: Text = "", sort: Text = "" }
 // A sheet takes these too, so that a search's query can be sent to it unchanged. It has no pages.
 pub const parameter_names: [Str] = ["filter", "sort", "limit", "after"]
 
+// An edit or a finding, followed by the edit's changes in hours.
+pub data WithHours<T> { found: Flat<T>, hours: Flat<HoursChange> }
+pub WithHours<T: Csv> is Csv
+pub WithHours<T: Json> is Json
+pub WithHours<T: Row> is Row
+
 // One page. `total` counts the matches on all of the pages.
 data Results<T> { items: List<T>, next: Text?, total: Int }
 Results<T: Json> is Json
@@ -39,9 +47,9 @@ fn search_edits(
   request: Request,
   search: Search,
   paging: Paging,
-) -> Results<FoundEdit> {
+) -> Results<WithHours<FoundEdit>> {
   parameters.allow_only(request, parameter_names)
-  results<FoundEdit>(viewer, edit_query(viewer, search), paging)
+  results<WithHours<FoundEdit>>(viewer, edit_query(viewer, search), paging)
 }
 
 fn search_findings(
@@ -49,9 +57,9 @@ fn search_findings(
   request: Request,
   search: Search,
   paging: Paging,
-) -> Results<FoundFinding> {
+) -> Results<WithHours<FoundFinding>> {
   parameters.allow_only(request, parameter_names)
-  results<FoundFinding>(viewer, finding_query(viewer, search), paging)
+  results<WithHours<FoundFinding>>(viewer, finding_query(viewer, search), paging)
 }
 
 // The turn comes first, so that a search holds no connection while it waits.
@@ -163,6 +171,12 @@ fn edits_table(viewer: Viewer) -> db_query.Table {
       column("status", :text),
       column("size", :int),
       column("findings", :int),
+      column("driving_change", :int),
+      column("on_duty_change", :int),
+      column("eleven_hour_change", :int),
+      column("fourteen_hour_change", :int),
+      column("rest_break_change", :int),
+      column("breach_change", :int),
     ],
     rule: filters.everything(),
   )
@@ -216,6 +230,12 @@ fn findings_table(viewer: Viewer) -> db_query.Table {
       column("end", :int),
       column("status", :text),
       column("size", :int),
+      column("driving_change", :int),
+      column("on_duty_change", :int),
+      column("eleven_hour_change", :int),
+      column("fourteen_hour_change", :int),
+      column("rest_break_change", :int),
+      column("breach_change", :int),
     ],
     rule: filters.everything(),
   )

@@ -7,7 +7,7 @@ import sql
 import server/scenarios
 import ./database { by_hand }
 import ./main { with_server }
-import ./model { Day, Model, User, draw_desk, moment, pick }
+import ./model { Day, Model, User, change_names, draw_desk, moment, pick }
 import ./search { with_search }
 import ./tripwires { set_tripwires }
 
@@ -21,7 +21,7 @@ fn edit_fields(model: Model, day: Day, at: Int) -> Row {
   sent = day.edits[at].sent
   carrier = model.carriers.first_where(each => each.id == day.driver.carrier_id)
     else panic("a driver has a carrier")
-  Map.of_pairs([
+  var row: Row = Map.of_pairs([
     ("carrier_id", carrier.id),
     ("carrier", carrier.name),
     ("driver_id", day.driver.id),
@@ -35,6 +35,9 @@ fn edit_fields(model: Model, day: Day, at: Int) -> Row {
     ("status", sent.status),
     ("size", "{day.size_of(at)}"),
   ])
+  for i, change in day.changes_of(at) { row[change_names[i]] = "{change}" }
+
+  row
 }
 
 fn edit_rows(model: Model, user: User) -> List<Stored> {
@@ -77,6 +80,8 @@ type Kind = number | time | date | id | text
 
 table kind_of(field: Str) -> Kind {
   "start" or "end" or "size" or "findings" => :number
+  "driving_change" or "on_duty_change" or "breach_change" => :number
+  "eleven_hour_change" or "fourteen_hour_change" or "rest_break_change" => :number
   "edited_at" or "recorded_at"             => :time
   "day"                                    => :date
   "id" or "carrier_id" or "driver_id" or "edit_id" => :id
@@ -211,6 +216,7 @@ fn expect_sheet(user: User, path: Str, expected: [Row]) {
   expect lines.size == expected.size + 1
   for i, row in expected {
     expect lines[0].sorted() == row.keys().sorted()
+    expect lines[0].last_items(6).join(",") == change_names.join(",")
     expect lines[i + 1] == lines[0].map(field => {
       value = value_of(row, field)
       if value.starts_with("=") { "'{value}" } else { value }

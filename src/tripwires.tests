@@ -30,7 +30,11 @@ const wiring: [Sql] = [
     create view edit as
     select id, day_id, wired(id, editor) as editor, wired(id, edited_at) as edited_at,
       wired(id, reason) as reason, wired(id, start) as start, wired(id, "end") as "end",
-      wired(id, status) as status, wired(id, size) as size
+      wired(id, status) as status, wired(id, size) as size,
+      wired(id, driving_change) as driving_change, wired(id, on_duty_change) as on_duty_change,
+      wired(id, eleven_hour_change) as eleven_hour_change,
+      wired(id, fourteen_hour_change) as fourteen_hour_change,
+      wired(id, rest_break_change) as rest_break_change, wired(id, breach_change) as breach_change
     from plain_edit
     """,
   "alter table finding rename to plain_finding",
