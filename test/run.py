@@ -209,7 +209,10 @@ try:
     # The fullest day that's allowed.
     edits = random_edits(1000, LONGEST_NAME, LONGEST_PROSE)
     one_more = dict(edits[0])
-    ids = [load(admin, f"{days}/2027-01-01", edit) for edit in edits]
+    ids = [load(admin, f"{days}/2027-01-01", edit) for edit in edits[:999]]
+    began = time.monotonic()
+    ids.append(load(admin, f"{days}/2027-01-01", edits[999]))
+    assert time.monotonic() - began < 1, "loading an edit on a day that has 999 was slow"
     call(admin, "POST", f"{days}/2027-01-01/edits", one_more, 409)
     add(ann, f"/edits/{ids[0]}/findings", {"verdict": "improper", "note": LONGEST_PROSE})
 
@@ -240,6 +243,12 @@ try:
     assert [(edit["id"], edit["size"]) for edit in found] == [(edit["id"], edit["size"]) for edit in by_size]
     sheet = call(ann, "GET", "/edits.csv?sort=reason,carrier,-size")
     assert [(row["id"], row["reason"]) for row in sheet] == [(edit["id"], LONGEST_PROSE) for edit in found]
+    for shown in found, sheet:
+        assert [[str(row[name]) for name in CHANGES] for row in shown] == [
+            [str(edit[name]) for name in CHANGES] for edit in by_size
+        ]
+    changes = [[str(edit[name]) for name in CHANGES] for edit in by_size]
+    assert all([[str(row[name]) for name in CHANGES] for row in rows] == changes for rows in (found, sheet))
     assert len(call(admin, "GET", "/edits.csv")) == 1200
     assert sorted((row["edit_id"], row["note"]) for row in call(ann, "GET", "/findings.csv")) == sorted(
         [(ids[0], LONGEST_PROSE)] + [(id, "No receipt") for id in ids[1:101] * 2]
