@@ -48,6 +48,8 @@ spec fn shows(version: Version, day: Timeline) -> Bool {
     and timeline.is_merged(version.segments)
     and timeline.agrees(version.segments, day.minutes)
     and totals_match(version.totals, version.segments)
+    and hours.lists_breaches(version.breaches, day)
+    and hours.counts_breaches(version.breach_totals, day)
 }
 
 // The changes cover exactly the minutes before `until` that differ, in order and each once, and
@@ -73,6 +75,7 @@ spec fn lists_differences(
 pub fn compare(original: Timeline, edited: Timeline) -> Comparison {
   claim shows(result.original, original) and shows(result.edited, edited)
   claim lists_differences(result.difference, original, edited, 1440)
+  claim Hours.of(original).are_in(result.original) and Hours.of(edited).are_in(result.edited)
 
   Comparison {
     original: version_of(original),
@@ -82,7 +85,7 @@ pub fn compare(original: Timeline, edited: Timeline) -> Comparison {
 }
 
 fn version_of(day: Timeline) -> Version {
-  claim shows(result, day)
+  claim shows(result, day) and Hours.of(day).are_in(result)
 
   // No minute of the day is left out of the totals, or counted twice.
   claim result.totals.off_duty
@@ -96,6 +99,15 @@ fn version_of(day: Timeline) -> Version {
   for done, segment in segments {
     invariant totals.off_duty + totals.sleeper + totals.driving + totals.on_duty
       == if done == 0 { 0 } else { segments[done - 1].end }
+
+    invariant totals.driving
+      == day.minutes[..if done == 0 { 0 } else { segments[done - 1].end }].count(
+        status => status == :driving
+      )
+    invariant totals.on_duty
+      == day.minutes[..if done == 0 { 0 } else { segments[done - 1].end }].count(
+        status => status == :on_duty
+      )
 
     length = segment.end - segment.start
     match segment.status {
@@ -116,6 +128,27 @@ fn version_of(day: Timeline) -> Version {
 
 // The totals that an edit has changes in. They're much quicker to work out than a whole Version.
 pub data Hours { driving: Int, on_duty: Int, in_breach: BreachTotals }
+
+pub spec fn Hours.are_in(self, version: Version) -> Bool {
+  @driving == version.totals.driving
+    and @on_duty == version.totals.on_duty
+    and @in_breach == version.breach_totals
+}
+
+// Each of the six adds up to the edited day's total minus the original's.
+pub spec fn add_up_to(changes: [HoursChange], compared: Comparison) -> Bool {
+  (before, after) = (compared.original, compared.edited)
+  changes.sum(each => each.driving_change) == after.totals.driving - before.totals.driving
+    and changes.sum(each => each.on_duty_change) == after.totals.on_duty - before.totals.on_duty
+    and changes.sum(each => each.eleven_hour_change)
+      == after.breach_totals.eleven_hour - before.breach_totals.eleven_hour
+    and changes.sum(each => each.fourteen_hour_change)
+      == after.breach_totals.fourteen_hour - before.breach_totals.fourteen_hour
+    and changes.sum(each => each.rest_break_change)
+      == after.breach_totals.rest_break - before.breach_totals.rest_break
+    and changes.sum(each => each.breach_change)
+      == after.breach_totals.any - before.breach_totals.any
+}
 
 pub fn Hours.of(day: Timeline) -> Hours {
   Hours {

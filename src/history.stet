@@ -87,13 +87,52 @@ proof fn changes_stay_inside(history: History, at: Size, until: Minute) {
 
 // Returns what each edit did to the day's totals.
 pub fn History.hours_changes(self) -> List<HoursChange> {
+  claim result.size == @edits.size
+  claim every at in 0..@edits.size {
+    result[at] == HoursChange.between(Hours.of(@day_after(at)), Hours.of(@day_after(at + 1)))
+  }
+
   var day = copy @original, before = Hours.of(@original), changes = List<HoursChange>()
-  for change in @segments() {
+  for done, change in @segments() {
+    invariant day == @day_after(done) and before == Hours.of(day) and changes.size == done
+    invariant every at in 0..done {
+      changes[at] == HoursChange.between(Hours.of(@day_after(at)), Hours.of(@day_after(at + 1)))
+    }
+
     _ = day.apply(change)
+    prove day == @day_after(done + 1)
     after = Hours.of(day)
     changes.push(HoursChange.between(before, after))
     before = after
   }
 
   changes
+}
+
+// The changes of the edits in `from..until` add up to what the replay of those edits shows. That
+// covers the replay of one edit, and that of the whole day.
+pub proof fn changes_agree_with_replay(history: History, from: Size, until: Size) {
+  require from <= until <= history.edits.size
+  claim comparison.add_up_to(
+    history.hours_changes()[from..until],
+    comparison.compare(history.day_after(from), history.day_after(until)),
+  )
+
+  changes_add_up(history, from, until)
+}
+
+proof fn changes_add_up(history: History, from: Size, until: Size) {
+  require from <= until <= history.edits.size
+
+  spec changes = history.hours_changes()[from..until]
+  spec whole =
+    HoursChange.between(Hours.of(history.day_after(from)), Hours.of(history.day_after(until)))
+  claim changes.sum(each => each.driving_change) == whole.driving_change
+    and changes.sum(each => each.on_duty_change) == whole.on_duty_change
+    and changes.sum(each => each.eleven_hour_change) == whole.eleven_hour_change
+    and changes.sum(each => each.fourteen_hour_change) == whole.fourteen_hour_change
+    and changes.sum(each => each.rest_break_change) == whole.rest_break_change
+    and changes.sum(each => each.breach_change) == whole.breach_change
+
+  if from < until { changes_add_up(history, from, until - 1) }
 }

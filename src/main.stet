@@ -71,6 +71,9 @@ claim never uses access.edits_to_measure except [edits.save_measures]
 claim never uses edits.insert_edit except [edits.add_edit]
 claim never uses edits.save_measures except [edits.update_measures]
 
+// No request is served until the edits from before an upgrade have been measured.
+claim before http.serve(_, _, _, _, _, _) { upgrade.measure_old_edits returned _ }
+
 // A slow client holds nothing of the database's. One function reads a sheet's rows and sends
 // nothing, and another sends it and reads no rows.
 claim never uses db.each_batch except [reports.write_sheet]

@@ -23,6 +23,11 @@ pub fn measure_old_edits() {
 }
 
 fn measure_days(edit tx: Tx, measurer: Measurer, day_ids: [Uuid]) {
+  claim if succeeds {
+    last Tx.all<Log>(_, _) returned found
+      and every each in found { edits.update_measures(log: each) returned _ }
+  }
+
   taken = tx.execute_all<Uuid>(
     "delete from {access.unmeasured_days(measurer)} where day_id = any({day_ids}) returning day_id"
   )
