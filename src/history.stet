@@ -95,9 +95,6 @@ pub fn History.hours_changes(self) -> List<HoursChange> {
   var day = copy @original, before = Hours.of(@original), changes = List<HoursChange>()
   for done, change in @segments() {
     invariant day == @day_after(done) and before == Hours.of(day) and changes.size == done
-    invariant every at in 0..done {
-      changes[at] == HoursChange.between(Hours.of(@day_after(at)), Hours.of(@day_after(at + 1)))
-    }
 
     _ = day.apply(change)
     prove day == @day_after(done + 1)

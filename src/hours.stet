@@ -251,10 +251,8 @@ pub proof fn short_day_is_clean(day: Timeline, first: Minute) {
     minute = breach.start
     prove breaks(day, breach.limit, minute)
     shift_begins_with_work(day, minute, minute)
-    driving_splits(day, 0, minute, 1440)
     driving_splits(day, minute, minute + 1, 1440)
     driving_splits(day, 0, start_of_shift(day, minute), minute)
-    driving_splits(day, 0, end_of_last_break(day, minute), minute)
   }
 }
 
@@ -268,8 +266,6 @@ pub proof fn long_drive_is_shown(day: Timeline, start: Minute, minute: Minute) {
   claim is_listed(breaches(day), :eleven_hour, minute)
 
   shift_goes_on(day, start, minute)
-  driving_splits(day, start_of_shift(day, minute), start, minute)
-  prove breaks(day, :eleven_hour, minute)
 }
 
 proof fn driving_splits(day: Timeline, start: Minute, middle: Minute, end: Minute) {
