@@ -9,6 +9,8 @@ It keeps its data in Postgres 14 or later. Build it with `stet build`, and start
 
 It listens on `HOST` and `PORT` (127.0.0.1:8080). Set `HOSTS` to its public names when you deploy it. A large sheet is written to a private file in `TMPDIR` (or /tmp) before it's sent, which takes about 300 MB for a million edits. To try it on a development database, leave out `DATABASE_URL` and run `kit/bin/with-database tmp/main`.
 
+**To upgrade a database from before edits had changes in hours,** start the new build on it. It works them out for every old edit before it listens, which takes about 5 minutes for a million edits, and carries on at the next start if it's stopped. From then on an older build won't start, and one that's still running can't load edits, since it would leave their changes wrong.
+
 **To replace an admin,** restart every server with `ADMIN_NAME` set to a name that no account has, and `ADMIN_PASSWORD` to the new admin's password. They log in, find the old admin's id in `GET /accounts`, and send `POST /accounts/:id/disable`. That ends the old admin's sessions and open invitations. Only the admin whom `ADMIN_NAME` names can disable or enable another, and nobody can disable them. The setting can also name an existing admin, but it never promotes an account, changes a password or enables someone who's disabled.
 
 **Supervisors are trusted with invitations.** Whoever invites someone is given their code. So any supervisor can invite again an auditor who hasn't joined yet, join as them, and record findings in their name. Someone whose code is refused should tell the admin.
@@ -82,17 +84,21 @@ In a replay, `original` and `edited` each have `breaches`, with a `start`, an `e
 An edit has six **changes in hours**, in replays, searches and sheets. Each is a total of minutes for the day just after the edit, minus the same total just before it. `driving_change` and `on_duty_change` come from those statuses' totals. `eleven_hour_change`, `fourteen_hour_change` and `rest_break_change` come from `breach_totals`, and `breach_change` from its `any`. So the filter `breach_change < 0` with the sort `breach_change` lists the edits that hid a breach, worst first. They're a sheet's last six columns, in that order. Like `size`, they can change when an earlier edit is loaded.
 
 ## What's proved and what's tested
-**Proved of every log and every list of edits,** in src/timeline.stet, src/comparison.stet and src/history.stet:
+**Proved of every log and every list of edits,** in src/timeline.stet, src/hours.stet, src/comparison.stet and src/history.stet:
 - A list of segments is accepted as a day exactly when it runs from minute 0 to 1440 with no gap or overlap. The segments that are saved for it give the same day again.
 - A replayed day, original or edited, covers those minutes in the same way, and no two neighboring segments have the same status.
 - Edits replay in the order that they were made, and ties in the order of loading. Each minute of the edited day has the status of the last edit that covers it, or else its original one.
 - An edit's size is the number of the day's minutes that it changed.
 - The difference lists exactly the minutes whose status changed, and applying it to the original gives the edited day.
 - Each status's total is the sum of its segments, and the four add up to 1440.
+- The breaches are exactly the minutes that break each limit in the segments that they're shown with, in whole stretches and in order. The breach totals count those minutes.
+- A day whose work fits in 14 hours, with at most 8 hours of driving, has no breach. Driving on after 11 hours of driving, with under 10 hours of rest among them that day, is always shown as one.
+- The six changes in hours that are worked out for an edit are those of its own replay. Over a day's edits, each adds up to the edited day's total minus the original's.
 
-**Proved of the routes,** in src/accounts.stet, src/edits.stet, src/reports.stet and src/main.stet:
+**Proved of the routes,** in src/accounts.stet, src/edits.stet, src/reports.stet, src/upgrade.stet and src/main.stet:
 - Opening a day replays all of the edits that were read for it. Opening an edit shows the day just before it beside the day just after it.
-- Loading an edit only succeeds once it has read its day's edits again, and saved the right size for each whose size was wrong. No other code may use the function in src/access.stet that lets a statement write edits.
+- Loading an edit only succeeds once it has read its day's edits again, and saved the right size and changes in hours for each that had any of them wrong. No other code may use the functions in src/access.stet that let a statement write edits, apart from an upgrade, which measures a day in the same way.
+- A server doesn't listen until its upgrade has succeeded, and no route can take the upgrade's access. That the upgrade finds every old edit is only tested.
 - Every route needs a signed-in caller, apart from logging in, joining and `/healthz`.
 - Every route that writes needs a supervisor, apart from logging in and out, joining, changing a password, recording a finding and downloading a sheet.
 - An auditor's request can write the desk's own tables only through the code for joining or for recording a finding. Which rows those two write is only tested.
@@ -104,13 +110,14 @@ An edit has six **changes in hours**, in replays, searches and sheets. Each is a
 These proofs stop at the SQL, the JSON and the server library. That a statement reads or writes the rows that it should, that a reply is written out correctly, and that the caller and their role are recognized, are only tested. So is that a valid request succeeds.
 
 **Checked by the database at each commit,** whichever route or program makes the change (src/database.stet):
-- A log, an edit or a finding is never changed or deleted, apart from an edit's size.
+- A log, an edit or a finding is never changed or deleted, apart from an edit's size and its changes in hours.
 - Only an auditor has assignments.
 - A new carrier's name differs from every other's by more than the case of A to Z and spaces at its ends.
 
 **Only tested:**
 - That an auditor can't see, count, notice or record a finding on anything outside their assignments. The rule is SQL, which a proof can't see into. The compiler does make each statement get its tables from src/access.stet, where that rule is. Every route is tried with and without hidden rows, for an auditor with one assignment and for one with several, and the replies have to be the same.
 - That an auditor's filter or order is never tried on a hidden row, so they can't test a guess by timing a search (src/tripwires.tests). How long a request takes can still depend on how many hidden rows there are.
-- Lists, replays, stored sizes, searches, counts, pages and sheets. They're compared with a plain model, on drawn logs, assignments, filters, orders and page sizes (src/model.tests and src/search_model.tests). test/run.py also tries the largest day, many callers at once, and that slow downloads and one person's slow searches keep nobody else waiting. Several people's slow searches together still can.
+- Lists, replays, stored sizes and changes in hours, searches, counts, pages and sheets. They're compared with a plain model, on drawn logs, assignments, filters, orders and page sizes (src/model.tests and src/search_model.tests). test/run.py also tries the largest day, many callers at once, and that slow downloads and one person's slow searches keep nobody else waiting. Several people's slow searches together still can.
+- An upgrade, including one that stops partway or that several servers run at once (src/upgrade.tests), and that loading an edit on a day that has 999 takes under a second (test/run.py).
 - That a misspelled status or verdict is refused anywhere in a filter, that a refused search's reply doesn't depend on hidden rows, and that an edit's time is refused outside the years 0001 to 9999.
 - Accounts and invitations, who can disable whom, and that a supervisor can't record a finding.
