@@ -16,6 +16,8 @@ None.
 10. Nobody can shut out the admin whom the settings name, while they name that admin.
 11. A replay's breaches are exactly the minutes that break each limit in the segments that they're shown with, and its breach totals match them.
 12. An edit's six changes in hours agree with its own replay, wherever they're shown and in whatever order the edits were loaded. So over a day's edits, each adds up to the edited day's total minus the original's.
+13. A day's overnight breaches are exactly its minutes that break each limit once the day in `carried_from` is carried in, and their totals match them.
+14. Carrying a day in never hides a breach. Each minute in `breaches` is in `overnight_breaches` too, under the same limit.
 
 ## Other rules
 - An audit period is a range of log days, with both ends included. It doesn't limit when an auditor may work, and an assignment lasts until a supervisor withdraws it.
@@ -25,6 +27,7 @@ None.
 - An edit's size is the number of minutes whose status it changed, in the day as the earlier edits left it. A finding shows that size, and the edit's changes in hours, as they are today.
 - An auditor may have any number of assignments, which may overlap. The same one can't be given twice.
 - Whatever is outside an auditor's assignments gets the same 404 as something that doesn't exist.
+- The day before is only carried in for someone who may open it, by any of their assignments. Otherwise `carried_from` is `null`, as if it had no log (rule 5). So on the first day of a period, an auditor can see fewer overnight breaches than a supervisor does.
 - A finding is seen by everyone who sees its edit, and stays after its author is withdrawn or disabled. To revise one, record another.
 - Supervisors see everything, but can't be assigned or record findings. So inviting an assigned auditor again as a supervisor gets 409, until their assignments are withdrawn.
 - Every day has 1440 minutes, even when the clocks change. An edit sets one stretch of one day to one status.
