@@ -3,7 +3,7 @@
 import csv { Csv }
 import json { Json }
 import sql { Row }
-import ./hours { Breach, BreachTotals }
+import ./hours { Breach, BreachTotals, Run }
 import ./timeline { Minute, Segment, Status, Timeline, minutes_per_day }
 
 // The minutes in each status. `on_duty` doesn't include driving.
@@ -48,8 +48,8 @@ spec fn shows(version: Version, day: Timeline) -> Bool {
     and timeline.is_merged(version.segments)
     and timeline.agrees(version.segments, day.minutes)
     and totals_match(version.totals, version.segments)
-    and hours.lists_breaches(version.breaches, day)
-    and hours.counts_breaches(version.breach_totals, day)
+    and hours.lists_breaches(version.breaches, Run.of(day))
+    and hours.counts_breaches(version.breach_totals, Run.of(day))
 }
 
 // The changes cover exactly the minutes before `until` that differ, in order and each once, and
@@ -121,8 +121,8 @@ fn version_of(day: Timeline) -> Version {
   Version {
     segments,
     totals,
-    breaches: hours.breaches(day),
-    breach_totals: hours.breach_totals(day),
+    breaches: hours.breaches(Run.of(day)),
+    breach_totals: hours.breach_totals(Run.of(day)),
   }
 }
 
@@ -154,7 +154,7 @@ pub fn Hours.of(day: Timeline) -> Hours {
   Hours {
     driving: day.minutes.count(status => status == :driving),
     on_duty: day.minutes.count(status => status == :on_duty),
-    in_breach: hours.breach_totals(day),
+    in_breach: hours.breach_totals(Run.of(day)),
   }
 }
 

@@ -1,5 +1,5 @@
-// The limits on a driver's hours, and the minutes of a day that break them. Each day is judged
-// alone, as if the driver were fully rested at midnight.
+// The limits on a driver's hours, and the minutes of a day that break them. A day is judged alone,
+// or with the day before it carried in.
 import json { Json }
 import ./timeline { Minute, Status, Timeline, minutes_per_day }
 
@@ -20,55 +20,68 @@ pub data Breach is Json { start: Minute, end: Minute, limit: Limit } where start
 // The minutes that break each limit. `any` counts a minute once, however many it breaks.
 pub data BreachTotals is Json { eleven_hour: Int, fourteen_hour: Int, rest_break: Int, any: Int }
 
+// The minutes that are judged together, as if the driver were fully rested before the first. They
+// end with the day whose breaches are wanted.
+pub type Run { minutes: List<Status> } where minutes.size >= minutes_per_day
+
+pub fn Run.of(day: Timeline, carried_in: Timeline? = none) -> Run {
+  earlier = carried_in else return Run { minutes: day.minutes }
+  Run { minutes: earlier.minutes + day.minutes }
+}
+
 // ## The limits, as the claims have them
+// `at` counts from the start of the run, and `minute` from the midnight that starts its last day.
+
+spec fn midnight(run: Run) -> Size { run.minutes.size - 1440 }
 
 spec fn is_resting(status: Status) -> Bool { status == :off_duty or status == :sleeper }
 
-// The time before midnight counts as rest.
-spec fn starts_shift(day: Timeline, minute: Minute) -> Bool {
-  minute < 1440
-    and not is_resting(day.minutes[minute])
-    and every earlier in max(minute - 600, 0)..minute { is_resting(day.minutes[earlier]) }
+// The time before the run counts as rest.
+spec fn starts_shift(run: Run, at: Size) -> Bool {
+  at < run.minutes.size
+    and not is_resting(run.minutes[at])
+    and every earlier in max(at - 600, 0)..at { is_resting(run.minutes[earlier]) }
 }
 
-spec fn start_of_shift(day: Timeline, minute: Minute) -> Minute {
-  claim result <= minute
+spec fn start_of_shift(run: Run, at: Size) -> Size {
+  claim result <= at
 
-  if minute == 0 or starts_shift(day, minute) { minute } else { start_of_shift(day, minute - 1) }
+  if at == 0 or starts_shift(run, at) { at } else { start_of_shift(run, at - 1) }
 }
 
-spec fn follows_break(day: Timeline, minute: Minute) -> Bool {
-  minute >= 30 and every earlier in minute - 30..minute { day.minutes[earlier] != :driving }
+spec fn follows_break(run: Run, at: Size) -> Bool {
+  30 <= at <= run.minutes.size and every earlier in at - 30..at { run.minutes[earlier] != :driving }
 }
 
-// It's midnight if there has been no break.
-spec fn end_of_last_break(day: Timeline, minute: Minute) -> Minute {
-  claim result <= minute
+// It's the start of the run if there has been no break.
+spec fn end_of_last_break(run: Run, at: Size) -> Size {
+  claim result <= at
 
-  if minute == 0 or follows_break(day, minute) {
-    minute
-  } else {
-    end_of_last_break(day, minute - 1)
+  if at == 0 or follows_break(run, at) { at } else { end_of_last_break(run, at - 1) }
+}
+
+spec fn driving_between(run: Run, start: Size, end: Size) -> Int {
+  range_list(start, min(end, run.minutes.size)).count(at => run.minutes[at] == :driving)
+}
+
+spec fn breaks_at(run: Run, limit: Limit, at: Size) -> Bool {
+  at < run.minutes.size and run.minutes[at] == :driving and match limit {
+    :eleven_hour => driving_between(run, start_of_shift(run, at), at) >= 660
+    :fourteen_hour => at - start_of_shift(run, at) >= 840
+    :rest_break => driving_between(run, end_of_last_break(run, at), at) >= 480
   }
 }
 
-spec fn driving_between(day: Timeline, start: Minute, end: Minute) -> Int {
-  range_list(start, end).count(minute => day.minutes[minute] == :driving)
-}
-
-spec fn breaks(day: Timeline, limit: Limit, minute: Int) -> Bool {
-  0 <= minute < 1440 and day.minutes[minute] == :driving and match limit {
-    :eleven_hour => driving_between(day, start_of_shift(day, minute), minute) >= 660
-    :fourteen_hour => minute - start_of_shift(day, minute) >= 840
-    :rest_break => driving_between(day, end_of_last_break(day, minute), minute) >= 480
-  }
+// Only the last day's minutes count.
+spec fn breaks(run: Run, limit: Limit, minute: Int) -> Bool {
+  0 <= minute < 1440 and breaks_at(run, limit, midnight(run) + minute)
 }
 
 // Each of its minutes breaks its limit, and those on either side of it don't.
-spec fn is_whole_stretch(breach: Breach, day: Timeline) -> Bool {
-  (every minute in breach.start..breach.end { breaks(day, breach.limit, minute) })
-    and not breaks(day, breach.limit, breach.start - 1)
-    and not breaks(day, breach.limit, breach.end)
+spec fn is_whole_stretch(breach: Breach, run: Run) -> Bool {
+  (every minute in breach.start..breach.end { breaks(run, breach.limit, minute) })
+    and not breaks(run, breach.limit, breach.start - 1)
+    and not breaks(run, breach.limit, breach.end)
 }
 
 spec fn is_listed(listed: [Breach], limit: Limit, minute: Int) -> Bool {
@@ -85,25 +98,25 @@ spec fn is_in_order(listed: [Breach]) -> Bool {
   }
 }
 
-pub spec fn lists_breaches(listed: [Breach], day: Timeline) -> Bool {
-  (every breach in listed { is_whole_stretch(breach, day) })
+pub spec fn lists_breaches(listed: [Breach], run: Run) -> Bool {
+  (every breach in listed { is_whole_stretch(breach, run) })
     and (every minute in 0..1440 {
       every limit: Limit {
-        if breaks(day, limit, minute) { is_listed(listed, limit, minute) }
+        if breaks(run, limit, minute) { is_listed(listed, limit, minute) }
       }
     })
     and is_in_order(listed)
 }
 
-pub spec fn counts_breaches(totals: BreachTotals, day: Timeline) -> Bool {
+pub spec fn counts_breaches(totals: BreachTotals, run: Run) -> Bool {
   minutes = range_list(0, 1440)
-  totals.eleven_hour == minutes.count(minute => breaks(day, :eleven_hour, minute))
-    and totals.fourteen_hour == minutes.count(minute => breaks(day, :fourteen_hour, minute))
-    and totals.rest_break == minutes.count(minute => breaks(day, :rest_break, minute))
+  totals.eleven_hour == minutes.count(minute => breaks(run, :eleven_hour, minute))
+    and totals.fourteen_hour == minutes.count(minute => breaks(run, :fourteen_hour, minute))
+    and totals.rest_break == minutes.count(minute => breaks(run, :rest_break, minute))
     and totals.any == minutes.count(minute => {
-      breaks(day, :eleven_hour, minute)
-        or breaks(day, :fourteen_hour, minute)
-        or breaks(day, :rest_break, minute)
+      breaks(run, :eleven_hour, minute)
+        or breaks(run, :fourteen_hour, minute)
+        or breaks(run, :rest_break, minute)
     })
 }
 
@@ -120,47 +133,49 @@ fn Broken.has(self, limit: Limit) -> Bool {
   }
 }
 
-spec fn judges(judged: [Broken], day: Timeline) -> Bool {
+spec fn judges(judged: [Broken], run: Run) -> Bool {
   every minute, each in judged {
-    each.eleven_hour == breaks(day, :eleven_hour, minute)
-      and each.fourteen_hour == breaks(day, :fourteen_hour, minute)
-      and each.rest_break == breaks(day, :rest_break, minute)
+    each.eleven_hour == breaks(run, :eleven_hour, minute)
+      and each.fourteen_hour == breaks(run, :fourteen_hour, minute)
+      and each.rest_break == breaks(run, :rest_break, minute)
   }
 }
 
-fn judge_minutes(day: Timeline) -> List<Broken> {
-  claim result.size == 1440 and judges(result, day)
+// Returns what each minute of the run's last day breaks.
+fn judge_minutes(run: Run) -> List<Broken> {
+  claim result.size == 1440 and judges(result, run)
 
+  carried = run.minutes.size - minutes_per_day
   var judged = List<Broken>()
   var rested = rest_between_shifts, shift_start = 0, driven_in_shift = 0
   var paused = 0, driven_since_break = 0
-  for minute, status in day.minutes {
-    invariant judged.size == minute and judges(judged, day)
-    invariant 0 <= rested <= minute + 600 and 0 <= paused <= minute
-    invariant every earlier in max(minute - rested, 0)..minute { is_resting(day.minutes[earlier]) }
-    invariant rested == minute + 600
-      or (rested < minute and not is_resting(day.minutes[minute - rested - 1]))
-    invariant every earlier in minute - paused..minute { day.minutes[earlier] != :driving }
-    invariant paused == minute or day.minutes[minute - paused - 1] == :driving
-    invariant shift_start == start_of_shift(day, max(minute - 1, 0))
-    invariant driven_in_shift == driving_between(day, shift_start, minute)
-    invariant driven_since_break
-      == driving_between(day, end_of_last_break(day, max(minute - 1, 0)), minute)
+  for at, status in run.minutes {
+    invariant judged.size == max(at - carried, 0) and judges(judged, run)
+    invariant 0 <= rested <= at + 600 and 0 <= paused <= at
+    invariant every earlier in max(at - rested, 0)..at { is_resting(run.minutes[earlier]) }
+    invariant rested == at + 600 or (rested < at and not is_resting(run.minutes[at - rested - 1]))
+    invariant every earlier in at - paused..at { run.minutes[earlier] != :driving }
+    invariant paused == at or run.minutes[at - paused - 1] == :driving
+    invariant shift_start == start_of_shift(run, max(at - 1, 0))
+    invariant driven_in_shift == driving_between(run, shift_start, at)
+    invariant driven_since_break == driving_between(run, end_of_last_break(run, max(at - 1, 0)), at)
 
     is_rest = status is :off_duty | :sleeper
     if not is_rest and rested >= rest_between_shifts {
-      shift_start = minute
+      shift_start = at
       driven_in_shift = 0
     }
 
     if paused >= min_break { driven_since_break = 0 }
 
     is_driving = status == :driving
-    judged.push(Broken {
-      eleven_hour: is_driving and driven_in_shift >= max_driving_per_shift,
-      fourteen_hour: is_driving and minute - shift_start >= max_shift_length,
-      rest_break: is_driving and driven_since_break >= max_driving_between_breaks,
-    })
+    if at >= carried {
+      judged.push(Broken {
+        eleven_hour: is_driving and driven_in_shift >= max_driving_per_shift,
+        fourteen_hour: is_driving and at - shift_start >= max_shift_length,
+        rest_break: is_driving and driven_since_break >= max_driving_between_breaks,
+      })
+    }
 
     rested = if is_rest { rested + 1 } else { 0 }
     paused = if is_driving { 0 } else { paused + 1 }
@@ -173,30 +188,30 @@ fn judge_minutes(day: Timeline) -> List<Broken> {
   judged
 }
 
-pub fn breaches(day: Timeline) -> List<Breach> {
-  claim lists_breaches(result, day)
+pub fn breaches(run: Run) -> List<Breach> {
+  claim lists_breaches(result, run)
 
-  judged = judge_minutes(day)
+  judged = judge_minutes(run)
   var found = List<Breach>()
   for start in 0..minutes_per_day {
-    invariant every breach in found { is_whole_stretch(breach, day) and breach.start < start }
+    invariant every breach in found { is_whole_stretch(breach, run) and breach.start < start }
     invariant is_in_order(found)
     invariant every minute in 0..start {
       every limit: Limit {
-        if breaks(day, limit, minute) { is_listed(found, limit, minute) }
+        if breaks(run, limit, minute) { is_listed(found, limit, minute) }
       }
     }
 
     for done, limit in Limit.all {
       invariant every breach in found {
-        is_whole_stretch(breach, day)
+        is_whole_stretch(breach, run)
           and (breach.start < start or (breach.start == start and Int(breach.limit) < done))
       }
 
       invariant is_in_order(found)
       invariant every minute in 0..=start {
         every other: Limit {
-          if breaks(day, other, minute) and (minute < start or Int(other) < done) {
+          if breaks(run, other, minute) and (minute < start or Int(other) < done) {
             is_listed(found, other, minute)
           }
         }
@@ -224,10 +239,10 @@ fn end_of_breach(judged: [Broken], limit: Limit, start: Minute) -> Minute {
   end
 }
 
-pub fn breach_totals(day: Timeline) -> BreachTotals {
-  claim counts_breaches(result, day)
+pub fn breach_totals(run: Run) -> BreachTotals {
+  claim counts_breaches(result, run)
 
-  judged = judge_minutes(day)
+  judged = judge_minutes(run)
   BreachTotals {
     eleven_hour: judged.count(each => each.eleven_hour),
     fourteen_hour: judged.count(each => each.fourteen_hour),
@@ -238,73 +253,73 @@ pub fn breach_totals(day: Timeline) -> BreachTotals {
 
 // ## What would wrong a driver or an auditor
 
-// Nobody is accused for a day of at most 8 hours' driving, whose work all fits in 14 hours.
-pub proof fn short_day_is_clean(day: Timeline, first: Minute) {
-  require driving_between(day, 0, 1440) <= 480
-  require every minute in 0..1440 {
-    first <= minute < first + 840 or is_resting(day.minutes[minute])
-  }
+// Nobody is accused for a run with at most 8 hours' driving, whose work all fits in 14 hours.
+pub proof fn short_run_is_clean(run: Run, first: Size) {
+  require driving_between(run, 0, run.minutes.size) <= 480
+  require every at, status in run.minutes { first <= at < first + 840 or is_resting(status) }
+  claim breaches(run).is_empty()
 
-  claim breaches(day).is_empty()
-
-  if breaches(day).first() is some(breach) {
-    minute = breach.start
-    prove breaks(day, breach.limit, minute)
-    shift_begins_with_work(day, minute, minute)
-    driving_splits(day, minute, minute + 1, 1440)
-    driving_splits(day, 0, start_of_shift(day, minute), minute)
+  if breaches(run).first() is some(breach) {
+    at = midnight(run) + breach.start
+    prove breaks(run, breach.limit, breach.start)
+    shift_begins_with_work(run, at, at)
+    driving_splits(run, at, at + 1, run.minutes.size)
+    driving_splits(run, 0, start_of_shift(run, at), at)
   }
 }
 
-// Whatever else the log says, driving on after 11 hours of it, with no 10 hours' rest, is shown.
-pub proof fn long_drive_is_shown(day: Timeline, start: Minute, minute: Minute) {
-  require start <= minute < 1440
-    and day.minutes[start] == :driving
-    and day.minutes[minute] == :driving
-  require driving_between(day, start, minute) >= 660
-  require range_list(start, minute).count(each => is_resting(day.minutes[each])) < 600
-  claim is_listed(breaches(day), :eleven_hour, minute)
+// Whatever else the logs say, driving on after 11 hours of it, with no 10 hours' rest, is shown,
+// even if it began before midnight.
+pub proof fn long_drive_is_shown(run: Run, start: Size, minute: Minute) {
+  spec at = midnight(run) + minute
 
-  shift_goes_on(day, start, minute)
+  require start <= at < run.minutes.size
+    and run.minutes[start] == :driving
+    and run.minutes[at] == :driving
+  require driving_between(run, start, at) >= 660
+  require range_list(start, at).count(each => is_resting(run.minutes[each])) < 600
+
+  claim is_listed(breaches(run), :eleven_hour, minute)
+
+  shift_goes_on(run, start, at)
 }
 
-proof fn driving_splits(day: Timeline, start: Minute, middle: Minute, end: Minute) {
-  require start <= middle <= end
-  claim driving_between(day, start, end)
-    == driving_between(day, start, middle) + driving_between(day, middle, end)
+proof fn driving_splits(run: Run, start: Size, middle: Size, end: Size) {
+  require start <= middle <= end <= run.minutes.size
+  claim driving_between(run, start, end)
+    == driving_between(run, start, middle) + driving_between(run, middle, end)
 
-  if middle < end { driving_splits(day, start, middle, end - 1) }
+  if middle < end { driving_splits(run, start, middle, end - 1) }
 }
 
-proof fn shift_begins_with_work(day: Timeline, worked: Minute, minute: Minute) {
-  require worked <= minute < 1440 and not is_resting(day.minutes[worked])
-  claim not is_resting(day.minutes[start_of_shift(day, minute)])
+proof fn shift_begins_with_work(run: Run, worked: Size, at: Size) {
+  require worked <= at < run.minutes.size and not is_resting(run.minutes[worked])
+  claim not is_resting(run.minutes[start_of_shift(run, at)])
 
-  if minute > 0 and not starts_shift(day, minute) {
-    if worked < minute {
-      shift_begins_with_work(day, worked, minute - 1)
-    } else if day.minutes[..minute].find_last_where(status => not is_resting(status))
-        is some(earlier) {
-      shift_begins_with_work(day, earlier, minute - 1)
+  if at > 0 and not starts_shift(run, at) {
+    if worked < at {
+      shift_begins_with_work(run, worked, at - 1)
+    } else if run.minutes[..at].find_last_where(status => not is_resting(status)) is some(earlier) {
+      shift_begins_with_work(run, earlier, at - 1)
     }
   }
 }
 
-proof fn shift_goes_on(day: Timeline, start: Minute, minute: Minute) {
-  require start <= minute < 1440 and day.minutes[start] == :driving
-  require range_list(start, minute).count(each => is_resting(day.minutes[each])) < 600
-  claim start_of_shift(day, minute) <= start
+proof fn shift_goes_on(run: Run, start: Size, at: Size) {
+  require start <= at < run.minutes.size and run.minutes[start] == :driving
+  require range_list(start, at).count(each => is_resting(run.minutes[each])) < 600
+  claim start_of_shift(run, at) <= start
 
-  if start < minute {
-    shift_goes_on(day, start, minute - 1)
-    if starts_shift(day, minute) { rest_is_counted(day, start, minute - 600, minute) }
+  if start < at {
+    shift_goes_on(run, start, at - 1)
+    if starts_shift(run, at) { rest_is_counted(run, start, at - 600, at) }
   }
 }
 
-proof fn rest_is_counted(day: Timeline, start: Minute, from: Minute, until: Minute) {
-  require start <= from <= until
-  require every minute in from..until { is_resting(day.minutes[minute]) }
-  claim range_list(start, until).count(each => is_resting(day.minutes[each])) >= until - from
+proof fn rest_is_counted(run: Run, start: Size, from: Size, until: Size) {
+  require start <= from <= until <= run.minutes.size
+  require every at in from..until { is_resting(run.minutes[at]) }
+  claim range_list(start, until).count(each => is_resting(run.minutes[each])) >= until - from
 
-  if from < until { rest_is_counted(day, start, from, until - 1) }
+  if from < until { rest_is_counted(run, start, from, until - 1) }
 }
