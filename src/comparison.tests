@@ -44,15 +44,20 @@ test "a difference leads from the original to the edited day" (
 // Sums of these often fall on a limit, or a minute to either side of it.
 const lengths: [Int] = [1, 1, 15, 29, 30, 31, 60, 150, 179, 180, 300, 479, 480, 599, 600]
 
-test "a day's totals and breaches are what the model says" (seed: sim.Seed) {
-  var rng = random.new(seed), minutes = List<Status>()
+pub fn draw_day(edit rng: random.Rng) -> Timeline {
+  var minutes = List<Status>()
   while minutes.size < 1440 {
     status = if rng.chance(0.4) { Status.driving } else { model.pick(edit rng, Status.all) }
     minutes.grow_by(model.pick(edit rng, lengths), status)
   }
 
-  minutes.truncate(1440)
-  day = day_of(List.filled_by(1440, at => segment(at, at + 1, minutes[at])))
-  expect json.encode(version_of(day))
-    == json.encode(model.version_of(minutes.map(status => Text(status.name))))
+  day_of(List.filled_by(1440, at => segment(at, at + 1, minutes[at])))
+}
+
+pub fn names_in(day: Timeline) -> List<Text> { day.minutes.map(status => Text(status.name)) }
+
+test "a day's totals and breaches are what the model says" (seed: sim.Seed) {
+  var rng = random.new(seed)
+  day = draw_day(edit rng)
+  expect json.encode(version_of(day)) == json.encode(model.version_of(names_in(day)))
 }

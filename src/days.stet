@@ -36,6 +36,13 @@ pub fn find(edit tx: Tx, days: sql.Rows<access.Days>, driver_id: Uuid, day: Date
   error.found(tx.one<Log>("select * from {days} where driver_id = {driver_id} and day = {day}"))
 }
 
+// Returns the same driver's log for the calendar day before, if it's one of `days`.
+pub fn find_before(edit tx: Tx, days: sql.Rows<access.Days>, log: Log) -> Log? {
+  tx.one<Log>(
+    "select * from {days} where driver_id = {log.driver_id} and day = {log.day}::date - 1"
+  )
+}
+
 data ListedDay is Json, Row { id: Uuid, day: Date }
 
 fn list_days(

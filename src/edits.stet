@@ -11,10 +11,11 @@ import server/row
 import server/verbs { Verbs }
 import ./access { Measurer, Supervisor, Viewer }
 import ./carriers { Driver }
-import ./comparison { Comparison, HoursChange }
+import ./comparison { Change, Comparison, HoursChange }
 import ./days { Log }
 import ./fields { Added, Name, Prose }
 import ./history { Edit, History }
+import ./overnight
 import ./timeline { Minute, Status }
 
 pub fn add_routes(edit router: http.Router<Text>) {
@@ -62,14 +63,57 @@ fn replay(
   Replay { driver, day: log.day, edits: history.edits[from..until], comparison: Flat(compared) }
 }
 
-fn open_day(viewer: Viewer, edit tx: Tx, driver_id: Uuid, day: Date) -> Replay {
+data DayBefore { day: Date, history: History }
+
+// A day that the viewer may not open is treated as one with no log. Its breaches would otherwise
+// tell them that it exists, and what's in it.
+fn read_day_before(edit tx: Tx, viewer: Viewer, log: Log) -> DayBefore? {
+  earlier = try days.find_before(edit tx, access.days(viewer), log)
+  DayBefore { day: earlier.day, history: read_history(edit tx, access.edits(viewer), earlier) }
+}
+
+data DayReplay {
+  driver: Driver,
+  day: Date,
+  carried_from: Date?,
+  edits: List<Edit>,
+  original: overnight.Version,
+  edited: overnight.Version,
+  difference: List<Change>,
+}
+
+DayReplay is Json { writes_null = true }
+
+// The replay without what's carried in.
+spec fn DayReplay.alone(self) -> Replay {
+  compared = Comparison {
+    original: @original.alone.value,
+    edited: @edited.alone.value,
+    difference: @difference,
+  }
+
+  Replay { driver: @driver, day: @day, edits: @edits, comparison: Flat(compared) }
+}
+
+fn open_day(viewer: Viewer, edit tx: Tx, driver_id: Uuid, day: Date) -> DayReplay {
   claim if succeeds {
-    last read_history returned saved and shows(result, saved, 0, saved.edits.size)
+    last read_history returned saved and shows(result.alone(), saved, 0, saved.edits.size)
   }
 
   log = days.find(edit tx, access.days(viewer), driver_id, day)
+  before = read_day_before(edit tx, viewer, log)
   history = read_history(edit tx, access.edits(viewer), log)
-  replay(edit tx, viewer, log, history, from: 0, until: history.edits.size)
+  alone = replay(edit tx, viewer, log, history, from: 0, until: history.edits.size)
+  Comparison { original, edited, difference } = take alone.comparison.value
+  DayReplay {
+    driver: alone.driver,
+    day: alone.day,
+    carried_from: before?.day,
+    edits: take alone.edits,
+    original: overnight.carry_in(before?.history.original, history.original, original),
+    edited: overnight.carry_in(before?.history.edited(), history.edited(), edited),
+    difference,
+  }
 }
 
 // Replays one edit on the day as the earlier ones left it. That shows what it replaced, even if a

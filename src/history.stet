@@ -58,6 +58,9 @@ pub fn History.day_after(self, count: Size) -> Timeline {
   @original.replay(@segments()[..count])
 }
 
+// Returns the day with all of its edits applied.
+pub fn History.edited(self) -> Timeline { @day_after(@edits.size) }
+
 // How many of the minutes before `until` the edit at this position changed.
 spec fn History.changed_by(self, at: Size, until: Minute) -> Int {
   range_list(0, until).count(minute => @status_after(at, minute) != @status_after(at + 1, minute))

@@ -110,21 +110,22 @@ pub fn Day.size_of(self, at: Int) -> Int {
 
 const limits: [Str] = ["eleven_hour", "fourteen_hour", "rest_break"]
 
-// Returns whether each minute breaks the limit.
+// Returns whether each minute breaks the limit, in one day or in two that are joined.
 fn breaking(minutes: [Text], limit: Str) -> List<Bool> {
   is_rest = minutes.map(status => status == "off_duty" or status == "sleeper")
   is_driving = minutes.map(status => status == "driving")
 
-  // The limit counts from the end of the latest of these, or else from midnight.
+  // The limit counts from the end of the latest of these, or else from the first minute.
   resets = if limit == "rest_break" {
-    runs(at => is_driving[at]).filter(((start, end)) => not is_driving[start] and end - start >= 30)
+    runs(at => is_driving[at], minutes.size)
+      .filter(((start, end)) => not is_driving[start] and end - start >= 30)
   } else {
-    runs(at => is_rest[at])
+    runs(at => is_rest[at], minutes.size)
       .filter(((start, end)) => is_rest[start] and (start == 0 or end - start >= 600))
   }
 
-  drives = runs(at => is_driving[at]).filter(((start, _)) => is_driving[start])
-  List.filled_by(1440, minute => {
+  drives = runs(at => is_driving[at], minutes.size).filter(((start, _)) => is_driving[start])
+  List.filled_by(minutes.size, minute => {
     since = resets.last_where(((_, end)) => end <= minute)?.1 else 0
     driven = drives.sum(((start, end)) => max(min(end, minute) - max(start, since), 0))
     is_driving[minute] and match limit {
@@ -157,6 +158,8 @@ pub fn Day.changes_of(self, at: Int) -> List<Int> {
 }
 
 pub fn moment(text: Str) -> Moment { time.parse(text) else panic("it's a time") }
+
+fn midnight_of(day: Day) -> Moment { moment("{day.date}T00:00:00Z") }
 
 // ## Drawn steps
 
@@ -274,6 +277,12 @@ pub data Version is Json {
   breach_totals: Map<Text, Int>,
 }
 
+pub data OvernightVersion is Json {
+  alone: format.Flat<Version>,
+  overnight_breaches: List<Breach>,
+  overnight_breach_totals: Map<Text, Int>,
+}
+
 data ShownEdit is Json {
   id: Text,
   sent: format.Flat<SentEdit>,
@@ -297,11 +306,23 @@ data Replay is Json {
   difference: List<Change>,
 }
 
+data DayReplay {
+  driver: Driver,
+  day: Text,
+  carried_from: Text?,
+  edits: List<ShownEdit>,
+  original: OvernightVersion,
+  edited: OvernightVersion,
+  difference: List<Change>,
+}
+
+DayReplay is Json { writes_null = true }
+
 // Returns the start and the end of each run of minutes that has one value.
-fn runs<T: Equal + Copy>(value_at: fn(Int) -> T) -> List<(Int, Int)> {
+fn runs<T: Equal + Copy>(value_at: fn(Int) -> T, size: Int = 1440) -> List<(Int, Int)> {
   var found = List<(Int, Int)>(), start = 0
-  for end in 1..=1440 {
-    if end == 1440 or value_at(end) != value_at(start) {
+  for end in 1..=size {
+    if end == size or value_at(end) != value_at(start) {
       found.push((start, end))
       start = end
     }
@@ -310,10 +331,11 @@ fn runs<T: Equal + Copy>(value_at: fn(Int) -> T) -> List<(Int, Int)> {
   found
 }
 
-pub fn version_of(minutes: [Text]) -> Version {
+// Returns the breaches in the last 1440 minutes, and their totals.
+fn judge(minutes: [Text]) -> (List<Breach>, Map<Text, Int>) {
   var breaches = List<Breach>(), breach_totals = Map<Text, Int>()
   for limit in limits {
-    is_broken = breaking(minutes, limit)
+    is_broken = copy breaking(minutes, limit).last_items(1440)
     breach_totals[limit] = is_broken.count(each => each)
     for (start, end) in runs(at => is_broken[at]) {
       if is_broken[start] { breaches.push(Breach { start, end, limit }) }
@@ -323,12 +345,27 @@ pub fn version_of(minutes: [Text]) -> Version {
   breach_totals["any"] = List
     .filled_by(1440, at => breaches.any(each => each.start <= at < each.end))
     .count(each => each)
+  (breaches.sorted_by(each => each.start), breach_totals)
+}
+
+pub fn version_of(minutes: [Text]) -> Version {
+  (breaches, breach_totals) = judge(minutes)
   Version {
     segments: runs(at => copy minutes[at])
       .map(((start, end)) => Segment { start, end, status: minutes[start] }),
     totals: Map.of(statuses, status => (Text(status), minutes.count(each => each == status))),
-    breaches: breaches.sorted_by(each => each.start),
+    breaches,
     breach_totals,
+  }
+}
+
+// `day_before` is empty if nothing is carried in.
+pub fn overnight_version_of(day_before: [Text], minutes: [Text]) -> OvernightVersion {
+  (overnight_breaches, overnight_breach_totals) = judge(day_before + minutes)
+  OvernightVersion {
+    alone: format.Flat(version_of(minutes)),
+    overnight_breaches,
+    overnight_breach_totals,
   }
 }
 
@@ -358,6 +395,28 @@ fn Day.replay(self, from: Int, until: Int) -> Replay {
     difference: runs(at => (copy before[at], copy after[at]))
       .map(((start, end)) => Change { start, end, from: before[start], to: after[start] })
       .filter(change => change.from != change.to),
+  }
+}
+
+fn Model.day_replay(self, user: User, day: Day) -> DayReplay {
+  before = @days.first_where(each => {
+    each.driver == day.driver
+      and midnight_of(each) + 24h == midnight_of(day)
+      and @sees_day(user, each)
+  })
+
+  alone = day.replay(0, day.edits.size)
+  DayReplay {
+    driver: day.driver,
+    day: day.date,
+    carried_from: before?.date,
+    edits: alone.edits,
+    original: overnight_version_of(before?.after(0) else [], day.original),
+    edited: overnight_version_of(
+      before.map(each => each.after(each.edits.size)) else [],
+      day.after(day.edits.size),
+    ),
+    difference: alone.difference,
   }
 }
 
@@ -404,10 +463,10 @@ fn Model.check_lists(self, user: User) {
   }
 }
 
-fn Model.check_replay(self, user: User, path: Str, day: Day, from: Int, until: Int) {
+fn Model.check_replay(self, user: User, path: Str, day: Day, expected: fn() -> Text) {
   reply = user.client.get(path)
   if not @sees_day(user, day) { return expect_missing(reply) }
-  expect reply.body == json.encode(day.replay(from, until))
+  expect reply.body == expected()
 }
 
 test "everyone lists and opens just what the model says" (seed: sim.Seed) with scenarios {
@@ -419,9 +478,14 @@ test "everyone lists and opens just what the model says" (seed: sim.Seed) with s
       expect_missing(user.client.get("/edits/{uuid.nil}"))
       model.check_lists(user)
       for day in model.days {
-        model.check_replay(user, day.path(), day, 0, day.edits.size)
+        model.check_replay(user, day.path(), day, () => json.encode(model.day_replay(user, day)))
         for at, each in day.edits {
-          model.check_replay(user, "/edits/{each.id}", day, at, at + 1)
+          model.check_replay(
+            user,
+            "/edits/{each.id}",
+            day,
+            () => json.encode(day.replay(at, at + 1)),
+          )
         }
       }
     }
