@@ -119,6 +119,7 @@ test "an auditor can't tell that there are drivers, days, edits or findings outs
       "/drivers?limit=1",
       "/drivers/{dana}/days?limit=2",
       "/drivers/{dana}/days/2027-01-09",
+      "/drivers/{dana}/days/2027-01-10",
       "/drivers/{dana}/days/2027-01-21",
       with_search("/edits", "findings > 0"),
       with_search("/edits", "day > 2027-01-10", "-findings"),
@@ -173,6 +174,7 @@ test "an auditor with several assignments can't tell what lies between them" wit
       "/findings?limit=2",
       "/drivers/{dana}/days?limit=1",
       "/drivers/{dana}/days/2027-01-15",
+      "/drivers/{dana}/days/2027-01-16",
       "/drivers/{eli}/days/2027-01-16",
       with_search("/edits", `carrier = "Acme" and day = 2027-01-15`),
       with_search("/edits.csv", "", "carrier,-day"),

@@ -13,7 +13,20 @@ import ./model { Segment }
 import ./search { with_search }
 import ./upgrade { with_old_rows }
 
-// February 1 to 4. A minute that isn't mentioned is off duty.
+// A minute that isn't mentioned is off duty.
+pub fn log_with(mentioned: [(Str, Int, Int)]) -> List<Segment> {
+  var segments = List<Segment>(), until = 0
+  for (status, start, end) in mentioned {
+    segments.push(Segment { start: until, end: start, status: "off_duty" })
+    segments.push(Segment { start, end, status })
+    until = end
+  }
+
+  segments.push(Segment { start: until, end: 1440, status: "off_duty" })
+  segments.filter(each => each.start < each.end)
+}
+
+// February 1 to 4.
 fn log_of(day: Int) -> List<Segment> {
   mentioned: List<(Str, Int, Int)> = match day {
     1 => [("on_duty", 360, 390), ("driving", 390, 690), ("driving", 720, 1140)]
@@ -27,20 +40,10 @@ fn log_of(day: Int) -> List<Segment> {
     else => [("driving", 0, 400), ("sleeper", 700, 1000), ("driving", 1000, 1400)]
   }
 
-  var segments = List<Segment>(), until = 0
-  for (status, start, end) in mentioned {
-    if until < start {
-      segments.push(Segment { start: until, end: start, status: "off_duty" })
-    }
-
-    segments.push(Segment { start, end, status })
-    until = end
-  }
-
-  segments + [Segment { start: until, end: 1440, status: "off_duty" }]
+  log_with(mentioned)
 }
 
-data Crest {
+pub data Crest {
   admin: TestClient,
   ann: TestClient,
   id: Text,
@@ -48,14 +51,14 @@ data Crest {
   edit_ids: List<Text> = [],
 }
 
-fn Crest.path(self, day: Int) -> Text { "/drivers/{@driver_id}/days/2027-02-0{day}" }
+pub fn Crest.path(self, day: Int) -> Text { "/drivers/{@driver_id}/days/2027-02-{day.zero_pad(2)}" }
 
-fn Crest.load_edit(edit self, day: Int, made_at: Str, start: Int, end: Int, status: Str) {
+pub fn Crest.load_edit(edit self, day: Int, made_at: Str, start: Int, end: Int, status: Str) {
   sent = SentEdit { edited_at: "2027-02-10T{made_at}:00Z", start, end, status }
   @edit_ids.push(added(send_edit(@admin, @path(day), sent)))
 }
 
-fn new_crest() -> Crest {
+pub fn new_crest() -> Crest {
   admin = logged_in("admin")
   (ann, id) = (joined(admin, "ann"), new_carrier(admin, "Crest"))
   _ = added(send_assignment(admin, ann.id, id, "2027-02-01", "2027-02-28"))
