@@ -108,19 +108,20 @@ def runs(values):
 
 
 def breaking(minutes):
-    """Returns the set of minutes that break each limit."""
+    """Returns the set of the last day's minutes that break each limit."""
+    midnight = len(minutes) - 1440
     log = "".join({"driving": "D", "on_duty": "W"}.get(status, "r") for status in minutes)
     shifts = [found.end() for found in re.finditer("^r*|r{600,}", log)]
     breaks = [0] + [found.end() for found in re.finditer("[^D]{30,}", log)]
     broken = {limit: set() for limit in LIMITS}
-    for minute in (found.start() for found in re.finditer("D", log)):
+    for minute in (found.start() for found in re.finditer("D", log) if found.start() >= midnight):
         shift, last_break = (max(at for at in ends if at <= minute) for ends in (shifts, breaks))
         if log.count("D", shift, minute) >= 660:
-            broken["eleven_hour"].add(minute)
+            broken["eleven_hour"].add(minute - midnight)
         if minute - shift >= 840:
-            broken["fourteen_hour"].add(minute)
+            broken["fourteen_hour"].add(minute - midnight)
         if log.count("D", last_break, minute) >= 480:
-            broken["rest_break"].add(minute)
+            broken["rest_break"].add(minute - midnight)
     return broken
 
 
@@ -128,7 +129,7 @@ def breach_totals(broken):
     return {**{limit: len(broken[limit]) for limit in LIMITS}, "any": len(set().union(*broken.values()))}
 
 
-def version(minutes):
+def judged(minutes):
     broken = breaking(minutes)
     breaches = [
         {"start": a, "end": b, "limit": limit}
@@ -136,11 +137,14 @@ def version(minutes):
         for a, b, is_broken in runs(minute in broken[limit] for minute in range(1440))
         if is_broken
     ]
+    return {"breaches": sorted(breaches, key=lambda breach: breach["start"]), "breach_totals": breach_totals(broken)}
+
+
+def version(minutes):
     return {
         "segments": [{"start": a, "end": b, "status": status} for a, b, status in runs(minutes)],
         "totals": {status: minutes.count(status) for status in STATUSES},
-        "breaches": sorted(breaches, key=lambda breach: breach["start"]),
-        "breach_totals": breach_totals(broken),
+        **judged(minutes),
     }
 
 
@@ -168,6 +172,17 @@ def check_replay(opened, steps):
         for a, b, (was, now) in runs(zip(original, edited))
         if was != now
     ]
+
+
+def check_day(opened, steps, carried_from=None, steps_before=None):
+    assert opened["carried_from"] == carried_from
+    original, edited = steps[0][1], steps[-1][2]
+    if carried_from:
+        original, edited = steps_before[0][1] + original, steps_before[-1][2] + edited
+    for name, minutes in ("original", original), ("edited", edited):
+        for field, expected in judged(minutes).items():
+            assert opened[name].pop(f"overnight_{field}") == expected
+    check_replay(opened, steps)
 
 
 def load(token, day_path, edit):
@@ -232,11 +247,12 @@ try:
     server = start()
 
     steps = list(history(original, edits))
-    check_replay(call(ann, "GET", f"{days}/2027-01-01"), steps)
+    check_day(call(ann, "GET", f"{days}/2027-01-01"), steps)
     for step in steps[::50] + steps[-1:]:
         check_replay(call(ann, "GET", f"/edits/{step[0]['id']}"), [step])
-    for day in others:
-        check_replay(call(admin, "GET", f"{days}/{day}"), list(history(original, others[day])))
+    histories = {"2027-01-01": steps, **{day: list(history(original, others[day])) for day in others}}
+    for earlier, day in zip(histories, others):
+        check_day(call(admin, "GET", f"{days}/{day}"), histories[day], earlier, histories[earlier])
 
     found = all_pages(ann, "/edits", sort="reason,carrier,-size")
     by_size = sorted((edit for edit, _, _ in steps), key=lambda edit: -edit["size"])
@@ -281,5 +297,19 @@ try:
         search.close()
     assert call(ann, "GET", "/edits?limit=1")["total"] == 1000
     assert time.monotonic() - began < 15, "the slow searches held up the others"
+
+    # The day before the fullest one gets the same log and edits. Copying them saves 15 seconds.
+    day_before = add(admin, days, {"day": "2026-12-31", "segments": version(original)["segments"]})
+    add(admin, "/assignments", {"auditor_id": ann_id, "carrier_id": carrier, **period, "first_day": "2026-12-31"})
+    columns = ", ".join(["load_order", "editor", "edited_at", "reason", "start", '"end"', "status", "size", *CHANGES])
+    copy_edits = f"""
+        insert into edit (day_id, {columns})
+        select '{day_before}', {columns} from edit join duty_day on duty_day.id = day_id where day = '2027-01-01'"""
+    subprocess.run(["psql", "--quiet", "--command", copy_edits, os.environ["DATABASE_URL"]], check=True)
+    assert len(call(ann, "GET", f"{days}/2026-12-31")["edits"]) == 1000
+    began = time.monotonic()
+    opened = call(ann, "GET", f"{days}/2027-01-01")
+    assert time.monotonic() - began < 1, "opening a day was slow, when it and the day before have 1,000 edits"
+    check_day(opened, steps, "2026-12-31", steps)
 finally:
     server.kill()
