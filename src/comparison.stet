@@ -52,6 +52,10 @@ spec fn shows(version: Version, day: Timeline) -> Bool {
     and hours.counts_breaches(version.breach_totals, Run.of(day))
 }
 
+pub spec fn Version.judges_alone(self, day: Timeline) -> Bool {
+  @breaches == hours.breaches(Run.of(day)) and @breach_totals == hours.breach_totals(Run.of(day))
+}
+
 // The changes cover exactly the minutes before `until` that differ, in order and each once, and
 // give both statuses of each.
 spec fn lists_differences(
@@ -76,6 +80,7 @@ pub fn compare(original: Timeline, edited: Timeline) -> Comparison {
   claim shows(result.original, original) and shows(result.edited, edited)
   claim lists_differences(result.difference, original, edited, 1440)
   claim Hours.of(original).are_in(result.original) and Hours.of(edited).are_in(result.edited)
+  claim result.original.judges_alone(original) and result.edited.judges_alone(edited)
 
   Comparison {
     original: version_of(original),
@@ -85,7 +90,7 @@ pub fn compare(original: Timeline, edited: Timeline) -> Comparison {
 }
 
 fn version_of(day: Timeline) -> Version {
-  claim shows(result, day) and Hours.of(day).are_in(result)
+  claim shows(result, day) and Hours.of(day).are_in(result) and result.judges_alone(day)
 
   // No minute of the day is left out of the totals, or counted twice.
   claim result.totals.off_duty

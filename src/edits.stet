@@ -68,6 +68,16 @@ data DayBefore { day: Date, history: History }
 // A day that the viewer may not open is treated as one with no log. Its breaches would otherwise
 // tell them that it exists, and what's in it.
 fn read_day_before(edit tx: Tx, viewer: Viewer, log: Log) -> DayBefore? {
+  claim if succeeds {
+    last days.find_before(log: log) returned found and match found {
+      none => result is none
+      some(earlier) => result is some(before)
+        and before.day == earlier.day
+        and last read_history(log: earlier) returned saved
+        and before.history == saved
+    }
+  }
+
   earlier = try days.find_before(edit tx, access.days(viewer), log)
   DayBefore { day: earlier.day, history: read_history(edit tx, access.edits(viewer), earlier) }
 }
@@ -100,10 +110,25 @@ fn open_day(viewer: Viewer, edit tx: Tx, driver_id: Uuid, day: Date) -> DayRepla
     last read_history returned saved and shows(result.alone(), saved, 0, saved.edits.size)
   }
 
+  // The original follows the earlier day's original, and the edited day its edited one.
+  claim if succeeds {
+    last days.find returned opened
+      and last read_history(log: opened) returned saved
+      and last read_day_before(log: opened) returned earlier
+      and result.carried_from == earlier?.day
+      and overnight.carries_in(result.original, earlier?.history.original, saved.original)
+      and overnight.carries_in(result.edited, earlier?.history.edited(), saved.edited())
+  }
+
+  claim if succeeds {
+    overnight.hides_nothing(result.original) and overnight.hides_nothing(result.edited)
+  }
+
   log = days.find(edit tx, access.days(viewer), driver_id, day)
   before = read_day_before(edit tx, viewer, log)
   history = read_history(edit tx, access.edits(viewer), log)
   alone = replay(edit tx, viewer, log, history, from: 0, until: history.edits.size)
+  prove history.day_after(0) == history.original
   Comparison { original, edited, difference } = take alone.comparison.value
   DayReplay {
     driver: alone.driver,

@@ -59,7 +59,11 @@ pub fn History.day_after(self, count: Size) -> Timeline {
 }
 
 // Returns the day with all of its edits applied.
-pub fn History.edited(self) -> Timeline { @day_after(@edits.size) }
+pub fn History.edited(self) -> Timeline {
+  claim every minute in 0..1440 { result.minutes[minute] == @status_after(@edits.size, minute) }
+
+  @day_after(@edits.size)
+}
 
 // How many of the minutes before `until` the edit at this position changed.
 spec fn History.changed_by(self, at: Size, until: Minute) -> Int {

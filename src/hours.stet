@@ -25,6 +25,9 @@ pub data BreachTotals is Json { eleven_hour: Int, fourteen_hour: Int, rest_break
 pub type Run { minutes: List<Status> } where minutes.size >= minutes_per_day
 
 pub fn Run.of(day: Timeline, carried_in: Timeline? = none) -> Run {
+  claim result.minutes[midnight(result)..] == day.minutes
+  claim result.minutes[..midnight(result)] == (carried_in?.minutes else [])
+
   earlier = carried_in else return Run { minutes: day.minutes }
   Run { minutes: earlier.minutes + day.minutes }
 }
@@ -106,6 +109,13 @@ pub spec fn lists_breaches(listed: [Breach], run: Run) -> Bool {
       }
     })
     and is_in_order(listed)
+}
+
+// Each minute in `own` is in `listed` too, under the same limit.
+pub spec fn includes(listed: [Breach], own: [Breach]) -> Bool {
+  every breach in own {
+    every minute in breach.start..breach.end { is_listed(listed, breach.limit, minute) }
+  }
 }
 
 pub spec fn counts_breaches(totals: BreachTotals, run: Run) -> Bool {
@@ -282,6 +292,59 @@ pub proof fn long_drive_is_shown(run: Run, start: Size, minute: Minute) {
   claim is_listed(breaches(run), :eleven_hour, minute)
 
   shift_goes_on(run, start, at)
+}
+
+// Carrying a day in never hides a breach.
+pub proof fn carrying_in_hides_nothing(day: Timeline, carried_in: Timeline?) {
+  spec alone = Run.of(day)
+  spec run = Run.of(day, carried_in)
+  claim includes(breaches(run), breaches(alone))
+
+  prove every minute in 0..1440 {
+    every limit: Limit {
+      if breaks(alone, limit, minute) { breaks(run, limit, minute) }
+    }
+  } by {
+    shift_only_grows(alone, run, minute)
+    driving_since_break_only_grows(alone, run, minute)
+  }
+}
+
+spec fn is_last_day_of(alone: Run, run: Run) -> Bool {
+  alone.minutes.size == 1440 and every at in midnight(run)..run.minutes.size {
+    run.minutes[at] == alone.minutes[at - midnight(run)]
+  }
+}
+
+proof fn shift_only_grows(alone: Run, run: Run, minute: Minute) {
+  require is_last_day_of(alone, run) and minute < 1440
+
+  spec at = midnight(run) + minute
+  claim at - start_of_shift(run, at) >= minute - start_of_shift(alone, minute)
+  claim driving_between(run, start_of_shift(run, at), at)
+    >= driving_between(alone, start_of_shift(alone, minute), minute)
+
+  if minute > 0 and not starts_shift(alone, minute) {
+    prove not starts_shift(run, at)
+    shift_only_grows(alone, run, minute - 1)
+  }
+}
+
+proof fn driving_since_break_only_grows(alone: Run, run: Run, minute: Minute) {
+  require is_last_day_of(alone, run) and minute < 1440
+
+  spec at = midnight(run) + minute
+  claim driving_between(run, end_of_last_break(run, at), at)
+    >= driving_between(alone, end_of_last_break(alone, minute), minute)
+
+  if minute > 0 and not follows_break(alone, minute) {
+    if follows_break(run, at) {
+      // That break began before midnight, so the day has had no driving yet.
+      prove every earlier in max(minute - 30, 0)..minute { alone.minutes[earlier] != :driving }
+    } else {
+      driving_since_break_only_grows(alone, run, minute - 1)
+    }
+  }
 }
 
 proof fn driving_splits(run: Run, start: Size, middle: Size, end: Size) {

@@ -11,8 +11,25 @@ pub data Version is Json {
   overnight_breach_totals: BreachTotals,
 }
 
-// `alone` is the version of `day` by itself.
+pub spec fn carries_in(version: Version, day_before: Timeline?, day: Timeline) -> Bool {
+  hours.lists_breaches(version.overnight_breaches, Run.of(day, day_before))
+    and hours.counts_breaches(version.overnight_breach_totals, Run.of(day, day_before))
+}
+
+pub spec fn hides_nothing(version: Version) -> Bool {
+  hours.includes(version.overnight_breaches, version.alone.value.breaches)
+}
+
 pub fn carry_in(day_before: Timeline?, day: Timeline, take alone: comparison.Version) -> Version {
+  proved require alone.judges_alone(day)
+  claim result.alone.value == alone
+  claim carries_in(result, day_before, day)
+  claim hides_nothing(result) by { hours.carrying_in_hides_nothing(day, day_before) }
+  claim if day_before is none {
+    result.overnight_breaches == alone.breaches
+      and result.overnight_breach_totals == alone.breach_totals
+  }
+
   run = Run.of(day, carried_in: day_before)
   Version {
     alone: Flat(alone),
