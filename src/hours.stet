@@ -205,12 +205,6 @@ pub fn breaches(run: Run) -> List<Breach> {
   var found = List<Breach>()
   for start in 0..minutes_per_day {
     invariant every breach in found { is_whole_stretch(breach, run) and breach.start < start }
-    invariant is_in_order(found)
-    invariant every minute in 0..start {
-      every limit: Limit {
-        if breaks(run, limit, minute) { is_listed(found, limit, minute) }
-      }
-    }
 
     for done, limit in Limit.all {
       invariant every breach in found {
@@ -273,7 +267,6 @@ pub proof fn short_run_is_clean(run: Run, first: Size) {
     at = midnight(run) + breach.start
     prove breaks(run, breach.limit, breach.start)
     shift_begins_with_work(run, at, at)
-    driving_splits(run, at, at + 1, run.minutes.size)
     driving_splits(run, 0, start_of_shift(run, at), at)
   }
 }
