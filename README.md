@@ -58,8 +58,8 @@ api $ann /findings.csv
 | `POST /carriers`, `/carriers/:id/drivers` | Supervisor | Adds a carrier or a driver |
 | `POST /drivers/:id/days`, `/drivers/:id/days/:day/edits` | Supervisor | Loads an original log or an edit |
 | `GET /assignments`, `/carriers`, `/drivers?carrier_id=`, `/drivers/:id/days` | Signed in | Lists those that the caller may see |
-| `GET /drivers/:id/days/:day` | Signed in | Replays a day, with its `edits`, the `original` and `edited` segments, totals and breaches, and the `difference` |
-| `GET /edits/:id` | Signed in | Replays one edit in the same form, where `original` is the day just before it |
+| `GET /drivers/:id/days/:day` | Signed in | Replays a day, with its `edits`, the `original` and `edited` segments, totals and breaches, and the `difference`. It also has `carried_from`, and each version's overnight breaches |
+| `GET /edits/:id` | Signed in | Replays one edit in the same form, where `original` is the day just before that edit. It has no `carried_from` or overnight breaches |
 | `GET /edits`, `/findings` | Signed in | Searches, and gives the `total` of matches |
 | `GET /edits.csv`, `/findings.csv` | Signed in | Downloads all that the same search matches |
 | `POST /edits/:id/findings` | Auditor | Records a `note` and a `verdict`, which is `honest_correction`, `improper` or `inconclusive` |
@@ -77,14 +77,20 @@ Rest is `off_duty` or `sleeper`, in any mix. A shift starts at the day's first m
 - `fourteen_hour`: it begins 840 or more minutes after its shift started. A shorter rest doesn't stop that clock.
 - `rest_break`: there have already been 480 minutes of driving since the last break, or since midnight if there was none. A break is 30 or more minutes in a row without driving.
 
-**Each day is judged alone, as if the driver were fully rested at midnight, so this can miss a breach in a shift that crosses midnight. The weekly limits, split sleeper rests and other exceptions aren't applied.**
+**Searches and sheets still judge each day alone, as if the driver were fully rested at midnight. So do `breaches`, `breach_totals`, the replay of one edit and an edit's changes in hours. They can all miss a breach in a shift that crosses midnight, which only a day's overnight breaches show. The weekly limits, split sleeper rests and other exceptions aren't applied.**
 
 In a replay, `original` and `edited` each have `breaches`, with a `start`, an `end` and a `limit` for each unbroken stretch that breaks that limit. They're ordered by `start`, and then as the limits are above. `breach_totals` has the minutes that break each limit, and `any`, which counts each such minute once.
+
+A day's replay also has **overnight breaches**. `carried_from` is the date of the calendar day before, whose log for the same driver is carried in. It's `null` if there's no such log, or if that day is outside the caller's assignments. So to have the first day of a period judged overnight, assign its auditor the day before as well. `original` and `edited` each have `overnight_breaches` and `overnight_breach_totals`, in the same form and order as `breaches` and `breach_totals`:
+- The limits are applied to the two days as one run, as if the driver were fully rested when the earlier day began. A shift, a rest and a break carry on through the midnight between them. Nothing earlier counts.
+- Only the opened day's minutes are listed and counted, so a breach that's already under way starts at 0.
+- `original` carries in the earlier day's original, and `edited` carries in that day with all of the edits that it has now.
+- When `carried_from` is `null`, they equal `breaches` and `breach_totals`.
 
 An edit has six **changes in hours**, in replays, searches and sheets. Each is a total of minutes for the day just after the edit, minus the same total just before it. `driving_change` and `on_duty_change` come from those statuses' totals. `eleven_hour_change`, `fourteen_hour_change` and `rest_break_change` come from `breach_totals`, and `breach_change` from its `any`. So the filter `breach_change < 0` with the sort `breach_change` lists the edits that hid a breach, worst first. They're a sheet's last six columns, in that order. Like `size`, they can change when an earlier edit is loaded.
 
 ## What's proved and what's tested
-**Proved of every log and every list of edits,** in src/timeline.stet, src/hours.stet, src/comparison.stet and src/history.stet:
+**Proved of every log and every list of edits,** in src/timeline.stet, src/hours.stet, src/comparison.stet, src/overnight.stet and src/history.stet:
 - A list of segments is accepted as a day exactly when it runs from minute 0 to 1440 with no gap or overlap. The segments that are saved for it give the same day again.
 - A replayed day, original or edited, covers those minutes in the same way, and no two neighboring segments have the same status.
 - Edits replay in the order that they were made, and ties in the order of loading. Each minute of the edited day has the status of the last edit that covers it, or else its original one.
@@ -92,11 +98,14 @@ An edit has six **changes in hours**, in replays, searches and sheets. Each is a
 - The difference lists exactly the minutes whose status changed, and applying it to the original gives the edited day.
 - Each status's total is the sum of its segments, and the four add up to 1440.
 - The breaches are exactly the minutes that break each limit in the segments that they're shown with, in whole stretches and in order. The breach totals count those minutes.
-- A day whose work fits in 14 hours, with at most 8 hours of driving, has no breach. Driving on after 11 hours of driving, with under 10 hours of rest among them that day, is always shown as one.
+- The overnight breaches are exactly the day's minutes that break each limit once the earlier day is carried in, in whole stretches and in order, and their totals count those minutes. With nothing carried in, they equal the breaches and their totals.
+- Carrying a day in never hides a breach. Each minute in `breaches` is in `overnight_breaches` too, under the same limit.
+- Judged alone, a day whose work fits in 14 hours, with at most 8 hours of driving, has no breach. Driving on after 11 hours of driving, with under 10 hours of rest among them that day, is always shown as one. Both hold of overnight breaches too, with the two days taken together.
 - The six changes in hours that are worked out for an edit are those of its own replay. Over a day's edits, each adds up to the edited day's total minus the original's.
 
 **Proved of the routes,** in src/accounts.stet, src/edits.stet, src/reports.stet, src/upgrade.stet and src/main.stet:
 - Opening a day replays all of the edits that were read for it. Opening an edit shows the day just before it beside the day just after it.
+- Opening a day carries in the log that was found for the day before, and gives its date as `carried_from`. The original follows that log's original, and the edited day follows it with all of the edits that were read for it. That the right log is found, and never a hidden one, is only tested.
 - Loading an edit only succeeds once it has read its day's edits again, and saved the right size and changes in hours for each that had any of them wrong. No other code may use the functions in src/access.stet that let a statement write edits, apart from an upgrade, which measures a day in the same way.
 - A server doesn't listen until its upgrade has succeeded, and no route can take the upgrade's access. That the upgrade finds every old edit is only tested.
 - Every route needs a signed-in caller, apart from logging in, joining and `/healthz`.
@@ -117,7 +126,7 @@ These proofs stop at the SQL, the JSON and the server library. That a statement 
 **Only tested:**
 - That an auditor can't see, count, notice or record a finding on anything outside their assignments. The rule is SQL, which a proof can't see into. The compiler does make each statement get its tables from src/access.stet, where that rule is. Every route is tried with and without hidden rows, for an auditor with one assignment and for one with several, and the replies have to be the same.
 - That an auditor's filter or order is never tried on a hidden row, so they can't test a guess by timing a search (src/tripwires.tests). How long a request takes can still depend on how many hidden rows there are.
-- Lists, replays, stored sizes and changes in hours, searches, counts, pages and sheets. They're compared with a plain model, on drawn logs, assignments, filters, orders and page sizes (src/model.tests and src/search_model.tests). test/run.py also tries the largest day, many callers at once, and that slow downloads and one person's slow searches keep nobody else waiting. Several people's slow searches together still can.
-- An upgrade, including one that stops partway or that several servers run at once (src/upgrade.tests), and that loading an edit on a day that has 999 takes under a second (test/run.py).
+- Lists, replays, which day is carried in, stored sizes and changes in hours, searches, counts, pages and sheets. They're compared with a plain model, on drawn logs, assignments, filters, orders and page sizes (src/model.tests and src/search_model.tests). test/run.py also tries the largest day, many callers at once, and that slow downloads and one person's slow searches keep nobody else waiting. Several people's slow searches together still can.
+- An upgrade, including one that stops partway or that several servers run at once (src/upgrade.tests), and that loading an edit on a day that has 999 takes under a second, as does opening a day when it and the day before have 1,000 (test/run.py, which needs `psql`).
 - That a misspelled status or verdict is refused anywhere in a filter, that a refused search's reply doesn't depend on hidden rows, and that an edit's time is refused outside the years 0001 to 9999.
 - Accounts and invitations, who can disable whom, and that a supervisor can't record a finding.
