@@ -90,33 +90,36 @@ A day's replay also has **overnight breaches**. `carried_from` is the date of th
 An edit has six **changes in hours**, in replays, searches and sheets. Each is a total of minutes for the day just after the edit, minus the same total just before it. `driving_change` and `on_duty_change` come from those statuses' totals. `eleven_hour_change`, `fourteen_hour_change` and `rest_break_change` come from `breach_totals`, and `breach_change` from its `any`. So the filter `breach_change < 0` with the sort `breach_change` lists the edits that hid a breach, worst first. They're a sheet's last six columns, in that order. Like `size`, they can change when an earlier edit is loaded.
 
 ## What's proved and what's tested
+The proofs stop at the SQL, the JSON and the server library. So these are only tested, for every rule below: that the right rows are read and saved, that a reply names the right driver and day and is written out correctly, that the caller and their role are recognized, and that a valid request succeeds.
+
 **Proved of every log and every list of edits,** in src/timeline.stet, src/hours.stet, src/comparison.stet, src/overnight.stet and src/history.stet:
-- A list of segments is accepted as a day exactly when it runs from minute 0 to 1440 with no gap or overlap. The segments that are saved for it give the same day again.
-- A replayed day, original or edited, covers those minutes in the same way, and no two neighboring segments have the same status.
+- The check on a new log accepts it exactly when its segments run from minute 0 to 1440 with no gap or overlap. Merging its segments doesn't change the day. That loading a log applies this check, and saves that day, is only tested.
+- A replayed day, original or edited, covers all 1440 minutes with no gap or overlap, and no two neighboring segments have the same status.
 - Edits replay in the order that they were made, and ties in the order of loading. Each minute of the edited day has the status of the last edit that covers it, or else its original one.
-- An edit's size is the number of the day's minutes that it changed.
 - The difference lists exactly the minutes whose status changed, and applying it to the original gives the edited day.
 - Each status's total is the sum of its segments, and the four add up to 1440.
 - The breaches are exactly the minutes that break each limit in the segments that they're shown with, in whole stretches and in order. The breach totals count those minutes.
-- The overnight breaches are exactly the day's minutes that break each limit once the earlier day is carried in, in whole stretches and in order, and their totals count those minutes. With nothing carried in, they equal the breaches and their totals.
+- The overnight breaches and their totals are exact in the same way, once the earlier day is carried in. With nothing carried in, they equal the breaches and their totals.
 - Carrying a day in never hides a breach. Each minute in `breaches` is in `overnight_breaches` too, under the same limit.
-- Judged alone, a day whose work fits in 14 hours, with at most 8 hours of driving, has no breach. Driving on after 11 hours of driving, with under 10 hours of rest among them that day, is always shown as one. Both hold of overnight breaches too, with the two days taken together.
-- The six changes in hours that are worked out for an edit are those of its own replay. Over a day's edits, each adds up to the edited day's total minus the original's.
+- A day has no breach if its work fits in 14 hours, with at most 8 hours of driving. For overnight breaches, the two days together have to fit.
+- Driving past 11 hours is always shown as a breach, if the rest taken since that driving began adds up to under 10 hours. `breaches` counts only that day's driving, and `overnight_breaches` both days'.
+- An edit's size is worked out as the number of minutes that it changed, and its six changes in hours as those of its own replay. Over a day's edits, each of the six adds up to the edited day's total minus the original's. Replays, searches and sheets show saved copies of these numbers, and that the copies match is only tested.
 
-**Proved of the routes,** in src/accounts.stet, src/edits.stet, src/reports.stet, src/upgrade.stet and src/main.stet:
+**Proved of opening and loading,** in src/edits.stet, src/upgrade.stet and src/main.stet:
 - Opening a day replays all of the edits that were read for it. Opening an edit shows the day just before it beside the day just after it.
-- Opening a day carries in the log that was found for the day before, and gives its date as `carried_from`. The original follows that log's original, and the edited day follows it with all of the edits that were read for it. That the right log is found, and never a hidden one, is only tested.
-- Loading an edit only succeeds once it has read its day's edits again, and saved the right size and changes in hours for each that had any of them wrong. No other code may use the functions in src/access.stet that let a statement write edits, apart from an upgrade, which measures a day in the same way.
-- A server doesn't listen until its upgrade has succeeded, and no route can take the upgrade's access. That the upgrade finds every old edit is only tested.
+- Opening a day carries in the log that was found for the day before, and gives its date as `carried_from`. `original` carries in that log as it was loaded, and `edited` carries it in with all of the edits that were read for it. That the right log is found, and never a hidden one, is only tested.
+- Loading an edit only succeeds once it has measured all of that day's edits again, and saved each size or change in hours that was out of date.
+- An upgrade measures each day that it finds in the same way, and the server doesn't listen until that has succeeded. That it finds every old edit is only tested.
+- The permissions to write edits (src/access.stet) are used only to add an edit, and to save sizes and changes in hours.
+
+**Proved of who can do what,** in src/main.stet, src/accounts.stet and src/reports.stet:
 - Every route needs a signed-in caller, apart from logging in, joining and `/healthz`.
 - Every route that writes needs a supervisor, apart from logging in and out, joining, changing a password, recording a finding and downloading a sheet.
-- An auditor's request can write the desk's own tables only through the code for joining or for recording a finding. Which rows those two write is only tested.
-- A download only reads the database, and touches only temporary files, whichever handler its route is given. The code that reads a sheet's rows sends nothing, and the code that sends it doesn't use the database.
-- A search or a sheet only runs in a turn (src/turns.stet). That each person gets just two at once is only tested.
-- No search, sheet, page of a list or list of accounts is read until its request has passed the check for unknown query parameters (src/parameters.stet). That the check refuses the right names is only tested.
-- One function can waive the rule that an account is only changed by a higher rank. It does so only for the admin whom it's given as the named one, and never over that admin's own account. Finding that admin from `ADMIN_NAME`, and the rule on ranks itself, are only tested.
-
-These proofs stop at the SQL, the JSON and the server library. That a statement reads or writes the rows that it should, that a reply is written out correctly, and that the caller and their role are recognized, are only tested. So is that a valid request succeeds.
+- An auditor can write to the desk's own tables only by joining or by recording a finding. Which rows those two write is only tested, and so are changes to accounts, which the server library keeps.
+- A download only reads the database, and touches only temporary files. It doesn't use the database while it's being sent.
+- A search or a download always waits for its caller's turn. That each person gets just two turns at once is only tested.
+- Every search, sheet and list checks for unknown query parameters before it reads its rows. That the check refuses the right names is only tested.
+- Disabling or enabling an account takes a higher rank. It's proved that only the named admin gets an exception, and not for their own account. The rule on ranks, finding that admin from `ADMIN_NAME`, and that the exception is used on the right account are only tested.
 
 **Checked by the database at each commit,** whichever route or program makes the change (src/database.stet):
 - A log, an edit or a finding is never changed or deleted, apart from an edit's size and its changes in hours.
