@@ -25,3 +25,29 @@ All on the built server, with Postgres 15.
 - **Sizes:** a day that changes every minute, 1,000 of the longest edits with 3,000 of the longest findings, and a million edits with 2,750 assignments for one auditor.
 - **Callers:** strangers, repeats under one key, 40 loaders at once, and 16 on one day. Inviting again, promoting and disabling. Changing or deleting rows by hand.
 - **Restarts:** three kills during 600 retried loads, which left each edit once. An upgrade from the build before changes in hours, killed partway and finished by two servers.
+
+## 2027-01-07, second review, at 69dc918
+One small bug. No lost data, wrong replay or leak of a hidden row was found. The code hasn't changed since the review above, so its bug and its seven points still stand.
+
+### Bug: text is sorted by the database's language, and not by bytes
+- **Input:** a database whose text is in English order, as it is where Postgres is set up under `en_US`. The drivers Adams, Zed, de Vries and Émile each have an edit. Ask for `/edits?sort=driver`.
+- **Right answer:** Adams, Zed, de Vries, Émile. README.md says that "other comparisons and sorts go by bytes", and asks only for Postgres 14 or later. The development database, whose collation is `C`, gives that order.
+- **What it did:** Adams, de Vries, Émile, Zed, and the same in `/edits.csv`. Filters still go by bytes, so the two disagree. `driver <= "Zed"` gives only Adams and Zed, and leaves out the two who are listed between them.
+- **How it was seen:** the development role can't create a database, so the column was given that collation instead, by `alter table driver alter name type text collate "en-US-x-icu"`. A database with it as the default wasn't tried. The sort's SQL names no collation, so it should do the same.
+
+### For the owner to decide
+Each of these was seen, and breaks no written rule. They're listed worst first.
+1. **An `Idempotency-Key` lasts one day, and only for the account that sent it.** README.md gives neither limit. The same edit under the same key was loaded again when another supervisor sent it, and when the saved key was aged by 25 hours. So running a failed load again on Monday can double Friday's edits, and they can't be voided. Should an exact copy of an edit get 409, as a second log for a day does?
+2. **Paging by `size` can skip an edit while others are loaded.** A day's edits have the sizes 60, 50, 40 and 0. Ann reads the first two with `sort=-size&limit=2`. An earlier edit is then loaded, which makes the 0 into 120. Her last page has only the 40, so she never sees the day's largest edits. The only sign is that `total` went from 4 to 5.
+3. **A sheet puts a `'` inside ordinary notes.** A note with the lines `Checked:` and `- toll receipt` comes out with `'- toll receipt`, and `a;-5 min` as `a;'-5 min`. That stops formulas, but a report then misquotes its auditor. Yet `May 5` and `10 AM` get no mark, though `10:30` does, and a spreadsheet may read them as a date and a time. No spreadsheet was tried.
+4. **Two people's slow downloads hold up everyone else's.** With two each, Ann's sheet of a few rows took 62 s, where it had taken under 0.1 s. Her searches still worked. README.md names this gap for searches, which stop after 30 s, but a download may run for ten minutes. The filter was made to be slow: 20 long `like` patterns over about 3,600 edits.
+
+### What was tried
+All on the built server, with Postgres 15.
+- **Searches:** 3,000 drawn filters and sorts on every field, paged and compared with a separate model, for an admin and an auditor. They compared fields with fields, huge and fractional numbers, and odd text. Of those, 89 differed, and those that were read had a time finer than a microsecond, which is cut short. Then 2,000 without such times ran under a Turkish collation, which led to the bug above.
+- **A failing database:** connections cut at random during 600 loads and their findings, with and without keys. Nothing acknowledged was lost or doubled, and the sizes and breach changes matched their replays. A full outage gave 503, and the server recovered.
+- **Failing downloads:** the database cut off partway, no temporary folder, and a temporary file that couldn't grow. Each gave 503, and never part of a sheet. Hanging up stops the query.
+- **Accounts:** 60 races each, across two servers, of inviting with disabling, promoting with assigning, joining twice, and joining with promoting. Odd names, changing a password, logging out, repeats after a withdrawal, and three servers starting at once on empty tables.
+- **The worst load:** an early edit that changes all 997 others of its day took under 0.3 s, with the longest texts. So did one like it with a delayed database, or while findings were recorded on that day.
+- **Old data:** an upgrade straight from d3d4b6e, with twin carriers, years outside 0001 to 9999, an open invitation and a saved key. Then `pg_dump` and `pg_restore`. `truncate` by hand is refused.
+- **Odd requests:** repeated parameters, very long filters, and JSON with repeated keys, unknown fields or broken text.
