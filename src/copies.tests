@@ -1,0 +1,101 @@
+// An edit that's sent again is never loaded again.
+import sql
+import tasks
+import server/db { Schema }
+import server/scenarios { Reply, TestClient }
+import server/test_db
+import ./accounts { joined, logged_in }
+import ./carriers { new_carrier, new_driver }
+import ./database
+import ./days { send_day }
+import ./edits { SentEdit, send_edit }
+import ./main { added, first_admin, with_server }
+
+const segments: Str = `[{"start":0,"end":420,"status":"off_duty"},{"start":420,"end":1140,"status":"driving"},{"start":1140,"end":1440,"status":"off_duty"}]`
+
+// Loads Dana's log for 2027-01-04, and returns that day's path.
+pub fn danas_day(admin: TestClient, carrier_id: Str) -> Text {
+  dana = new_driver(admin, carrier_id, "Dana")
+  _ = added(send_day(admin, dana, "2027-01-04", segments))
+  "/drivers/{dana}/days/2027-01-04"
+}
+
+// B undoes A, and was made at the same instant.
+pub const edit_a: SentEdit = SentEdit {
+  editor: "Kim",
+  edited_at: "2027-01-05T09:00:00Z",
+  reason: "fix",
+  status: "on_duty",
+}
+
+pub const edit_b: SentEdit = SentEdit { ..edit_a, status: "driving" }
+
+fn is_refused_as_copy(reply: Reply) -> Bool {
+  reply.status() == 409 and reply.text_at("code") == "already_loaded"
+}
+
+test "a copy of an edit is refused, unless it's a retry under a key that still holds"
+    with scenarios {
+  with_server(() => {
+    admin = logged_in("admin")
+    (sue, day) = (joined(admin, "sue", "supervisor"), danas_day(admin, new_carrier(admin, "Acme")))
+    keyed = admin.with_header("idempotency-key", "e1")
+    id = added(send_edit(keyed, day, edit_a))
+    _ = added(send_edit(admin, day, edit_b))
+    expect added(send_edit(keyed, day, edit_a)) == id
+
+    expect is_refused_as_copy(send_edit(admin, day, edit_a))
+    expect is_refused_as_copy(
+      send_edit(sue.client.with_header("idempotency-key", "e1"), day, edit_a)
+    )
+    in_new_york = SentEdit { ..edit_a, edited_at: "2027-01-05T04:00:00-05:00" }
+    expect is_refused_as_copy(send_edit(admin, day, in_new_york))
+    expect admin.get(day).int_at("edits.size") == 2 and admin.get(day).json_at("difference") == "[]"
+
+    _ = added(send_edit(admin, day, SentEdit { ..edit_a, reason: "Fix" }))
+    for edited_at in ["2027-01-05T09:00:00.000001Z", "2027-01-06T00:00:00Z"] {
+      _ = added(send_edit(admin, day, SentEdit { ..edit_a, edited_at }))
+    }
+
+    raced = SentEdit { ..edit_a, edited_at: "2027-01-04T23:59:59.999999Z" }
+    replies = tasks.map_index(16, _ => send_edit(admin, day, raced))
+    expect replies.count(reply => reply.status() == 201) == 1
+    expect replies.count(reply => is_refused_as_copy(reply)) == 15
+    expect admin.get(day).int_at("edits.size") == 6
+  })
+}
+
+test "an upgrade keeps the copies that there are, and allows no more" with scenarios {
+  inserts: [Sql] = [
+    "insert into carrier (name) values ('Acme')",
+    "insert into driver (carrier_id, name) select id, 'Dana' from carrier",
+    """
+      insert into duty_day (carrier_id, driver_id, day, original)
+      select carrier_id, id, '2027-01-04', {segments}::text::jsonb from driver
+      """,
+    """
+      insert into edit
+      select gen_random_uuid(), id, n, 'Kim', '2027-01-05T09:00:00Z', 'fix', 1080, 1140, 'on_duty',
+        size, -size, size, -size, 0, -size, -size
+      from duty_day, (values (0, 60), (1, 0)) as loads (n, size)
+      """,
+  ]
+  test_db.run(
+    main.main,
+    database.Migrations.steps[..24],
+    settings: first_admin,
+    inserts: inserts,
+    () => {
+      admin = logged_in("admin")
+      day = "/drivers/{admin.get("/drivers").text_at("items.0.id")}/days/2027-01-04"
+      expect admin.get(day).int_at("edits.size") == 2
+      expect is_refused_as_copy(send_edit(admin, day, edit_a))
+
+      // This was made first, so both of the copies are measured again.
+      _ = added(send_edit(admin, day, SentEdit { ..edit_a, edited_at: "2027-01-05T08:00:00Z" }))
+      _ = added(send_edit(admin, day, edit_b))
+      expect admin.get(day).int_at("edits.size") == 4
+        and admin.get(day).json_at("difference") == "[]"
+    },
+  )
+}
