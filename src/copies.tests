@@ -1,15 +1,18 @@
 // An edit that's sent again is never loaded again.
+import random { Rng }
+import sim
 import sql
 import tasks
 import server/db { Schema }
-import server/scenarios { Reply, TestClient }
+import server/scenarios { Reply, TestClient, move_clock }
 import server/test_db
 import ./accounts { joined, logged_in }
 import ./carriers { new_carrier, new_driver }
 import ./database
 import ./days { send_day }
-import ./edits { SentEdit, send_edit }
+import ./edits { SentEdit, new_day, send_edit }
 import ./main { added, first_admin, with_server }
+import ./model { moment, pick }
 
 const segments: Str = `[{"start":0,"end":420,"status":"off_duty"},{"start":420,"end":1140,"status":"driving"},{"start":1140,"end":1440,"status":"off_duty"}]`
 
@@ -98,4 +101,79 @@ test "an upgrade keeps the copies that there are, and allows no more" with scena
         and admin.get(day).json_at("difference") == "[]"
     },
   )
+}
+
+// ## Drawn loads
+
+// The edits that a carrier made. Each differs from the first in just one way, and as little as it
+// can.
+fn near_twins(day_paths: [Text]) -> List<(Text, SentEdit)> {
+  first = SentEdit { ..edit_a, reason: "café" }
+  on_one_day: List<SentEdit> = [
+    SentEdit { ..first, editor: "kim" },
+    SentEdit { ..first, editor: "Kim " },
+    SentEdit { ..first, reason: "Café" },
+    SentEdit { ..first, reason: "cafe\u{301}" },
+    SentEdit { ..first, edited_at: "2027-01-05T09:00:00.000001Z" },
+    SentEdit { ..first, start: first.start + 1 },
+    SentEdit { ..first, end: first.end + 1 },
+    SentEdit { ..first, status: "driving" },
+  ]
+  day_paths.map(path => (copy path, copy first))
+    + on_one_day.map(sent => (copy day_paths[0], copy sent))
+}
+
+fn in_drawn_offset(edit rng: Rng, utc: Str) -> Text {
+  (ahead, offset) = pick(edit rng, [(0h, "Z"), (-10h, "-10:00"), (330m, "+05:30")])
+  "{moment(utc) + ahead}".replace("Z", offset)
+}
+
+test "however edits are sent again, each is loaded once, and no copy changes a replay" (
+  seed: sim.Seed,
+) with scenarios {
+  set_time_limit(5m)
+  with_server(() => {
+    var rng = random.new(seed)
+    admin = logged_in("admin")
+    var senders: List<TestClient> = [copy admin, joined(admin, "sue", "supervisor").client]
+    acme = new_carrier(admin, "Acme")
+    (day, other_driver) = (danas_day(admin, acme), danas_day(admin, acme))
+    other_day = new_day(admin, admin.get(day).text_at("driver.id"), "2027-01-05")
+    made = near_twins([copy day, other_driver, other_day])
+
+    var loaded = Set<Int>(), first_replies = Map<(Int, Text), Text>()
+    for _ in 0..50 {
+      if rng.chance(0.05) {
+        move_clock(25h)
+        senders = ["admin", "sue"].map(name => logged_in(name))
+        first_replies = Map()
+      }
+
+      (who, which) = (rng.below(2), rng.below(made.size))
+      (path, sent) = made[which]
+      edited_at = in_drawn_offset(edit rng, sent.edited_at)
+      key = if rng.chance(0.7) { "{which}-{edited_at}" } else { "" }
+      sender = if key == "" {
+        senders[who]
+      } else {
+        senders[who].with_header("idempotency-key", key)
+      }
+
+      before = sender.get(path)
+      reply = send_edit(sender, path, SentEdit { ..sent, edited_at })
+      after = sender.get(path)
+      if not loaded.has(which) {
+        expect reply.status() == 201
+          and after.int_at("edits.size") == before.int_at("edits.size") + 1
+        loaded.add(which)
+        if key != "" { first_replies[(who, key)] = reply.body }
+      } else {
+        expect after.body == before.body
+        match first_replies.get((who, key)) {
+          some(first) => expect reply.status() == 201 and reply.body == first
+          none => expect is_refused_as_copy(reply)
+        }
+      }
+    }
+  })
 }
