@@ -189,10 +189,26 @@ fn add_edit(
   Created(added)
 }
 
+// How many edits a day has, and how many of them are the same as a new one.
+data Loaded is sql.Row { edits: Int, copies: Int }
+
 fn insert_edit(edit tx: Tx, supervisor: Supervisor, log: Log, new: NewEdit) -> Added {
   edits = access.edits_to_write(supervisor)
-  loaded = row.required(tx.one<Int>("select count(*) from {edits} where day_id = {log.id}"))
-  if loaded >= max_edits_per_day {
+  loaded = row.required(tx.one<Loaded>("""
+    select count(*) as edits,
+      count(*) filter (
+        where edited_at = {new.edited_at}
+          and start = {new.start} and "end" = {new.end} and status = {new.status}
+          and editor collate "C" = {new.editor} and reason collate "C" = {new.reason}) as copies
+    from {edits} where day_id = {log.id}
+    """))
+
+  // This comes first, so that a load that's run again gets the same answer on a full day.
+  if loaded.copies > 0 {
+    fail error.conflict("that edit has already been loaded", code: "already_loaded")
+  }
+
+  if loaded.edits >= max_edits_per_day {
     fail error.conflict("a day can have {max_edits_per_day} edits at most", code: "too_many_edits")
   }
 
@@ -200,7 +216,7 @@ fn insert_edit(edit tx: Tx, supervisor: Supervisor, log: Log, new: NewEdit) -> A
     insert into {edits} (day_id, load_order, editor, edited_at, reason, start, "end", status,
       size, driving_change, on_duty_change, eleven_hour_change, fourteen_hour_change,
       rest_break_change, breach_change)
-    values ({log.id}, {loaded}, {new.editor}, {new.edited_at}, {new.reason}, {new.start}, {new.end}, {new.status},
+    values ({log.id}, {loaded.edits}, {new.editor}, {new.edited_at}, {new.reason}, {new.start}, {new.end}, {new.status},
       0, 0, 0, 0, 0, 0, 0)
     returning id
     """))

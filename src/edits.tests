@@ -216,7 +216,7 @@ test "a time near either end is loaded just if its year in UTC fits, and comes b
   with_server(() => {
     admin = logged_in("admin")
     day = first_day(admin)
-    for offset in [drawn, -1, 0, 1] {
+    for i, offset in [drawn, -1, 0, 1] {
       zone = "{if offset < 0 { "-" } else { "+" }}{(offset.abs() / 60).zero_pad(2)}:{(offset.abs() % 60).zero_pad(2)}"
       for (local, fits) in [
         ("0000-12-31T23:59:59.999999", offset < 0),
@@ -224,7 +224,8 @@ test "a time near either end is loaded just if its year in UTC fits, and comes b
         ("9999-12-31T23:59:00", offset >= 0),
         ("9999-12-31T23:59:59.999999999", offset >= 0),
       ] {
-        reply = send_edit(admin, day, SentEdit { edited_at: "{local}{zone}" })
+        // Two offsets can give the same instant, so each has a reason of its own.
+        reply = send_edit(admin, day, SentEdit { edited_at: "{local}{zone}", reason: "Offset {i}" })
         expect reply.status() == if fits { 201 } else { 400 }
         if not fits { continue }
         shown = admin.get("/edits/{added(reply)}").text_at("edits.0.edited_at")

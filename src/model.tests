@@ -224,7 +224,13 @@ fn Model.load_edit(edit self, edit rng: Rng) {
   }
 
   edit day = @days[rng.below(@days.size)]
-  id = added(send_edit(@admin.client, day.path(), sent))
+  reply = send_edit(@admin.client, day.path(), sent)
+  if day.edits.any(each => each.sent == sent) {
+    expect reply.status() == 409
+    return
+  }
+
+  id = added(reply)
   earlier = day.edits.count(each => moment(each.sent.edited_at) <= moment(sent.edited_at))
   day.edits.insert(earlier, Edit { id, sent })
 }

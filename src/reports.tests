@@ -49,8 +49,8 @@ test "a large sheet that doesn't fit on the disk is refused, and not cut short" 
     desk = new_desk()
     ann = desk.ann.client
     day = new_day(desk.admin, new_driver(desk.admin, desk.acme, "Gus"), "2027-01-15")
-    for _ in 0..40 {
-      _ = added(send_edit(desk.admin, day, SentEdit { reason: "🚚".repeat(2000) }))
+    for start in 0..40 {
+      _ = added(send_edit(desk.admin, day, SentEdit { reason: "🚚".repeat(2000), start }))
     }
 
     set_disk_fault(:full)

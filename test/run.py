@@ -223,12 +223,14 @@ try:
 
     # The fullest day that's allowed.
     edits = random_edits(1000, LONGEST_NAME, LONGEST_PROSE)
-    one_more = dict(edits[0])
+    sent_again = dict(edits[0])
+    one_more = {**sent_again, "editor": "Dispatch"}
     ids = [load(admin, f"{days}/2027-01-01", edit) for edit in edits[:999]]
     began = time.monotonic()
     ids.append(load(admin, f"{days}/2027-01-01", edits[999]))
     assert time.monotonic() - began < 1, "loading an edit on a day that has 999 was slow"
-    call(admin, "POST", f"{days}/2027-01-01/edits", one_more, 409)
+    assert call(admin, "POST", f"{days}/2027-01-01/edits", one_more, 409)["code"] == "too_many_edits"
+    assert call(admin, "POST", f"{days}/2027-01-01/edits", sent_again, 409)["code"] == "already_loaded"
     add(ann, f"/edits/{ids[0]}/findings", {"verdict": "improper", "note": LONGEST_PROSE})
 
     # Eight callers load edits at once, to days that Ann doesn't audit.
