@@ -1,0 +1,70 @@
+// In a filter, a time that's compared with a date counts as its date in UTC.
+import csv
+import time
+import server/scenarios { TestClient }
+import ./accounts { joined, logged_in }
+import ./assignments { send_assignment }
+import ./carriers { new_carrier }
+import ./copies { danas_day, edit_a, edit_b }
+import ./edits { SentEdit, send_edit }
+import ./findings { send_finding }
+import ./main { added, with_server }
+import ./search { with_search }
+
+// Dana's log for 2027-01-04 has six edits. Returns its auditor, and the first edit's id.
+fn six_edits() -> (TestClient, Text) {
+  admin = logged_in("admin")
+  (ann, acme) = (joined(admin, "ann"), new_carrier(admin, "Acme"))
+  _ = added(send_assignment(admin, ann.id, acme, "2027-01-01", "2027-01-31"))
+  day = danas_day(admin, acme)
+  ids = [
+    edit_a,
+    edit_b,
+    SentEdit { ..edit_a, reason: "Fix" },
+    SentEdit { ..edit_a, edited_at: "2027-01-05T09:00:00.000001Z" },
+    SentEdit { ..edit_a, edited_at: "2027-01-06T00:00:00Z" },
+    SentEdit { ..edit_a, edited_at: "2027-01-04T23:59:59.999999Z" },
+  ].map(sent => added(send_edit(admin, day, sent)))
+  (ann.client, ids[0])
+}
+
+// Returns a search's total, which its sheet has to agree with.
+fn matches(viewer: TestClient, route: Str, filter: Str) -> Int {
+  total = viewer.get(with_search(route, filter)).int_at("total")
+  expect csv.rows(viewer.get(with_search("{route}.csv", filter)).body, ',').size == total + 1
+  total
+}
+
+test "a date in a filter covers all of that day's edits" with scenarios {
+  with_server(() => {
+    (ann, _) = six_edits()
+    for (filter, total) in [
+      ("edited_at = 2027-01-05", 4),
+      ("edited_at != 2027-01-05", 2),
+      ("edited_at < 2027-01-05", 1),
+      ("edited_at <= 2027-01-05", 5),
+      ("edited_at > 2027-01-05", 1),
+      ("edited_at >= 2027-01-05", 5),
+      ("2027-01-05 >= edited_at", 5),
+      ("edited_at in (2027-01-04, 2027-01-06)", 2),
+      ("edited_at <= 9999-12-31", 6),
+      ("edited_at = day", 1),
+      ("edited_at > day", 5),
+      ("day = 2027-01-04T09:00:00Z", 6),
+      ("edited_at <= 2027-01-05T00:00:00Z", 1),
+    ] {
+      expect (filter, matches(ann, "/edits", filter)) == (filter, total)
+    }
+  })
+}
+
+test "a date in a filter covers all of that day's findings" with scenarios {
+  with_server(() => {
+    (ann, id) = six_edits()
+    _ = added(send_finding(ann, id))
+    today = time.date(Clock.now())
+    expect matches(ann, "/findings", "edited_at = 2027-01-05") == 1
+    expect matches(ann, "/findings", "recorded_at = {today}") == 1
+    expect matches(ann, "/findings", "recorded_at > {today}") == 0
+  })
+}
