@@ -34,6 +34,8 @@ const verdicts: [Str] = ["honest_correction", "improper", "inconclusive"]
 
 const times: [Str] = [
   "1969-12-31T23:59:59.000Z",
+  "2027-01-01T23:59:59.999999Z",
+  "2027-01-02T00:00:00.000Z",
   "2027-02-01T09:00:00.000Z",
   "2027-02-01T09:00:00.000001Z",
   "9999-12-31T23:59:59.000Z",

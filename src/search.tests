@@ -132,6 +132,8 @@ test "a search that makes no sense is refused" with scenarios {
       "size >",
       "wage > 1",
       `size = "big"`,
+      "edited_at > 0000-12-31",
+      "day = 9999-12-31T23:59:59-10:00",
       "assignment.any()",
       "1=1; drop table edit",
     ] {

@@ -112,10 +112,79 @@ fn literal(row: Row, field: Str) -> Text {
 // A filter, and whether each row passes it.
 data Filter { text: Text, passes: List<Bool> }
 
+// Some of these are on another date in UTC than the one that's written.
+const edge_dates_and_times: [Str] = [
+  "0001-01-01",
+  "0001-01-01T09:00:00Z",
+  "1969-12-31",
+  "1969-12-31T12:00:00Z",
+  "1970-01-01",
+  "2027-01-01T20:00:00-05:00",
+  "2027-01-02T03:00:00+05:30",
+  "9999-12-31",
+  "9999-12-31T23:59:59.999999Z",
+]
+
+fn date_and_time_fields(row: Row) -> List<Text> {
+  row.keys().filter(field => kind_of(field) is :date | :time)
+}
+
+fn draw_date_or_time(edit rng: Rng, rows: [Row]) -> Text {
+  if rng.chance(0.3) { return pick(edit rng, edge_dates_and_times) }
+  value = value_of(pick(edit rng, rows), pick(edit rng, date_and_time_fields(rows[0])))
+  if rng.chance(0.5) { value[..10] } else { value }
+}
+
+// Returns a number that has the sign of a - b. Two times go by the microsecond, and any other pair
+// by the day in UTC.
+fn compare_dates_or_times(a: Str, b: Str) -> Int {
+  micros =
+    [a, b].map(each => moment(if each.has('T') { each } else { "{each}T00:00:00Z" }).micros())
+  unit = if a.has('T') and b.has('T') { 1 } else { 86_400_000_000 }
+  micros[0].floor_div(unit) - micros[1].floor_div(unit)
+}
+
+// Each side is a date or a time, and a field or a value. A list may have both dates and times.
+fn draw_date_comparison(edit rng: Rng, rows: [Row]) -> Filter {
+  sides = List.filled_by(2, _ => {
+    if rng.chance(0.6) {
+      pick(edit rng, date_and_time_fields(rows[0]))
+    } else {
+      draw_date_or_time(edit rng, rows)
+    }
+  })
+
+  listed = List.filled_by(rng.below(4), _ => draw_date_or_time(edit rng, rows))
+  operator = pick(edit rng, ["=", "!=", "<", "<=", ">", ">=", "in", "not in"])
+  operand = if operator.ends_with("in") { "({listed.join(", ")})" } else { sides[1] }
+  Filter {
+    text: "{sides[0]} {operator} {operand}",
+    passes: rows.map(row => {
+      values = sides.map(side => row.get(side) else side)
+      order = compare_dates_or_times(values[0], values[1])
+      is_listed = listed.any(each => compare_dates_or_times(values[0], each) == 0)
+      match operator {
+        "=" => order == 0
+        "!=" => order != 0
+        "<" => order < 0
+        "<=" => order <= 0
+        ">" => order > 0
+        ">=" => order >= 0
+        "in" => is_listed
+        else => not is_listed
+      }
+    }),
+  }
+}
+
 // Values come from hidden rows too, as if the user had guessed them.
 fn draw_comparison(edit rng: Rng, rows: [Row]) -> Filter {
   (sample, other) = (pick(edit rng, rows), pick(edit rng, rows))
   field = pick(edit rng, sample.keys())
+  if kind_of(field) is :date | :time and rng.chance(0.5) {
+    return draw_date_comparison(edit rng, rows)
+  }
+
   if kind_of(field) == :text and rng.chance(0.5) {
     part = pick(edit rng, ["FORGOT", "d", "_", "%", "\\", "'", "café", "o"])
     is_prefix = rng.chance(0.5)
@@ -156,9 +225,19 @@ fn draw_comparison(edit rng: Rng, rows: [Row]) -> Filter {
   }
 }
 
-fn draw_filter(edit rng: Rng, rows: [Row], depth: Int) -> Filter {
-  if depth == 0 { return draw_comparison(edit rng, rows) }
-  (a, b) = (draw_filter(edit rng, rows, depth - 1), draw_filter(edit rng, rows, rng.below(depth)))
+// Which comparisons a drawn filter is made of.
+type Topic = anything | dates
+
+fn draw_filter(edit rng: Rng, rows: [Row], topic: Topic, depth: Int) -> Filter {
+  if depth == 0 {
+    return match topic {
+      :anything => draw_comparison(edit rng, rows)
+      :dates => draw_date_comparison(edit rng, rows)
+    }
+  }
+
+  a = draw_filter(edit rng, rows, topic, depth - 1)
+  b = draw_filter(edit rng, rows, topic, rng.below(depth))
   match rng.below(3) {
     0 => Filter { text: "not ({a.text})", passes: a.passes.map(passes => not passes) }
     1 => Filter {
@@ -224,14 +303,21 @@ fn expect_sheet(user: User, path: Str, expected: [Row]) {
   }
 }
 
-fn check_searches(edit rng: Rng, user: User, route: Str, stored: [Stored], usual_order: [Text]) {
+fn check_searches(
+  edit rng: Rng,
+  user: User,
+  route: Str,
+  stored: [Stored],
+  usual_order: [Text],
+  topic: Topic,
+) {
   rows = stored.map(each => copy each.row)
 
   // The first search has no filter or sort.
   for round in 0..if rows.is_empty() { 1 } else { 5 } {
     var filter = Filter { text: "", passes: List.filled(rows.size, true) }, sort = List<Text>()
     if round > 0 {
-      filter = draw_filter(edit rng, rows, rng.below(3))
+      filter = draw_filter(edit rng, rows, topic, rng.below(3))
       sort = List.filled_by(
         rng.below(4),
         _ => "{pick(edit rng, ["", "-"])}{pick(edit rng, rows[0].keys())}",
@@ -250,11 +336,11 @@ fn check_searches(edit rng: Rng, user: User, route: Str, stored: [Stored], usual
   }
 }
 
-fn check_all_searches(edit rng: Rng, model: Model, user: User) {
+fn check_all_searches(edit rng: Rng, model: Model, user: User, topic: Topic = :anything) {
   by_edit: List<Text> = ["day", "driver", "driver_id", "edited_at"]
   by_finding = by_edit + ["edit_id", "recorded_at"]
-  check_searches(edit rng, user, "/edits", edit_rows(model, user), by_edit + ["id"])
-  check_searches(edit rng, user, "/findings", finding_rows(model, user), by_finding + ["id"])
+  check_searches(edit rng, user, "/edits", edit_rows(model, user), by_edit + ["id"], topic)
+  check_searches(edit rng, user, "/findings", finding_rows(model, user), by_finding + ["id"], topic)
 }
 
 test "each search, count, page and sheet has just the rows that the model says" (seed: sim.Seed)
@@ -268,6 +354,19 @@ test "each search, count, page and sheet has just the rows that the model says" 
 }
 
 type DeskSeed = u8 where it < 16
+
+test "wherever a filter compares a date with a time, the time counts as its date in UTC" (
+  seed: DeskSeed,
+) with scenarios {
+  set_time_limit(5m)
+  with_server(() => {
+    var rng = random.new(seed)
+    model = draw_desk(edit rng)
+    for _ in 0..3 {
+      for user in model.users() { check_all_searches(edit rng, model, user, :dates) }
+    }
+  })
+}
 
 test "no search, count, page or sheet reads a value from a row that's hidden from its author" (
   seed: DeskSeed,
