@@ -35,6 +35,7 @@ None.
 - Edits that were made at the same instant replay in the order that they were loaded. Loading an earlier edit can change the sizes of later ones, and their changes in hours.
 - An edit's time is kept to the microsecond and shown in UTC, even if it's before its day or in the future, since that's for an auditor to judge. A new edit gets 400 unless its year in UTC is from 0001 to 9999.
 - Nothing that has been loaded can be corrected, voided or deleted through the service, and a driver's day has one original log. The database also refuses to change or delete a log, an edit or a finding by hand, apart from an edit's size and its changes in hours.
+- A filter gets 400 if it compares a field with a date or a time whose year in UTC isn't from 0001 to 9999.
 - Searches are ordered by day, driver and the time of the edit, after any `sort`. Edits that still tie are ordered by id, so only a replay shows which came first.
 - A sheet has what its reader could see when it was written. A download that takes over ten minutes is cut off.
 - In a sheet, a `'` goes before text that could run as a formula, and before a name, a reason or a note that a spreadsheet would change, such as 007. An id or a negative change in hours never gets one.

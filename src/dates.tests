@@ -68,3 +68,32 @@ test "a date in a filter covers all of that day's findings" with scenarios {
     expect matches(ann, "/findings", "recorded_at > {today}") == 0
   })
 }
+
+test "a list of dates and times works in the widest filter that's allowed, and in the deepest"
+    with scenarios {
+  with_server(() => {
+    (ann, _) = six_edits()
+    is_deep = each(false, true)
+    var filter = "edited_at in (2027-01-05, 2027-01-06T00:00:00Z)"
+    if not is_deep { filter += " or end=0".repeat(490) }
+    expect matches(ann, "/edits", filter) == 5
+    loop {
+      filter = if is_deep { "end>0 and (end=0 or {filter})" } else { "{filter} or end=0" }
+      reply = ann.get(with_search("/edits", filter))
+      if reply.status() == 400 { break }
+      expect reply.int_at("total") == 5
+    }
+  })
+}
+
+test "a search can't name the hidden fields that hold the dates" with scenarios {
+  with_server(() => {
+    admin = logged_in("admin")
+    for route in ["/edits", "/findings"] {
+      for field in ["edited_on", "recorded_on"] {
+        expect admin.get(with_search(route, "{field} = 2027-01-05")).status() == 400
+        expect admin.get(with_search(route, "", field)).status() == 400
+      }
+    }
+  })
+}

@@ -15,6 +15,7 @@ import server/row
 import server/verbs { Verbs }
 import ./access { Viewer }
 import ./comparison { HoursChange }
+import ./dates
 import ./fields { Paging }
 import ./findings { Verdict }
 import ./parameters
@@ -93,9 +94,14 @@ fn Search.parsed_filter(self) -> Filter {
 }
 
 // Rows that the search's own order leaves tied are in the usual order.
-fn build(table: db_query.Table, filter: Filter, order: Str, usual_order: [Str]) -> Query {
+fn build(take table: db_query.Table, filter: Filter, order: Str, usual_order: [Str]) -> Query {
   sort = filters.parse_sort(order) + usual_order.map(field => filters.Sort { path: [field] })
-  db_query.build("rows", filter, sort, _ => copy table)
+
+  // The filter is checked as it was sent. What runs may need hidden fields, which only a rule can
+  // read.
+  _ = db_query.build("rows", filter, sort, _ => copy table)
+  table.rule = :all_of([table.rule, dates.by_whole_days(filter)])
+  db_query.build("rows", filters.everything(), sort, _ => copy table)
 }
 
 // ## Fields that have only a few values
@@ -151,11 +157,18 @@ pub data FoundEdit is Csv, Json, Row {
   findings: Int,  // how many have been recorded against it
 }
 
+// An edit, with the date in UTC on which it was made.
+data DatedEdit is Row { found: WithHours<FoundEdit>, edited_on: Date }
+
 fn edits_table(viewer: Viewer) -> db_query.Table {
   from constants
 
+  rows: sql.Rows<DatedEdit> = """
+    select found.*, (edited_at at time zone 'UTC')::date as edited_on
+    from {access.found_edits(viewer)} found
+    """
   db_query.table(
-    access.found_edits(viewer),
+    rows,
     fields: [
       column("id", :uuid),
       column("carrier_id", :uuid),
@@ -165,6 +178,7 @@ fn edits_table(viewer: Viewer) -> db_query.Table {
       column("day", :date),
       column("editor", :text),
       column("edited_at", :time),
+      column("edited_on", :date, is_hidden: true),
       column("reason", :text),
       column("start", :int),
       column("end", :int),
@@ -206,17 +220,26 @@ pub data FoundFinding is Csv, Json, Row {
   size: Int,
 }
 
+// A finding, with the dates in UTC on which its edit was made and it was recorded.
+data DatedFinding is Row { found: WithHours<FoundFinding>, edited_on: Date, recorded_on: Date }
+
 fn findings_table(viewer: Viewer) -> db_query.Table {
   from constants
 
+  rows: sql.Rows<DatedFinding> = """
+    select found.*, (edited_at at time zone 'UTC')::date as edited_on,
+      (recorded_at at time zone 'UTC')::date as recorded_on
+    from {access.found_findings(viewer)} found
+    """
   db_query.table(
-    access.found_findings(viewer),
+    rows,
     fields: [
       column("id", :uuid),
       column("verdict", :text),
       column("note", :text),
       column("auditor", :text),
       column("recorded_at", :time),
+      column("recorded_on", :date, is_hidden: true),
       column("edit_id", :uuid),
       column("carrier_id", :uuid),
       column("carrier", :text),
@@ -225,6 +248,7 @@ fn findings_table(viewer: Viewer) -> db_query.Table {
       column("day", :date),
       column("editor", :text),
       column("edited_at", :time),
+      column("edited_on", :date, is_hidden: true),
       column("reason", :text),
       column("start", :int),
       column("end", :int),
