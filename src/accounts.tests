@@ -205,3 +205,45 @@ test "when two admins disable each other at once, the named one stays, and the o
     if replies[2].status() == 201 { expect accept(replies[2]).status() == 403 }
   })
 }
+
+// ## Who may invite whom
+
+fn account_names(viewer: TestClient) -> List<Text> {
+  listed = viewer.get("/accounts")
+  List.filled_by(listed.int_at("items.size"), i => listed.text_at("items.{i}.name"))
+}
+
+fn role_after_joining(invitation: Reply) -> Text {
+  expect accept(invitation).status() == 204
+  name = invitation.text_at("name")
+  send_login(name, "a password for {name}").text_at("role")
+}
+
+test "a supervisor who isn't an admin invites auditors, but can't make one a supervisor"
+    with scenarios {
+  with_server(() => {
+    sue = joined(logged_in("admin"), "sue", "supervisor").client
+    expect send_invitation(sue, "sue2", "supervisor").status() == 403
+
+    as_auditor = send_invitation(sue, "sam", "auditor")
+    expect as_auditor.status() == 201
+    expect send_invitation(sue, "sam", "supervisor").status() == 403
+    expect role_after_joining(as_auditor) == "auditor"
+  })
+}
+
+test "a retried invitation is answered as the first was, and its code works" with scenarios {
+  with_server(() => {
+    admin = logged_in("admin").with_header("idempotency-key", "k1")
+    sue = joined(logged_in("admin"), "sue", "supervisor").client
+      .with_header("idempotency-key", "k1")
+    refused = List.filled_by(2, _ => send_invitation(sue, "sam", "supervisor").status())
+    expect refused == [403, 403] and account_names(sue) == ["admin", "sue"]
+
+    for (by, name, role) in [(admin, "tom", "supervisor"), (sue, "uma", "auditor")] {
+      replies = List.filled_by(2, _ => send_invitation(by, name, role))
+      expect replies.map(reply => reply.status()) == [201, 201]
+      expect role_after_joining(replies[1]) == role
+    }
+  })
+}
