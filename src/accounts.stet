@@ -93,6 +93,13 @@ fn list_accounts(_: Supervisor, request: Request) -> Accounts {
 data Invitation is Json { name: Text, role: Role }
 
 fn invite(supervisor: Supervisor, edit tx: Tx, invitation: Invitation) -> Response {
+  // Only an admin makes a supervisor, and nobody an admin. So whoever gives a role outranks its
+  // holder, as they must to send the invitation again.
+  claim before members.set_role(_, _, given, _, _) {
+    given == Int(Role.auditor)
+      or (given == Int(Role.supervisor) and supervisor.role == Int(Role.admin))
+  }
+
   error.check(invitation.role != :admin, "an admin can only come from the server's settings")
   (code, permission, role) = (auth.new_token(), members.as_staff(supervisor), Int(invitation.role))
   member = password_reset.invite_by_hand(edit tx, invitation.name, code, permission, accounts)

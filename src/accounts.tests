@@ -1,6 +1,9 @@
+import random
+import sim
 import tasks
 import server/scenarios { Reply, TestClient, anonymous, as_user, move_clock, start }
 import ./main { added, with_server }
+import ./model { pick }
 
 pub data Person { id: Text, client: TestClient }
 
@@ -244,6 +247,49 @@ test "a retried invitation is answered as the first was, and its code works" wit
       replies = List.filled_by(2, _ => send_invitation(by, name, role))
       expect replies.map(reply => reply.status()) == [201, 201]
       expect role_after_joining(replies[1]) == role
+    }
+  })
+}
+
+// What's known of a name that has been invited.
+data Invitee { role: Text, latest: Reply, has_joined: Bool = false }
+
+test "whoever invites whom, only an admin makes a supervisor, and any invitation can be retried" (
+  seed: sim.Seed,
+) with scenarios {
+  set_time_limit(5m)
+  with_server(() => {
+    var rng = random.new(seed), invitees = Map<Text, Invitee>()
+    admin = logged_in("admin")
+    sue = joined(admin, "sue", "supervisor").client
+    for step in 0..20 {
+      (name, role) =
+        (pick(edit rng, ["sam", "tom", "uma"]), pick(edit rng, ["auditor", "supervisor"]))
+      is_admin = rng.chance(0.4)
+      by = (if is_admin { admin } else { sue }).with_header("idempotency-key", "k{step}")
+      expected = match invitees.get(name) {
+        _ if role == "supervisor" and not is_admin => 403
+        some(known) if known.has_joined => 409
+        some(known) if known.role == "supervisor" and not is_admin => 403
+        else => 201
+      }
+
+      before = admin.get("/accounts").body
+      for _ in 0..=rng.below(3) {
+        reply = send_invitation(by, name, role)
+        expect reply.status() == expected
+        if expected == 201 { invitees[name] = Invitee { role, latest: reply } }
+      }
+
+      if expected != 201 { expect admin.get("/accounts").body == before }
+      if rng.chance(0.1) and edit invitees.get(name) is some(known) and not known.has_joined {
+        expect role_after_joining(known.latest) == known.role
+        known.has_joined = true
+      }
+    }
+
+    for name, known in invitees {
+      if not known.has_joined { expect role_after_joining(known.latest) == known.role }
     }
   })
 }

@@ -12,6 +12,7 @@ import server/db_query
 import server/http
 import server/members
 import server/members_sql
+import server/password_reset
 import server/session
 import server/session_sql
 import ./access { Role }
@@ -64,6 +65,10 @@ claim never uses db.Db.write except [
 
 // One function decides when the ranks don't protect an account.
 claim never uses members.allowed_by_app except [accounts.permission_over]
+
+// And one function gives roles, under claims that say who may give which.
+claim never uses members.set_role except [accounts.invite]
+claim never uses password_reset.invite_by_hand except [accounts.invite]
 
 // Edits are only written by the functions whose claims keep their measures right.
 claim never uses access.edits_to_write except [edits.insert_edit]
