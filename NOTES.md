@@ -19,6 +19,8 @@ None.
 13. A day's overnight breaches are exactly its minutes that break each limit once the day in `carried_from` is carried in, and their totals match them.
 14. Carrying a day in never hides a breach. Each minute in `breaches` is in `overnight_breaches` too, under the same limit.
 15. Sending an edit again, whoever does it and however much later, never adds a second one or changes a replay.
+16. Only an admin can make someone a supervisor.
+17. Whoever may send an invitation can retry it, and gets a code that works.
 
 ## Other rules
 - An audit period is a range of log days, with both ends included. It doesn't limit when an auditor may work, and an assignment lasts until a supervisor withdraws it.

@@ -13,7 +13,9 @@ It listens on `HOST` and `PORT` (127.0.0.1:8080). Set `HOSTS` to its public name
 
 **To replace an admin,** restart every server with `ADMIN_NAME` set to a name that no account has, and `ADMIN_PASSWORD` to the new admin's password. They log in, find the old admin's id in `GET /accounts`, and send `POST /accounts/:id/disable`. That ends the old admin's sessions and open invitations. Only the admin whom `ADMIN_NAME` names can disable or enable another, and nobody can disable them. The setting can also name an existing admin, but it never promotes an account, changes a password or enables someone who's disabled.
 
-**Supervisors are trusted with invitations.** Whoever invites someone is given their code. So any supervisor can invite again an auditor who hasn't joined yet, join as them, and record findings in their name. Someone whose code is refused should tell the admin.
+**Only an admin can invite a supervisor.** Any other supervisor who tries gets 403, and nothing changes. Supervisors and invitations from before this rule stay as they are, so look through `GET /accounts` for any that you don't know.
+
+**Supervisors are trusted with auditors' invitations.** Whoever invites someone is given their code. So any supervisor can invite again an auditor who hasn't joined yet, join as them, and record findings in their name. Someone whose code is refused should tell the admin.
 
 ## A first audit
 ```sh
@@ -52,7 +54,7 @@ api $ann /findings.csv
 |-|-|-|
 | `POST /login`, `/join` | Anyone | Logs in by `name` and `password`, or accepts an invitation by `code` and `password` |
 | `POST /logout`, `/password` | Signed in | Ends the session, or changes `old_password` to `password` |
-| `GET`, `POST /accounts` | Supervisor | Lists accounts, or invites an `auditor` or a `supervisor` |
+| `GET`, `POST /accounts` | Supervisor | Lists accounts, or invites an `auditor`. An admin can also invite a `supervisor` |
 | `POST /accounts/:id/disable`, `/enable` | Supervisor | Shuts someone out, or lets them back in |
 | `POST /assignments`, `DELETE /assignments/:id` | Supervisor | Assigns an auditor, or withdraws them |
 | `POST /carriers`, `/carriers/:id/drivers` | Supervisor | Adds a carrier or a driver |
@@ -66,7 +68,7 @@ api $ann /findings.csv
 
 A status is `off_duty`, `sleeper`, `driving` or `on_duty`. `start` and `end` are minutes since midnight, and the minute at `end` isn't included. Searches and lists, apart from accounts, give up to 100 `items`, or `limit`. Pass a page's `next` as `after` to get the following one. A search, a sheet or a list gives 400 for a query parameter that it doesn't take, and names it in `field`. `/accounts` takes none. A sheet may be sent `limit` and `after`, and still has every match.
 
-To retry a write safely, send an `Idempotency-Key` header, and the retry gets the first reply. A key has two limits: it lasts one day, and it holds only for the account that sent it.
+To retry a write safely, send an `Idempotency-Key` header, and the retry gets the first reply. A key has two limits: it lasts one day, and it holds only for the account that sent it. An invitation is the exception, since its code isn't stored. Each retry gets a new code, which ends the one before.
 
 **Two identical edits can't both be loaded,** so a failed load of edits can be run again by any supervisor, at any time. Unless it's a retry under a key that still holds, a copy gets 409 `already_loaded` and changes nothing, even on a day that's full. A copy has the same driver, day, `editor`, `reason`, `start`, `end` and `status`, with text matching byte for byte, and the same `edited_at` to the microsecond, in any offset. Copies that an older build loaded are all kept.
 
@@ -123,6 +125,7 @@ The proofs stop at the SQL, the JSON and the server library. So these are only t
 - A download only reads the database, and touches only temporary files. It doesn't use the database while it's being sent.
 - A search or a download always waits for its caller's turn. That each person gets just two turns at once is only tested.
 - Every search, sheet and list checks for unknown query parameters before it reads its rows. That the check refuses the right names is only tested.
+- An invitation makes someone a supervisor only if an admin sends it, and never makes an admin. No other route invites anyone or changes a role. That a refused invitation changes nothing, and that a retry gets a code that works, are only tested.
 - Disabling or enabling an account takes a higher rank. It's proved that only the named admin gets an exception, and not for their own account. The rule on ranks, finding that admin from `ADMIN_NAME`, and that the exception is used on the right account are only tested.
 
 **Checked by the database at each commit,** whichever route or program makes the change (src/database.stet):

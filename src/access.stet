@@ -14,7 +14,7 @@ import ./comparison { HoursChange }
 import ./search { FoundEdit, FoundFinding, WithHours }
 
 // In order of rank, since the library knows a role by its number. An admin is a supervisor who
-// comes from the server's settings, and who can disable other supervisors.
+// comes from the server's settings, and who can invite and disable other supervisors.
 pub type Role = auditor | supervisor | admin
 pub Role is Json
 

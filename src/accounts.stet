@@ -101,6 +101,10 @@ fn invite(supervisor: Supervisor, edit tx: Tx, invitation: Invitation) -> Respon
   }
 
   error.check(invitation.role != :admin, "an admin can only come from the server's settings")
+  if invitation.role == :supervisor and supervisor.role != Int(Role.admin) {
+    fail error.forbidden("only an admin can invite a supervisor")
+  }
+
   (code, permission, role) = (auth.new_token(), members.as_staff(supervisor), Int(invitation.role))
   member = password_reset.invite_by_hand(edit tx, invitation.name, code, permission, accounts)
   members.set_role(edit tx, member.id, role, permission, accounts)

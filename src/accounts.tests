@@ -2,6 +2,7 @@ import random
 import sim
 import tasks
 import server/scenarios { Reply, TestClient, anonymous, as_user, move_clock, start }
+import ./database { by_hand }
 import ./main { added, with_server }
 import ./model { pick }
 
@@ -53,7 +54,7 @@ test "only a supervisor manages accounts, and only those of a lower rank" with s
   with_server(() => {
     admin = logged_in("admin")
     sue = joined(admin, "sue", "supervisor")
-    (sam, ann) = (joined(sue.client, "sam", "supervisor"), joined(sue.client, "ann"))
+    (sam, ann) = (joined(admin, "sam", "supervisor"), joined(sue.client, "ann"))
     expect send_invitation(ann.client, "bo", "auditor").status() == 403
     expect send_invitation(admin, "bo", "admin").status() == 400
     expect ann.client.get("/accounts").status() == 403
@@ -96,7 +97,7 @@ test "disabling a supervisor ends the invitations that are still open in their n
   with_server(() => {
     admin = logged_in("admin")
     sue = joined(admin, "sue", "supervisor")
-    (ann, way_back) = (joined(sue.client, "ann"), send_invitation(sue.client, "sam", "supervisor"))
+    (ann, way_back) = (joined(sue.client, "ann"), send_invitation(sue.client, "sam", "auditor"))
     _ = send_invitation(sue.client, "bo", "auditor")
     renewed = send_invitation(admin, "bo", "auditor")
     expect admin.post("/accounts/{sue.id}/disable", "").status() == 204
@@ -248,6 +249,20 @@ test "a retried invitation is answered as the first was, and its code works" wit
       expect replies.map(reply => reply.status()) == [201, 201]
       expect role_after_joining(replies[1]) == role
     }
+  })
+}
+
+test "an invitation as a supervisor that Sue sent from an older build works until she's disabled"
+    with scenarios {
+  with_server(() => {
+    admin = logged_in("admin")
+    sue = joined(admin, "sue", "supervisor")
+    (sam, tom) =
+      (send_invitation(sue.client, "sam", "auditor"), send_invitation(sue.client, "tom", "auditor"))
+    by_hand("update st_member set role = 1 where name in ('sam', 'tom')")
+    expect role_after_joining(sam) == "supervisor"
+    expect admin.post("/accounts/{sue.id}/disable", "").status() == 204
+    expect accept(tom).status() == 403
   })
 }
 
