@@ -1,0 +1,57 @@
+// Text is ordered by its bytes, whatever the database's language. The test database goes by bytes
+// itself, so these give its columns another order.
+import csv
+import json
+import sql
+import server/db { Schema }
+import server/scenarios { TestClient }
+import server/test_db
+import ./accounts { logged_in }
+import ./database
+import ./main { first_admin }
+import ./search { with_search }
+
+// Follows every page, one row at a time, and returns that field of each.
+fn paged(viewer: TestClient, path: Str, field: Str) -> List<Text> {
+  var values = List<Text>(), after = ""
+  loop {
+    page = viewer.get("{path}{if path.has('?') { "&" } else { "?" }}limit=1&after={after}")
+    values.push(page.text_at("items.0.{field}"))
+    after = json.parse(page.body).at("next").opt_text() else return values
+  }
+}
+
+test "names are ordered by their bytes in a database that was in use, in English" with scenarios {
+  inserts: [Sql] = [
+    `alter table carrier alter name type text collate "en-US-x-icu"`,
+    `alter table driver alter name type text collate "en-US-x-icu"`,
+    "insert into carrier (name) values ('Acme'), ('de Boer'), ('Zeta')",
+    """
+      insert into driver (carrier_id, name)
+      select id, unnest(array['Zed', 'Émile', 'Adams', 'de Vries']) from carrier where name = 'Acme'
+      """,
+    `insert into duty_day (carrier_id, driver_id, day, original) select carrier_id, id, '2027-01-04', '[{"start":0,"end":1440,"status":"sleeper"}]' from driver`,
+    """
+      insert into edit
+      select gen_random_uuid(), id, 0, 'Kim', '2027-01-05T09:00:00Z', 'fix', 0, 60, 'off_duty',
+        60, 0, 0, 0, 0, 0, 0
+      from duty_day
+      """,
+  ]
+  test_db.run(
+    main.main,
+    database.Migrations.steps[..24],
+    settings: first_admin,
+    inserts: inserts,
+    () => {
+      admin = logged_in("admin")
+      by_bytes: List<Text> = ["Adams", "Zed", "de Vries", "Émile"]
+      expect paged(admin, "/edits?sort=driver", "driver") == by_bytes
+      expect paged(admin, "/edits", "driver") == by_bytes
+      expect csv.rows(admin.get("/edits.csv").body, ',')[1..].map(row => copy row[4]) == by_bytes
+      expect paged(admin, "/drivers", "name") == by_bytes
+      expect paged(admin, with_search("/edits", `driver <= "Zed"`), "driver") == by_bytes[..2]
+      expect paged(admin, "/carriers", "name") == ["Acme", "Zeta", "de Boer"]
+    },
+  )
+}
