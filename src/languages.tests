@@ -2,6 +2,7 @@
 // itself, so these give its columns another order.
 import csv
 import json
+import random
 import sql
 import server/db { Schema }
 import server/scenarios { TestClient }
@@ -9,7 +10,9 @@ import server/test_db
 import ./accounts { logged_in }
 import ./database
 import ./main { first_admin }
+import ./model { draw_desk }
 import ./search { with_search }
+import ./search_model { check_all_searches, check_text_orders }
 
 // Follows every page, one row at a time, and returns that field of each.
 fn paged(viewer: TestClient, path: Str, field: Str) -> List<Text> {
@@ -52,6 +55,50 @@ test "names are ordered by their bytes in a database that was in use, in English
       expect paged(admin, "/drivers", "name") == by_bytes
       expect paged(admin, with_search("/edits", `driver <= "Zed"`), "driver") == by_bytes[..2]
       expect paged(admin, "/carriers", "name") == ["Acme", "Zeta", "de Boer"]
+    },
+  )
+}
+
+// Turkish has a dotless i, and Hawaiian puts vowels first, which reorders statuses and verdicts
+// too.
+const languages: [Str] = ["en-US", "tr", "haw"]
+
+type DeskSeed = u8 where it < 6
+
+test "lists, searches and sheets are what the model says, whatever the database's language" (
+  seed: DeskSeed,
+) with scenarios {
+  set_time_limit(5m)
+  inserts: [Sql] = [
+    "create table language as select {languages[seed % 3]}::text || '-x-icu' as name",
+    """
+      do $$ declare found record; begin
+        for found in
+          select table_name, column_name from information_schema.columns
+          where data_type = 'text'
+            and (table_name in ('carrier', 'driver', 'edit', 'finding') or (table_name, column_name) = ('st_member', 'name'))
+        loop
+          execute format('alter table %I alter %I type text collate %I',
+            found.table_name, found.column_name, (select name from language));
+        end loop;
+      end $$
+      """,
+  ]
+
+  // A column can't be changed once a rule reads it, so this starts before the first rule.
+  test_db.run(
+    main.main,
+    database.Migrations.steps[..13],
+    settings: first_admin,
+    inserts: inserts,
+    () => {
+      var rng = random.new(seed)
+      model = draw_desk(edit rng)
+      for user in model.users() {
+        check_text_orders(edit rng, model, user)
+        check_all_searches(edit rng, model, user)
+        model.check_lists(user)
+      }
     },
   )
 }

@@ -171,13 +171,15 @@ pub fn pick<T: Copy>(edit rng: Rng, items: [T]) -> T {
 
 pub fn draw_desk(edit rng: Rng) -> Model {
   client = logged_in("admin")
-  auditors = ["ann", "bo"].map(name => {
+
+  // Each list of names has one order by bytes, and another in any language.
+  auditors = ["ann", "Bo"].map(name => {
     person = joined(client, name)
     User { id: person.id, name, client: person.client }
   })
 
-  carriers = ["Acme", "Bolt"].map(name => Carrier { id: new_carrier(client, name), name })
-  drivers = [(0, "Dana"), (0, "Cruz"), (1, "Dana")].map(((at, name)) => {
+  carriers = ["Bolt", "acme"].map(name => Carrier { id: new_carrier(client, name), name })
+  drivers = [(0, "Dana"), (0, "cruz"), (1, "Dana")].map(((at, name)) => {
     Driver { id: new_driver(client, carriers[at].id, name), carrier_id: carriers[at].id, name }
   })
 
@@ -443,7 +445,7 @@ fn listed(user: User, path: Str) -> List<Text> {
   }
 }
 
-fn Model.check_lists(self, user: User) {
+pub fn Model.check_lists(self, user: User) {
   expect listed(user, "/assignments")
     == @assignments_of(user)
       .sorted_by(each => (each.first_day[..], each.last_day[..], each.id[..]))

@@ -226,7 +226,7 @@ fn draw_comparison(edit rng: Rng, rows: [Row]) -> Filter {
 }
 
 // Which comparisons a drawn filter is made of.
-type Topic = anything | dates
+pub type Topic = anything | dates
 
 fn draw_filter(edit rng: Rng, rows: [Row], topic: Topic, depth: Int) -> Filter {
   if depth == 0 {
@@ -336,11 +336,30 @@ fn check_searches(
   }
 }
 
-fn check_all_searches(edit rng: Rng, model: Model, user: User, topic: Topic = :anything) {
-  by_edit: List<Text> = ["day", "driver", "driver_id", "edited_at"]
-  by_finding = by_edit + ["edit_id", "recorded_at"]
-  check_searches(edit rng, user, "/edits", edit_rows(model, user), by_edit + ["id"], topic)
-  check_searches(edit rng, user, "/findings", finding_rows(model, user), by_finding + ["id"], topic)
+// How rows are ordered where a sort leaves them tied.
+const edit_order: List<Text> = ["day", "driver", "driver_id", "edited_at", "id"]
+const finding_order: List<Text> = ["day", "driver", "driver_id", "edited_at", "edit_id", "recorded_at", "id"]
+
+pub fn check_all_searches(edit rng: Rng, model: Model, user: User, topic: Topic = :anything) {
+  check_searches(edit rng, user, "/edits", edit_rows(model, user), edit_order, topic)
+  check_searches(edit rng, user, "/findings", finding_rows(model, user), finding_order, topic)
+}
+
+// Sorts by each field that's text, in turn.
+pub fn check_text_orders(edit rng: Rng, model: Model, user: User) {
+  for (route, stored, usual_order) in [
+    ("/edits", edit_rows(model, user), edit_order),
+    ("/findings", finding_rows(model, user), finding_order),
+  ] {
+    var rows = stored.filter(each => each.is_seen).map(each => copy each.row)
+    fields = rows.first()?.keys() else continue
+    for field in fields.filter(field => kind_of(field) == :text) {
+      key = "{pick(edit rng, ["", "-"])}{field}"
+      rows.sort_with((a, b) => comes_before(a, b, [copy key] + usual_order))
+      expect_pages(user, with_search(route, "", key), pick(edit rng, [3, 7]), rows)
+      expect_sheet(user, with_search("{route}.csv", "", key), rows)
+    }
+  }
 }
 
 test "each search, count, page and sheet has just the rows that the model says" (seed: sim.Seed)
