@@ -21,6 +21,7 @@ None.
 15. Sending an edit again, whoever does it and however much later, never adds a second one or changes a replay.
 16. Only an admin can make someone a supervisor.
 17. Whoever may send an invitation can retry it, and gets a code that works.
+18. What a search matches, and its order, don't depend on the database's language or time zone.
 
 ## Other rules
 - An audit period is a range of log days, with both ends included. It doesn't limit when an auditor may work, and an assignment lasts until a supervisor withdraws it.

@@ -72,7 +72,7 @@ To retry a write safely, send an `Idempotency-Key` header, and the retry gets th
 
 **Two identical edits can't both be loaded,** so a failed load of edits can be run again by any supervisor, at any time. Unless it's a retry under a key that still holds, a copy gets 409 `already_loaded` and changes nothing, even on a day that's full. A copy has the same driver, day, `editor`, `reason`, `start`, `end` and `status`, with text matching byte for byte, and the same `edited_at` to the microsecond, in any offset. Copies that an older build loaded are all kept.
 
-**Searches** take a `filter`, such as `day >= 2027-01-01 and (reason contains "forgot" or size > 60)`, and a `sort`, such as `carrier,-size`. A filter has `=`, `!=`, `<`, `<=`, `>`, `>=`, `in`, `contains`, `starts_with`, `and`, `or` and `not`. `contains` and `starts_with` ignore the case of A to Z, and other comparisons and sorts go by bytes. A time that's compared with a date counts as its date in UTC. So `edited_at <= 2027-01-31` includes all of January 31, and `edited_at > day` lists the edits that were made on a later day than their log's. Two times are compared to the microsecond. Comparing `status` or `verdict` with text that isn't one of its values, by `=`, `!=` or `in`, gets a 400 that lists them. A filter and a sort can use any field of the results:
+**Searches** take a `filter`, such as `day >= 2027-01-01 and (reason contains "forgot" or size > 60)`, and a `sort`, such as `carrier,-size`. A filter has `=`, `!=`, `<`, `<=`, `>`, `>=`, `in`, `contains`, `starts_with`, `and`, `or` and `not`. `contains` and `starts_with` ignore the case of A to Z, and other comparisons and sorts go by bytes, whatever the database's language. So do the lists of carriers and drivers, which are in order of name. A time that's compared with a date counts as its date in UTC. So `edited_at <= 2027-01-31` includes all of January 31, and `edited_at > day` lists the edits that were made on a later day than their log's. Two times are compared to the microsecond. Comparing `status` or `verdict` with text that isn't one of its values, by `=`, `!=` or `in`, gets a 400 that lists them. A filter and a sort can use any field of the results:
 - Edits and findings have `id`, `carrier`, `carrier_id`, `driver`, `driver_id`, `day`, `editor`, `edited_at`, `reason`, `start`, `end`, `status`, `size` and the six changes in hours below.
 - An edit also has its count of `findings`, so `findings = 0` lists those still to review.
 - A finding also has `edit_id`, `verdict`, `note`, `auditor` and `recorded_at`.
@@ -140,5 +140,6 @@ The proofs stop at the SQL, the JSON and the server library. So these are only t
 - An upgrade, including one that stops partway or that several servers run at once (src/upgrade.tests), and that loading an edit on a day that has 999 takes under a second, as does opening a day when it and the day before have 1,000 (test/run.py, which needs `psql`).
 - That a copy of an edit is refused and changes no replay, whoever sends it and whenever, and that an edit which differs at all is loaded (src/copies.tests).
 - That a time which a filter compares with a date counts as its date in UTC, on drawn comparisons of fields, values and lists (src/dates.tests and src/search_model.tests).
+- That text is ordered by its bytes, on columns that are in English, Turkish or Hawaiian order (src/languages.tests).
 - That a misspelled status or verdict is refused anywhere in a filter, that a refused search's reply doesn't depend on hidden rows, and that an edit's time is refused outside the years 0001 to 9999.
 - Accounts and invitations, who can disable whom, and that a supervisor can't record a finding.

@@ -123,6 +123,7 @@ pub fn edits(viewer: Viewer) -> sql.Rows<Edits> {
 }
 
 // ## What a viewer may search
+// Each text is given the collation "C", so that it's sorted by its bytes in any database.
 
 data NamedEdit is Row {
   id: Uuid,
@@ -145,9 +146,10 @@ data NamedEdit is Row {
 // it to each table misleads Postgres's planner.
 fn named_edits(viewer: Viewer) -> sql.Rows<NamedEdit> {
   """
-    select edit.id, duty_day.carrier_id, carrier.name as carrier, duty_day.driver_id,
-      driver.name as driver, duty_day.day, edit.editor, edit.edited_at, edit.reason,
-      edit.start, edit."end", edit.status, edit.size, edit.driving_change, edit.on_duty_change,
+    select edit.id, duty_day.carrier_id, carrier.name collate "C" as carrier, duty_day.driver_id,
+      driver.name collate "C" as driver, duty_day.day, edit.editor collate "C" as editor,
+      edit.edited_at, edit.reason collate "C" as reason, edit.start, edit."end",
+      edit.status collate "C" as status, edit.size, edit.driving_change, edit.on_duty_change,
       edit.eleven_hour_change, edit.fourteen_hour_change, edit.rest_break_change, edit.breach_change
     from {days(viewer)}
     join {Edits.rows()} on edit.day_id = duty_day.id
@@ -175,7 +177,8 @@ pub fn found_edits(viewer: Viewer) -> sql.Rows<WithHours<FoundEdit>> {
 
 pub fn found_findings(viewer: Viewer) -> sql.Rows<WithHours<FoundFinding>> {
   """
-    select finding.id, finding.verdict, finding.note, author.name as auditor, finding.recorded_at,
+    select finding.id, finding.verdict collate "C" as verdict, finding.note collate "C" as note,
+      author.name collate "C" as auditor, finding.recorded_at,
       finding.edit_id, about.carrier_id, about.carrier, about.driver_id, about.driver, about.day,
       about.editor, about.edited_at, about.reason, about.start, about."end", about.status, about.size,
       about.driving_change, about.on_duty_change, about.eleven_hour_change,

@@ -22,7 +22,12 @@ pub data Carrier is Json, Row { id: Uuid, name: Text }
 
 fn list_carriers(viewer: Viewer, request: Request, paging: Paging) -> Page<Carrier> {
   parameters.allow_only(request, ["limit", "after"])
-  db.page<Carrier>(access.carriers(viewer), "name, id", paging.page())
+
+  // The collation "C" goes by bytes, whatever the database's language.
+  rows: sql.Rows<Carrier> = """
+    select id, name collate "C" as name from {access.carriers(viewer)}
+    """
+  db.page<Carrier>(rows, "name, id", paging.page())
 }
 
 data Named is Json { name: Name }
@@ -46,7 +51,9 @@ fn list_drivers(
   paging: Paging,
 ) -> Page<Driver> {
   parameters.allow_only(request, ["carrier_id", "limit", "after"])
-  var rows = access.drivers(viewer)
+  var rows: sql.Rows<Driver> = """
+    select id, carrier_id, name collate "C" as name from {access.drivers(viewer)}
+    """
   if filter.carrier_id is some(carrier_id) { rows = rows.where("carrier_id = {carrier_id}") }
   db.page<Driver>(rows, "name, id", paging.page())
 }

@@ -178,5 +178,11 @@ pub Migrations is db.Schema {
         insert into unmeasured_day select distinct day_id from edit
         """,
     ),
+
+    // Carriers are listed and searched by their names' bytes, which the first index doesn't serve.
+    db.step(
+      "index_carrier_by_bytes",
+      `create index concurrently if not exists carrier_by_bytes on carrier (name collate "C")`,
+    ),
   ]
 }

@@ -338,7 +338,10 @@ fn check_searches(
 
 // How rows are ordered where a sort leaves them tied.
 const edit_order: List<Text> = ["day", "driver", "driver_id", "edited_at", "id"]
-const finding_order: List<Text> = ["day", "driver", "driver_id", "edited_at", "edit_id", "recorded_at", "id"]
+
+const finding_order: List<Text> = [
+  "day", "driver", "driver_id", "edited_at", "edit_id", "recorded_at", "id",
+]
 
 pub fn check_all_searches(edit rng: Rng, model: Model, user: User, topic: Topic = :anything) {
   check_searches(edit rng, user, "/edits", edit_rows(model, user), edit_order, topic)
