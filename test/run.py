@@ -35,6 +35,10 @@ def start():
     raise AssertionError("the server didn't start")
 
 
+def psql(statement):
+    subprocess.run(["psql", "--quiet", "--command", statement, os.environ["DATABASE_URL"]], check=True)
+
+
 def rows_of(sheet):
     return list(csv.DictReader(io.StringIO(sheet, newline="")))
 
@@ -206,6 +210,10 @@ def random_edits(count, editor, reason):
     return edits
 
 
+# In this zone, the edits below were made on January 31, and not on February 1.
+psql("""do $$ begin
+    execute format('alter role current_user in database %I set timezone = %L', current_database(), 'Pacific/Pago_Pago');
+end $$""")
 random.seed(1)
 server = start()
 try:
@@ -268,6 +276,8 @@ try:
     changes = [[str(edit[name]) for name in CHANGES] for edit in by_size]
     assert all([[str(row[name]) for name in CHANGES] for row in rows] == changes for rows in (found, sheet))
     assert len(call(admin, "GET", "/edits.csv")) == 1200
+    in_utc = urlencode({"filter": "edited_at = 2027-02-01 and day = 2027-01-01T09:00:00Z"})
+    assert call(admin, "GET", f"/edits?{in_utc}")["total"] == len(call(admin, "GET", f"/edits.csv?{in_utc}")) == 1000
     assert sorted((row["edit_id"], row["note"]) for row in call(ann, "GET", "/findings.csv")) == sorted(
         [(ids[0], LONGEST_PROSE)] + [(id, "No receipt") for id in ids[1:101] * 2]
     )
@@ -307,7 +317,7 @@ try:
     copy_edits = f"""
         insert into edit (day_id, {columns})
         select '{day_before}', {columns} from edit join duty_day on duty_day.id = day_id where day = '2027-01-01'"""
-    subprocess.run(["psql", "--quiet", "--command", copy_edits, os.environ["DATABASE_URL"]], check=True)
+    psql(copy_edits)
     assert len(call(ann, "GET", f"{days}/2026-12-31")["edits"]) == 1000
     began = time.monotonic()
     opened = call(ann, "GET", f"{days}/2027-01-01")
