@@ -11,6 +11,8 @@ It listens on `HOST` and `PORT` (127.0.0.1:8080). Set `HOSTS` to its public name
 
 **To upgrade a database from before edits had changes in hours,** start the new build on it. It works them out for every old edit before it listens, which takes about 5 minutes for a million edits, and carries on at the next start if it's stopped. From then on an older build won't start, and one that's still running can't load edits, since it would leave their changes wrong.
 
+**Stop every older server when you upgrade.** A build from before copies of edits were refused still runs on the same database. It would load them, and let any supervisor invite another.
+
 **To replace an admin,** restart every server with `ADMIN_NAME` set to a name that no account has, and `ADMIN_PASSWORD` to the new admin's password. They log in, find the old admin's id in `GET /accounts`, and send `POST /accounts/:id/disable`. That ends the old admin's sessions and open invitations. Only the admin whom `ADMIN_NAME` names can disable or enable another, and nobody can disable them. The setting can also name an existing admin, but it never promotes an account, changes a password or enables someone who's disabled.
 
 **Only an admin can invite a supervisor.** Any other supervisor who tries gets 403, and nothing changes. Supervisors and invitations from before this rule stay as they are, so look through `GET /accounts` for any that you don't know.
@@ -68,7 +70,7 @@ api $ann /findings.csv
 
 A status is `off_duty`, `sleeper`, `driving` or `on_duty`. `start` and `end` are minutes since midnight, and the minute at `end` isn't included. Searches and lists, apart from accounts, give up to 100 `items`, or `limit`. Pass a page's `next` as `after` to get the following one. A search, a sheet or a list gives 400 for a query parameter that it doesn't take, and names it in `field`. `/accounts` takes none. A sheet may be sent `limit` and `after`, and still has every match.
 
-To retry a write safely, send an `Idempotency-Key` header, and the retry gets the first reply. A key has two limits: it lasts one day, and it holds only for the account that sent it. An invitation is the exception, since its code isn't stored. Each retry gets a new code, which ends the one before.
+To retry a write safely, send an `Idempotency-Key` header, and the retry gets the first reply. A key has two limits: it lasts one day, and it holds only for the account that sent it. An invitation needs no key, and its first reply isn't kept: each retry gets a new code, which ends the one before.
 
 **Two identical edits can't both be loaded,** so a failed load of edits can be run again by any supervisor, at any time. Unless it's a retry under a key that still holds, a copy gets 409 `already_loaded` and changes nothing, even on a day that's full. A copy has the same driver, day, `editor`, `reason`, `start`, `end` and `status`, with text matching byte for byte, and the same `edited_at` to the microsecond, in any offset. Copies that an older build loaded are all kept.
 
@@ -139,7 +141,7 @@ The proofs stop at the SQL, the JSON and the server library. So these are only t
 - Lists, replays, which day is carried in, stored sizes and changes in hours, searches, counts, pages and sheets. They're compared with a plain model, on drawn logs, assignments, filters, orders and page sizes (src/model.tests and src/search_model.tests). test/run.py also tries the largest day, many callers at once, and that slow downloads and one person's slow searches keep nobody else waiting. Several people's slow searches together still can.
 - An upgrade, including one that stops partway or that several servers run at once (src/upgrade.tests), and that loading an edit on a day that has 999 takes under a second, as does opening a day when it and the day before have 1,000 (test/run.py, which needs `psql`).
 - That a copy of an edit is refused and changes no replay, whoever sends it and whenever, and that an edit which differs at all is loaded (src/copies.tests).
-- That a time which a filter compares with a date counts as its date in UTC, on drawn comparisons of fields, values and lists (src/dates.tests and src/search_model.tests).
+- That a time which a filter compares with a date counts as its date in UTC, on drawn comparisons of fields, values and lists (src/dates.tests and src/search_model.tests), and on a database in another time zone (test/run.py).
 - That text is ordered by its bytes, on columns that are in English, Turkish or Hawaiian order (src/languages.tests).
 - That a misspelled status or verdict is refused anywhere in a filter, that a refused search's reply doesn't depend on hidden rows, and that an edit's time is refused outside the years 0001 to 9999.
 - Accounts and invitations, who can disable whom, and that a supervisor can't record a finding.
