@@ -1,27 +1,20 @@
 # Notes
 
-## Open questions
-None.
-
 ## Rules that must always hold
 1. A replayed day, original or edited, covers all 1440 minutes from midnight, with no gap or overlap, and no two neighboring segments have the same status.
 2. The edited day is the original with each edit applied in the order that the carrier made them.
 3. The difference lists exactly the minutes whose status changed, so applying it to the original gives the edited day.
 4. The driving and on-duty totals match the segments that they're shown with.
-5. An auditor can't see, count or record a finding on anything outside their assignments, or tell that it exists.
-6. Only a supervisor decides who audits what, and loads logs and edits.
+5. A replay's breaches are exactly the minutes that break each limit in the segments that they're shown with, and its overnight breaches are those that do once the day in `carried_from` is carried in. The totals of each match them. Carrying a day in never hides a breach, so each minute in `breaches` is in `overnight_breaches` too, under the same limit.
+6. An edit's six changes in hours agree with its own replay, wherever they're shown and in whatever order the edits were loaded. So over a day's edits, each adds up to the edited day's total minus the original's.
 7. An original log, an edit or a finding is never rewritten or lost once it's recorded.
-8. An auditor saves nothing but findings and their own account.
-9. A search that's refused gets the same reply whatever lies outside the caller's assignments.
-10. Nobody can shut out the admin whom the settings name, while they name that admin.
-11. A replay's breaches are exactly the minutes that break each limit in the segments that they're shown with, and its breach totals match them.
-12. An edit's six changes in hours agree with its own replay, wherever they're shown and in whatever order the edits were loaded. So over a day's edits, each adds up to the edited day's total minus the original's.
-13. A day's overnight breaches are exactly its minutes that break each limit once the day in `carried_from` is carried in, and their totals match them.
-14. Carrying a day in never hides a breach. Each minute in `breaches` is in `overnight_breaches` too, under the same limit.
-15. Sending an edit again, whoever does it and however much later, never adds a second one or changes a replay.
-16. Only an admin can make someone a supervisor.
-17. Whoever may send an invitation can retry it, and gets a code that works.
-18. What a search matches, and its order, don't depend on the database's language or time zone.
+8. Sending an edit again, whoever does it and however much later, never adds a second one or changes a replay.
+9. An auditor can't see, count or record a finding on anything outside their assignments, or tell that it exists, even from the reply to a search that's refused.
+10. Only a supervisor decides who audits what, and loads logs and edits. An auditor saves nothing but findings and their own account.
+11. Only an admin can make someone a supervisor.
+12. Nobody can shut out the admin whom the settings name, while they name that admin.
+13. Whoever may send an invitation can retry it, and gets a code that works.
+14. What a search matches, and its order, don't depend on the database's language or time zone.
 
 ## Other rules
 - An audit period is a range of log days, with both ends included. It doesn't limit when an auditor may work, and an assignment lasts until a supervisor withdraws it.
@@ -31,7 +24,7 @@ None.
 - An edit's size is the number of minutes whose status it changed, in the day as the earlier edits left it. A finding shows that size, and the edit's changes in hours, as they are today.
 - An auditor may have any number of assignments, which may overlap. The same one can't be given twice.
 - Whatever is outside an auditor's assignments gets the same 404 as something that doesn't exist.
-- The day before is only carried in for someone who may open it, by any of their assignments. Otherwise `carried_from` is `null`, as if it had no log (rule 5). So on the first day of a period, an auditor can see fewer overnight breaches than a supervisor does.
+- The day before is only carried in for someone who may open it, by any of their assignments. Otherwise `carried_from` is `null`, as if it had no log (rule 9). So on the first day of a period, an auditor can see fewer overnight breaches than a supervisor does.
 - A finding is seen by everyone who sees its edit, and stays after its author is withdrawn or disabled. To revise one, record another.
 - Supervisors see everything, but can't be assigned or record findings. So inviting an assigned auditor again as a supervisor gets 409, until their assignments are withdrawn.
 - Every day has 1440 minutes, even when the clocks change. An edit sets one stretch of one day to one status.
