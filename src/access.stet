@@ -11,7 +11,7 @@ import server/members_sql
 import server/tables
 import server/verbs
 import ./comparison { HoursChange }
-import ./search { FoundEdit, FoundFinding, WithHours }
+import ./search_rows { FoundEdit, FoundFinding, WithHours }
 
 // In order of rank, since the library knows a role by its number. An admin is a supervisor who
 // comes from the server's settings, and who can invite and disable other supervisors.

@@ -3,7 +3,7 @@
 import filters { Filter, Name, Operand, Value }
 
 // Returns the filter with each time that it compares with a date replaced by that time's date. The
-// result can name the hidden fields that search.stet has for those.
+// result can name the hidden fields that queries.stet has for those.
 pub fn by_whole_days(filter: Filter) -> Filter {
   match filter {
     :all_of(parts) => :all_of(parts.map(part => by_whole_days(part)))

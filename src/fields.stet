@@ -10,6 +10,10 @@ pub type Name = Text
 pub type Prose = Text
   where not it.is_blank() and it.char_count() <= 2000, "must have 1 to 2000 characters"
 
+pub type Verdict = honest_correction | improper | inconclusive
+pub Verdict is Json
+pub Verdict is Row
+
 // The reply to a request that adds a row.
 pub data Added is Json, Row { id: Uuid }
 

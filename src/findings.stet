@@ -2,22 +2,17 @@
 // again records another.
 import error
 import json { Json }
-import sql { Row }
 import uuid { Uuid }
 import server/db { Tx }
 import server/http { Created }
 import server/row
 import server/verbs { Verbs }
 import ./access { Auditor }
-import ./fields { Added, Prose }
+import ./fields { Added, Prose, Verdict }
 
 pub fn add_routes(edit router: http.Router<Text>) {
   router.change("POST /edits/:id/findings", record)
 }
-
-pub type Verdict = honest_correction | improper | inconclusive
-pub Verdict is Json
-pub Verdict is Row
 
 data NewFinding is Json { verdict: Verdict, note: Prose }
 

@@ -11,7 +11,8 @@ import server/verbs { Verbs }
 import ./access { Viewer }
 import ./comparison { HoursChange }
 import ./parameters
-import ./search { FoundEdit, FoundFinding, Search, WithHours }
+import ./queries { Search }
+import ./search_rows { FoundEdit, FoundFinding, WithHours }
 import ./turns
 
 pub fn add_routes(edit router: http.Router<Text>) {
@@ -27,13 +28,13 @@ pub fn add_routes(edit router: http.Router<Text>) {
 }
 
 fn download_edits(viewer: Viewer, edit out: http.Stream, request: Request, wanted: Search) {
-  parameters.allow_only(request, search.parameter_names)
-  download<FoundEdit>(edit out, viewer, "edits.csv", search.edit_query(viewer, wanted))
+  parameters.allow_only(request, queries.parameter_names)
+  download<FoundEdit>(edit out, viewer, "edits.csv", queries.edit_query(viewer, wanted))
 }
 
 fn download_findings(viewer: Viewer, edit out: http.Stream, request: Request, wanted: Search) {
-  parameters.allow_only(request, search.parameter_names)
-  download<FoundFinding>(edit out, viewer, "findings.csv", search.finding_query(viewer, wanted))
+  parameters.allow_only(request, queries.parameter_names)
+  download<FoundFinding>(edit out, viewer, "findings.csv", queries.finding_query(viewer, wanted))
 }
 
 // A larger sheet is kept in a temporary file.
