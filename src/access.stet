@@ -3,7 +3,6 @@
 import error
 import json { Json }
 import sql { Row }
-import time { Date }
 import uuid { Uuid }
 import server/http
 import server/members
@@ -11,7 +10,7 @@ import server/members_sql
 import server/tables
 import server/verbs
 import ./comparison { HoursChange }
-import ./search_rows { FoundEdit, FoundFinding, WithHours }
+import ./search_rows { EditDetails, FoundEdit, FoundFinding, WithHours }
 
 // In order of rank, since the library knows a role by its number. An admin is a supervisor who
 // comes from the server's settings, and who can invite and disable other supervisors.
@@ -125,32 +124,18 @@ pub fn edits(viewer: Viewer) -> sql.Rows<Edits> {
 // ## What a viewer may search
 // Each text is given the collation "C", so that it's sorted by its bytes in any database.
 
-data NamedEdit is Row {
-  id: Uuid,
-  carrier_id: Uuid,
-  carrier: Text,
-  driver_id: Uuid,
-  driver: Text,
-  day: Date,
-  editor: Text,
-  edited_at: Moment,
-  reason: Text,
-  start: Int,
-  end: Int,
-  status: Text,
-  size: Int,
-  hours: HoursChange,
-}
+data NamedEdit is Row { edit_id: Uuid, details: EditDetails, hours: HoursChange }
 
 // The rule is applied once, to the day, and whatever is joined to a day is seen with it. Applying
 // it to each table misleads Postgres's planner.
 fn named_edits(viewer: Viewer) -> sql.Rows<NamedEdit> {
   """
-    select edit.id, duty_day.carrier_id, carrier.name collate "C" as carrier, duty_day.driver_id,
-      driver.name collate "C" as driver, duty_day.day, edit.editor collate "C" as editor,
-      edit.edited_at, edit.reason collate "C" as reason, edit.start, edit."end",
-      edit.status collate "C" as status, edit.size, edit.driving_change, edit.on_duty_change,
-      edit.eleven_hour_change, edit.fourteen_hour_change, edit.rest_break_change, edit.breach_change
+    select edit.id as edit_id, duty_day.carrier_id, carrier.name collate "C" as carrier,
+      duty_day.driver_id, driver.name collate "C" as driver, duty_day.day,
+      edit.editor collate "C" as editor, edit.edited_at, edit.reason collate "C" as reason,
+      edit.start, edit."end", edit.status collate "C" as status, edit.size,
+      edit.driving_change, edit.on_duty_change, edit.eleven_hour_change,
+      edit.fourteen_hour_change, edit.rest_break_change, edit.breach_change
     from {days(viewer)}
     join {Edits.rows()} on edit.day_id = duty_day.id
     join {Drivers.rows()} on driver.id = duty_day.driver_id
@@ -169,8 +154,8 @@ fn fence(viewer: Viewer) -> sql.Fragment<Fence> {
 // Findings are counted outside the fence, so that it's only done for the edits that need it.
 pub fn found_edits(viewer: Viewer) -> sql.Rows<WithHours<FoundEdit>> {
   """
-    select seen.*,
-      (select count(*) from {Findings.rows()} where finding.edit_id = seen.id) as findings
+    select seen.edit_id as id, seen.*,
+      (select count(*) from {Findings.rows()} where finding.edit_id = seen.edit_id) as findings
     from (select * from {named_edits(viewer)} named {fence(viewer)}) seen
     """
 }
@@ -178,13 +163,9 @@ pub fn found_edits(viewer: Viewer) -> sql.Rows<WithHours<FoundEdit>> {
 pub fn found_findings(viewer: Viewer) -> sql.Rows<WithHours<FoundFinding>> {
   """
     select finding.id, finding.verdict collate "C" as verdict, finding.note collate "C" as note,
-      author.name collate "C" as auditor, finding.recorded_at,
-      finding.edit_id, about.carrier_id, about.carrier, about.driver_id, about.driver, about.day,
-      about.editor, about.edited_at, about.reason, about.start, about."end", about.status, about.size,
-      about.driving_change, about.on_duty_change, about.eleven_hour_change,
-      about.fourteen_hour_change, about.rest_break_change, about.breach_change
+      author.name collate "C" as auditor, finding.recorded_at, about.*
     from {named_edits(viewer)} about
-    join {Findings.rows()} on finding.edit_id = about.id
+    join {Findings.rows()} on finding.edit_id = about.edit_id
     join {members_sql.member_names()} author on author.id = finding.auditor_id
     {fence(viewer)}
     """

@@ -57,6 +57,31 @@ const verdicts: List<Literal> = Verdict.all.map(verdict => verdict.name)
 
 // ## Edits
 
+// What both searches can use of an edit.
+fn edit_columns<T: sql.Named>() -> List<db_query.FieldOf<T>> {
+  [
+    column("carrier_id", :uuid),
+    column("carrier", :text),
+    column("driver_id", :uuid),
+    column("driver", :text),
+    column("day", :date),
+    column("editor", :text),
+    column("edited_at", :time),
+    column("edited_on", :date, is_hidden: true),
+    column("reason", :text),
+    column("start", :int),
+    column("end", :int),
+    column("status", :text),
+    column("size", :int),
+    column("driving_change", :int),
+    column("on_duty_change", :int),
+    column("eleven_hour_change", :int),
+    column("fourteen_hour_change", :int),
+    column("rest_break_change", :int),
+    column("breach_change", :int),
+  ]
+}
+
 // An edit, with the date in UTC on which it was made.
 data DatedEdit is Row { found: WithHours<FoundEdit>, edited_on: Date }
 
@@ -69,29 +94,7 @@ fn edits_table(viewer: Viewer) -> db_query.Table {
     """
   db_query.table(
     rows,
-    fields: [
-      column("id", :uuid),
-      column("carrier_id", :uuid),
-      column("carrier", :text),
-      column("driver_id", :uuid),
-      column("driver", :text),
-      column("day", :date),
-      column("editor", :text),
-      column("edited_at", :time),
-      column("edited_on", :date, is_hidden: true),
-      column("reason", :text),
-      column("start", :int),
-      column("end", :int),
-      column("status", :text),
-      column("size", :int),
-      column("findings", :int),
-      column("driving_change", :int),
-      column("on_duty_change", :int),
-      column("eleven_hour_change", :int),
-      column("fourteen_hour_change", :int),
-      column("rest_break_change", :int),
-      column("breach_change", :int),
-    ],
+    fields: edit_columns<DatedEdit>() + [column("id", :uuid), column("findings", :int)],
     rule: filters.everything(),
   )
 }
@@ -111,7 +114,7 @@ fn findings_table(viewer: Viewer) -> db_query.Table {
     """
   db_query.table(
     rows,
-    fields: [
+    fields: edit_columns<DatedFinding>() + [
       column("id", :uuid),
       column("verdict", :text),
       column("note", :text),
@@ -119,25 +122,6 @@ fn findings_table(viewer: Viewer) -> db_query.Table {
       column("recorded_at", :time),
       column("recorded_on", :date, is_hidden: true),
       column("edit_id", :uuid),
-      column("carrier_id", :uuid),
-      column("carrier", :text),
-      column("driver_id", :uuid),
-      column("driver", :text),
-      column("day", :date),
-      column("editor", :text),
-      column("edited_at", :time),
-      column("edited_on", :date, is_hidden: true),
-      column("reason", :text),
-      column("start", :int),
-      column("end", :int),
-      column("status", :text),
-      column("size", :int),
-      column("driving_change", :int),
-      column("on_duty_change", :int),
-      column("eleven_hour_change", :int),
-      column("fourteen_hour_change", :int),
-      column("rest_break_change", :int),
-      column("breach_change", :int),
     ],
     rule: filters.everything(),
   )

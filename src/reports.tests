@@ -18,7 +18,8 @@ test "a sheet of edits has the same rows as the search, in the same order" with 
     sheet = ann.get(with_search("/edits.csv", "size >= 20", "-size"))
     expect sheet.header("content-type") == sheets.content_type
     expect sheet.header("content-disposition").contains("edits.csv")
-    expect rows_of<FoundEdit>(sheet).map(each => each.found.value.size) == [40, 30, 20]
+    expect rows_of<FoundEdit>(sheet).map(each => each.found.value.details.value.size)
+      == [40, 30, 20]
     expect json.encode(rows_of<FoundEdit>(sheet))
       == ann.get(with_search("/edits", "size >= 20", "-size")).json_at("items")
 
@@ -38,7 +39,7 @@ test "a sheet of findings has each finding beside its edit" with scenarios {
     _ = added(send_finding(ann, desk.edit_ids[10], "inconclusive", "Two lines,\nand a café"))
     _ = added(send_finding(ann, desk.edit_ids[40]))
     rows = rows_of<FoundFinding>(ann.get("/findings.csv"))
-    expect rows.map(each => each.found.value.size) == [40, 10]
+    expect rows.map(each => each.found.value.details.value.size) == [40, 10]
     expect rows[1].found.value.note == "Two lines,\nand a café"
     expect json.encode(rows) == ann.get("/findings").json_at("items")
   })

@@ -9,14 +9,8 @@ import ./comparison { HoursChange }
 import ./fields { Verdict }
 import ./timeline { Status }
 
-// An edit or a finding, followed by the edit's changes in hours.
-pub data WithHours<T> { found: Flat<T>, hours: Flat<HoursChange> }
-pub WithHours<T: Csv> is Csv
-pub WithHours<T: Json> is Json
-pub WithHours<T: Row> is Row
-
-pub data FoundEdit is Csv, Json, Row {
-  id: Uuid,
+// What both searches show of an edit, between its id and its changes in hours.
+pub data EditDetails is Csv, Json, Row {
   carrier_id: Uuid,
   carrier: Text,
   driver_id: Uuid,
@@ -29,6 +23,11 @@ pub data FoundEdit is Csv, Json, Row {
   end: Int,
   status: Status,
   size: Int,
+}
+
+pub data FoundEdit is Csv, Json, Row {
+  id: Uuid,
+  details: Flat<EditDetails>,
   findings: Int,  // how many have been recorded against it
 }
 
@@ -40,16 +39,11 @@ pub data FoundFinding is Csv, Json, Row {
   auditor: Text,
   recorded_at: Moment,
   edit_id: Uuid,
-  carrier_id: Uuid,
-  carrier: Text,
-  driver_id: Uuid,
-  driver: Text,
-  day: Date,
-  editor: Text,
-  edited_at: Moment,
-  reason: Text,
-  start: Int,
-  end: Int,
-  status: Status,
-  size: Int,
+  details: Flat<EditDetails>,
 }
+
+// An edit or a finding, followed by the edit's changes in hours.
+pub data WithHours<T> { found: Flat<T>, hours: Flat<HoursChange> }
+pub WithHours<T: Csv> is Csv
+pub WithHours<T: Json> is Json
+pub WithHours<T: Row> is Row
