@@ -3,6 +3,7 @@
 import error
 import json { Json }
 import sql { Row }
+import time { Date }
 import uuid { Uuid }
 import server/http
 import server/members
@@ -10,7 +11,7 @@ import server/members_sql
 import server/tables
 import server/verbs
 import ./comparison { HoursChange }
-import ./search_rows { EditDetails, FoundEdit, FoundFinding, WithHours }
+import ./search_rows { EditDetails, EditRow, FindingRow }
 
 // In order of rank, since the library knows a role by its number. An admin is a supervisor who
 // comes from the server's settings, and who can invite and disable other supervisors.
@@ -124,7 +125,7 @@ pub fn edits(viewer: Viewer) -> sql.Rows<Edits> {
 // ## What a viewer may search
 // Each text is given the collation "C", so that it's sorted by its bytes in any database.
 
-data NamedEdit is Row { edit_id: Uuid, details: EditDetails, hours: HoursChange }
+data NamedEdit is Row { edit_id: Uuid, details: EditDetails, hours: HoursChange, edited_on: Date }
 
 // The rule is applied once, to the day, and whatever is joined to a day is seen with it. Applying
 // it to each table misleads Postgres's planner.
@@ -135,7 +136,8 @@ fn named_edits(viewer: Viewer) -> sql.Rows<NamedEdit> {
       edit.editor collate "C" as editor, edit.edited_at, edit.reason collate "C" as reason,
       edit.start, edit."end", edit.status collate "C" as status, edit.size,
       edit.driving_change, edit.on_duty_change, edit.eleven_hour_change,
-      edit.fourteen_hour_change, edit.rest_break_change, edit.breach_change
+      edit.fourteen_hour_change, edit.rest_break_change, edit.breach_change,
+      (edit.edited_at at time zone 'UTC')::date as edited_on
     from {days(viewer)}
     join {Edits.rows()} on edit.day_id = duty_day.id
     join {Drivers.rows()} on driver.id = duty_day.driver_id
@@ -152,7 +154,7 @@ fn fence(viewer: Viewer) -> sql.Fragment<Fence> {
 }
 
 // Findings are counted outside the fence, so that it's only done for the edits that need it.
-pub fn found_edits(viewer: Viewer) -> sql.Rows<WithHours<FoundEdit>> {
+pub fn edit_rows(viewer: Viewer) -> sql.Rows<EditRow> {
   """
     select seen.edit_id as id, seen.*,
       (select count(*) from {Findings.rows()} where finding.edit_id = seen.edit_id) as findings
@@ -160,10 +162,11 @@ pub fn found_edits(viewer: Viewer) -> sql.Rows<WithHours<FoundEdit>> {
     """
 }
 
-pub fn found_findings(viewer: Viewer) -> sql.Rows<WithHours<FoundFinding>> {
+pub fn finding_rows(viewer: Viewer) -> sql.Rows<FindingRow> {
   """
     select finding.id, finding.verdict collate "C" as verdict, finding.note collate "C" as note,
-      author.name collate "C" as auditor, finding.recorded_at, about.*
+      author.name collate "C" as auditor, finding.recorded_at,
+      (finding.recorded_at at time zone 'UTC')::date as recorded_on, about.*
     from {named_edits(viewer)} about
     join {Findings.rows()} on finding.edit_id = about.edit_id
     join {members_sql.member_names()} author on author.id = finding.auditor_id

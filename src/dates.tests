@@ -86,7 +86,26 @@ test "a list of dates and times works in the widest filter that's allowed, and i
   })
 }
 
-test "a search can't name the hidden fields that hold the dates" with scenarios {
+test "the limit on a filter's size counts it as it was sent" with scenarios {
+  with_server(() => {
+    (ann, _) = six_edits()
+
+    // Each of these lists counts twice, and the usual order has four keys.
+    widest = List.filled(248, "edited_at in (2027-01-05)").join(" or ")
+    expect matches(ann, "/edits", widest) == 4
+    expect ann.get(with_search("/edits", "{widest} or end=0")).text_at("error")
+      == "the query has more than 500 comparisons and sort keys"
+  })
+}
+
+test "a date that's refused is reported with the field that the client wrote" with scenarios {
+  with_server(() => {
+    reply = logged_in("admin").get(with_search("/edits", "edited_at > 0000-12-31"))
+    expect reply.status() == 400 and reply.text_at("error").starts_with(`"edited_at" is a time`)
+  })
+}
+
+test "a search can't name the columns that hold the times' dates" with scenarios {
   with_server(() => {
     admin = logged_in("admin")
     for route in ["/edits", "/findings"] {

@@ -1,16 +1,14 @@
 // Turns a client's filter and sort into a query. The rows come from access.stet, so a search only
 // ever meets those that its viewer may see.
 import filters { Filter }
-import sql { Row }
-import time { Date }
+import sql
+import system { no_limit }
 import server/db_query { Query, column }
 import server/http
 import ./access { Viewer }
 import ./dates
-import ./fields { Verdict }
-import ./search_rows { FoundEdit, FoundFinding, WithHours }
+import ./search_rows { Field }
 import ./spelling { check_spelling }
-import ./timeline { Status }
 
 // As in ?filter=carrier = "Acme" and size >= 30&sort=-size
 pub data Search is http.Query { filter: Text = "", sort: Text = "" }
@@ -19,110 +17,50 @@ pub data Search is http.Query { filter: Text = "", sort: Text = "" }
 pub const parameter_names: [Str] = ["filter", "sort", "limit", "after"]
 
 pub fn edit_query(viewer: Viewer, search: Search) -> Query {
-  filter = search.parsed_filter()
-  check_spelling(filter, "status", statuses)
-  build(edits_table(viewer), filter, search.sort, usual_order: [
+  build(access.edit_rows(viewer), search_rows.edit_fields(), search, usual_order: [
     "day", "driver", "driver_id", "edited_at",
   ])
 }
 
 pub fn finding_query(viewer: Viewer, search: Search) -> Query {
-  filter = search.parsed_filter()
-  check_spelling(filter, "status", statuses)
-  check_spelling(filter, "verdict", verdicts)
-  build(findings_table(viewer), filter, search.sort, usual_order: [
+  build(access.finding_rows(viewer), search_rows.finding_fields(), search, usual_order: [
     "day", "driver", "driver_id", "edited_at", "edit_id", "recorded_at",
   ])
 }
 
-fn Search.parsed_filter(self) -> Filter {
-  if @filter.is_blank() { filters.everything() } else { filters.parse(@filter) }
-}
-
 // Rows that the search's own order leaves tied are in the usual order.
-fn build(take table: db_query.Table, filter: Filter, order: Str, usual_order: [Str]) -> Query {
-  sort = filters.parse_sort(order) + usual_order.map(field => filters.Sort { path: [field] })
+fn build<T: sql.Named>(
+  rows: sql.Rows<T>,
+  fields: [Field<T>],
+  search: Search,
+  usual_order: [Str],
+) -> Query {
+  filter = parse_filter(search.filter, fields)
+  sort = filters.parse_sort(search.sort) + usual_order.map(name => filters.Sort { path: [name] })
+  columns = fields.map(field => column(field.column, field.kind))
+  as_sent = db_query.build("rows", filter, sort, _ => table_of(rows, columns))
 
-  // The filter is checked as it was sent. What runs may need hidden fields, which only a rule can
-  // read.
-  _ = db_query.build("rows", filter, sort, _ => copy table)
-  table.rule = :all_of([table.rule, dates.by_whole_days(filter)])
-  db_query.build("rows", filters.everything(), sort, _ => copy table)
+  rewritten = dates.by_whole_days(filter, fields)
+  if rewritten == filter { return as_sent }
+
+  // This filter compares a date with a time. It has been checked above, in the client's own words,
+  // so its rewriting may be longer than a client's can be, and may name the date columns.
+  with_dates = columns + fields.filter_map(field => column(try field.date_column, :date))
+  limits = db_query.Limits { max_terms: no_limit, max_depth: no_limit }
+  db_query.build("rows", rewritten, sort, _ => table_of(rows, with_dates), limits)
 }
 
-// ## Fields that have only a few values
+fn parse_filter<T>(text: Str, fields: [Field<T>]) -> Filter {
+  if text.is_blank() { return filters.everything() }
+  filter = filters.parse(text)
+  for field in fields {
+    if field.values is some(values) { check_spelling(filter, field.column.name, values) }
+  }
 
-const statuses: List<Literal> = Status.all.map(status => status.name)
-const verdicts: List<Literal> = Verdict.all.map(verdict => verdict.name)
-
-// ## Edits
-
-// What both searches can use of an edit.
-fn edit_columns<T: sql.Named>() -> List<db_query.FieldOf<T>> {
-  [
-    column("carrier_id", :uuid),
-    column("carrier", :text),
-    column("driver_id", :uuid),
-    column("driver", :text),
-    column("day", :date),
-    column("editor", :text),
-    column("edited_at", :time),
-    column("edited_on", :date, is_hidden: true),
-    column("reason", :text),
-    column("start", :int),
-    column("end", :int),
-    column("status", :text),
-    column("size", :int),
-    column("driving_change", :int),
-    column("on_duty_change", :int),
-    column("eleven_hour_change", :int),
-    column("fourteen_hour_change", :int),
-    column("rest_break_change", :int),
-    column("breach_change", :int),
-  ]
+  filter
 }
 
-// An edit, with the date in UTC on which it was made.
-data DatedEdit is Row { found: WithHours<FoundEdit>, edited_on: Date }
-
-fn edits_table(viewer: Viewer) -> db_query.Table {
-  from constants
-
-  rows: sql.Rows<DatedEdit> = """
-    select found.*, (edited_at at time zone 'UTC')::date as edited_on
-    from {access.found_edits(viewer)} found
-    """
-  db_query.table(
-    rows,
-    fields: edit_columns<DatedEdit>() + [column("id", :uuid), column("findings", :int)],
-    rule: filters.everything(),
-  )
-}
-
-// ## Findings
-
-// A finding, with the dates in UTC on which its edit was made and it was recorded.
-data DatedFinding is Row { found: WithHours<FoundFinding>, edited_on: Date, recorded_on: Date }
-
-fn findings_table(viewer: Viewer) -> db_query.Table {
-  from constants
-
-  rows: sql.Rows<DatedFinding> = """
-    select found.*, (edited_at at time zone 'UTC')::date as edited_on,
-      (recorded_at at time zone 'UTC')::date as recorded_on
-    from {access.found_findings(viewer)} found
-    """
-  db_query.table(
-    rows,
-    fields: edit_columns<DatedFinding>() + [
-      column("id", :uuid),
-      column("verdict", :text),
-      column("note", :text),
-      column("auditor", :text),
-      column("recorded_at", :time),
-      column("recorded_on", :date, is_hidden: true),
-      column("edit_id", :uuid),
-    ],
-    rule: filters.everything(),
-  )
+// The table needs no access rule, since `rows` has only what the viewer may see.
+fn table_of<T: sql.Named>(rows: sql.Rows<T>, columns: [db_query.FieldOf<T>]) -> db_query.Table {
+  db_query.table(rows, columns, rule: filters.everything())
 }
