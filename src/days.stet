@@ -1,4 +1,4 @@
-// The days of a driver's log, as they were before any edit.
+// The days of a driver's log, each of which is saved as it was before any edit.
 import error
 import json { Json }
 import sql { Row }
@@ -10,6 +10,7 @@ import server/verbs { Verbs }
 import ./access { Supervisor, Viewer }
 import ./carriers { Driver }
 import ./fields { Added, Paging }
+import ./history { Edit, History }
 import ./parameters
 import ./timeline { Segment, Timeline }
 
@@ -41,6 +42,17 @@ pub fn find_before(edit tx: Tx, days: sql.Rows<access.Days>, log: Log) -> Log? {
   tx.one<Log>(
     "select * from {days} where driver_id = {log.driver_id} and day = {log.day}::date - 1"
   )
+}
+
+// Returns the log with those of `edits` that were made to it.
+pub fn read_history(edit tx: Tx, edits: sql.Rows<access.Edits>, log: Log) -> History {
+  claim if succeeds {
+    result.original == log.timeline()
+      and last Tx.all<Edit>(_, _) returned rows
+      and is_permutation(result.edits, rows)
+  }
+
+  History(log.timeline(), tx.all<Edit>("select * from {edits} where day_id = {log.id}"))
 }
 
 data ListedDay is Json, Row { id: Uuid, day: Date }

@@ -23,7 +23,9 @@ import ./database
 import ./days
 import ./edits
 import ./findings
+import ./measures
 import ./parameters
+import ./replays
 import ./reports
 import ./search
 import ./turns
@@ -72,9 +74,9 @@ claim never uses password_reset.invite_by_hand except [accounts.invite]
 
 // Edits are only written by the functions whose claims keep their measures right.
 claim never uses access.edits_to_write except [edits.insert_edit]
-claim never uses access.edits_to_measure except [edits.save_measures]
+claim never uses access.edits_to_measure except [measures.save_measures]
 claim never uses edits.insert_edit except [edits.add_edit]
-claim never uses edits.save_measures except [edits.update_measures]
+claim never uses measures.save_measures except [measures.update_measures]
 
 // No request is served until the edits from before an upgrade have been measured.
 claim before http.serve(_, _, _, _, _, _) { upgrade.measure_old_edits returned _ }
@@ -113,6 +115,7 @@ fn add_routes(edit router: http.Router<Text>) {
   assignments.add_routes(edit router)
   days.add_routes(edit router)
   edits.add_routes(edit router)
+  replays.add_routes(edit router)
   search.add_routes(edit router)
   findings.add_routes(edit router)
   reports.add_routes(edit router)

@@ -3,7 +3,7 @@ import uuid { Uuid }
 import server/db { Tx }
 import ./access { Measurer }
 import ./days { Log }
-import ./edits
+import ./measures
 
 const days_per_batch = 100
 
@@ -25,12 +25,12 @@ pub fn measure_old_edits() {
 fn measure_days(edit tx: Tx, measurer: Measurer, day_ids: [Uuid]) {
   claim if succeeds {
     last Tx.all<Log>(_, _) returned found
-      and every each in found { edits.update_measures(log: each) returned _ }
+      and every each in found { measures.update_measures(log: each) returned _ }
   }
 
   taken = tx.execute_all<Uuid>(
     "delete from {access.unmeasured_days(measurer)} where day_id = any({day_ids}) returning day_id"
   )
   logs = tx.all<Log>("select * from {access.days_to_measure(measurer)} where id = any({taken})")
-  for log in logs { edits.update_measures(edit tx, measurer, log) }
+  for log in logs { measures.update_measures(edit tx, measurer, log) }
 }
