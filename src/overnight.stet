@@ -1,26 +1,26 @@
 // A version of a day, with the breaches that it has once the day before is carried in.
 import format { Flat }
 import json { Json }
-import ./comparison
+import ./comparison { Version }
 import ./hours { Breach, BreachTotals, Run }
 import ./timeline { Timeline }
 
-pub data Version is Json {
-  alone: Flat<comparison.Version>,
+pub data OvernightVersion is Json {
+  alone: Flat<Version>,
   overnight_breaches: List<Breach>,
   overnight_breach_totals: BreachTotals,
 }
 
-pub spec fn carries_in(version: Version, day_before: Timeline?, day: Timeline) -> Bool {
+pub spec fn carries_in(version: OvernightVersion, day_before: Timeline?, day: Timeline) -> Bool {
   hours.lists_breaches(version.overnight_breaches, Run.of(day, day_before))
     and hours.counts_breaches(version.overnight_breach_totals, Run.of(day, day_before))
 }
 
-pub spec fn hides_nothing(version: Version) -> Bool {
+pub spec fn hides_nothing(version: OvernightVersion) -> Bool {
   hours.includes(version.overnight_breaches, version.alone.value.breaches)
 }
 
-pub fn carry_in(day_before: Timeline?, day: Timeline, take alone: comparison.Version) -> Version {
+pub fn carry_in(day_before: Timeline?, day: Timeline, take alone: Version) -> OvernightVersion {
   proved require alone.judges_alone(day)
   claim result.alone.value == alone
   claim carries_in(result, day_before, day)
@@ -31,7 +31,7 @@ pub fn carry_in(day_before: Timeline?, day: Timeline, take alone: comparison.Ver
   }
 
   run = Run.of(day, carried_in: day_before)
-  Version {
+  OvernightVersion {
     alone: Flat(alone),
     overnight_breaches: hours.breaches(run),
     overnight_breach_totals: hours.breach_totals(run),

@@ -1,6 +1,5 @@
 // Opening a day or one edit, to replay the original beside the edited version.
 import error
-import format { Flat }
 import json { Json }
 import time { Date }
 import uuid { Uuid }
@@ -10,40 +9,31 @@ import server/row
 import server/verbs { Verbs }
 import ./access { Viewer }
 import ./carriers { Driver }
-import ./comparison { Change, Comparison }
+import ./comparison { Change, Comparison, Version }
 import ./days { Log, read_history }
 import ./history { Edit, History }
-import ./overnight
+import ./overnight { OvernightVersion }
 
 pub fn add_routes(edit router: http.Router<Text>) {
   router.query("GET /drivers/:driver_id/days/:day", open_day)
   router.query("GET /edits/:id", open_edit)
 }
 
-data Replay is Json { driver: Driver, day: Date, edits: List<Edit>, comparison: Flat<Comparison> }
-
-// The replay has the edits in `from..until`, with the day before them beside the day after them.
-spec fn shows(replay: Replay, history: History, from: Size, until: Size) -> Bool {
-  from <= until <= history.edits.size
-    and replay.edits == history.edits[from..until]
-    and replay.comparison.value
-      == comparison.compare(history.day_after(from), history.day_after(until))
+// V is an OvernightVersion in the replay of a day, and a Version in that of one edit.
+data Replay<V> {
+  driver: Driver,
+  day: Date,
+  carried_from: Date??,  // left out for one edit, and null for a day with nothing carried in
+  edits: List<Edit>,
+  original: V,
+  edited: V,
+  difference: List<Change>,
 }
 
-fn replay(
-  edit tx: Tx,
-  viewer: Viewer,
-  log: Log,
-  history: History,
-  from: Size,
-  until: Size,
-) -> Replay {
-  require from <= until <= history.edits.size
-  claim if succeeds { shows(result, history, from, until) }
+Replay<V: Json> is Json
 
-  driver = row.required(tx.find<Driver>(access.drivers(viewer), log.driver_id))
-  compared = comparison.compare(history.day_after(from), history.day_after(until))
-  Replay { driver, day: log.day, edits: history.edits[from..until], comparison: Flat(compared) }
+fn read_driver(edit tx: Tx, viewer: Viewer, log: Log) -> Driver {
+  row.required(tx.find<Driver>(access.drivers(viewer), log.driver_id))
 }
 
 data DayBefore { day: Date, history: History }
@@ -65,32 +55,16 @@ fn read_day_before(edit tx: Tx, viewer: Viewer, log: Log) -> DayBefore? {
   DayBefore { day: earlier.day, history: read_history(edit tx, access.edits(viewer), earlier) }
 }
 
-data DayReplay {
-  driver: Driver,
-  day: Date,
-  carried_from: Date?,
-  edits: List<Edit>,
-  original: overnight.Version,
-  edited: overnight.Version,
-  difference: List<Change>,
-}
-
-DayReplay is Json { writes_null = true }
-
-// The replay without what's carried in.
-spec fn DayReplay.alone(self) -> Replay {
-  compared = Comparison {
-    original: @original.alone.value,
-    edited: @edited.alone.value,
-    difference: @difference,
-  }
-
-  Replay { driver: @driver, day: @day, edits: @edits, comparison: Flat(compared) }
-}
-
-fn open_day(viewer: Viewer, edit tx: Tx, driver_id: Uuid, day: Date) -> DayReplay {
+fn open_day(viewer: Viewer, edit tx: Tx, driver_id: Uuid, day: Date) -> Replay<OvernightVersion> {
+  // The replay has all of the edits, with the day before them beside the day after them.
   claim if succeeds {
-    last read_history returned saved and shows(result.alone(), saved, 0, saved.edits.size)
+    last read_history returned saved
+      and result.edits == saved.edits
+      and comparison.compare(saved.original, saved.edited()) == Comparison {
+        original: result.original.alone.value,
+        edited: result.edited.alone.value,
+        difference: result.difference,
+      }
   }
 
   // The original follows the earlier day's original, and the edited day its edited one.
@@ -98,7 +72,7 @@ fn open_day(viewer: Viewer, edit tx: Tx, driver_id: Uuid, day: Date) -> DayRepla
     last days.find returned opened
       and last read_history(log: opened) returned saved
       and last read_day_before(log: opened) returned earlier
-      and result.carried_from == earlier?.day
+      and result.carried_from == some(earlier?.day)
       and overnight.carries_in(result.original, earlier?.history.original, saved.original)
       and overnight.carries_in(result.edited, earlier?.history.edited(), saved.edited())
   }
@@ -110,32 +84,51 @@ fn open_day(viewer: Viewer, edit tx: Tx, driver_id: Uuid, day: Date) -> DayRepla
   log = days.find(edit tx, access.days(viewer), driver_id, day)
   before = read_day_before(edit tx, viewer, log)
   history = read_history(edit tx, access.edits(viewer), log)
-  alone = replay(edit tx, viewer, log, history, from: 0, until: history.edits.size)
-  prove history.day_after(0) == history.original
-  Comparison { original, edited, difference } = take alone.comparison.value
-  DayReplay {
-    driver: alone.driver,
-    day: alone.day,
-    carried_from: before?.day,
-    edits: take alone.edits,
+  edited_day = history.edited()
+  Comparison { original, edited, difference } = comparison.compare(history.original, edited_day)
+  Replay {
+    driver: read_driver(edit tx, viewer, log),
+    day: log.day,
+    carried_from: some(before?.day),
+    edits: history.edits,
     original: overnight.carry_in(before?.history.original, history.original, original),
-    edited: overnight.carry_in(before?.history.edited(), history.edited(), edited),
+    edited: overnight.carry_in(before?.history.edited(), edited_day, edited),
     difference,
   }
 }
 
 // Replays one edit on the day as the earlier ones left it. That shows what it replaced, even if a
 // later edit has undone it.
-fn open_edit(viewer: Viewer, edit tx: Tx, id: Uuid) -> Replay {
+fn open_edit(viewer: Viewer, edit tx: Tx, id: Uuid) -> Replay<Version> {
+  // The replay has just that edit, with the day before it beside the day after it.
   claim if succeeds {
-    last read_history returned saved
-      and any at, each in saved.edits { each.id == id and shows(result, saved, at, at + 1) }
+    last read_history returned saved and any at, each in saved.edits {
+      each.id == id
+        and result.edits == saved.edits[at..at + 1]
+        and comparison.compare(saved.day_after(at), saved.day_after(at + 1)) == Comparison {
+          original: result.original,
+          edited: result.edited,
+          difference: result.difference,
+        }
+    }
   }
+
+  claim if succeeds { result.carried_from is none }
 
   day_id = error.found(tx.one<Uuid>("select day_id from {access.edits(viewer)} where id = {id}"))
   log = row.required(tx.find<Log>(access.days(viewer), day_id))
   history = read_history(edit tx, access.edits(viewer), log)
   at = history.edits.find_where(each => each.id == id)
     else panic("an edit is in its own day's history")
-  replay(edit tx, viewer, log, history, from: at, until: at + 1)
+  Comparison { original, edited, difference } =
+    comparison.compare(history.day_after(at), history.day_after(at + 1))
+  Replay {
+    driver: read_driver(edit tx, viewer, log),
+    day: log.day,
+    carried_from: none,
+    edits: history.edits[at..at + 1],
+    original,
+    edited,
+    difference,
+  }
 }
