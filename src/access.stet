@@ -191,25 +191,25 @@ pub fn own_findings(auditor: Auditor) -> sql.Writable<Findings, sql.Everyone> {
 
 // ## What a supervisor may write
 
-pub fn all_invitations(_: Supervisor) -> sql.Writable<OpenInvitations, sql.Everyone> {
+pub fn writable_invitations(_: Supervisor) -> sql.Writable<OpenInvitations, sql.Everyone> {
   OpenInvitations.rows()
 }
 
-pub fn all_carriers(_: Supervisor) -> sql.Writable<Carriers, sql.Everyone> { Carriers.rows() }
+pub fn writable_carriers(_: Supervisor) -> sql.Writable<Carriers, sql.Everyone> { Carriers.rows() }
 
-pub fn all_assignments(_: Supervisor) -> sql.Writable<Assignments, sql.Everyone> {
+pub fn writable_assignments(_: Supervisor) -> sql.Writable<Assignments, sql.Everyone> {
   Assignments.rows()
 }
 
-pub fn all_drivers(_: Supervisor) -> sql.Writable<Drivers, sql.Everyone> { Drivers.rows() }
-pub fn all_days(_: Supervisor) -> sql.Writable<Days, sql.Everyone> { Days.rows() }
-pub fn edits_to_write(_: Supervisor) -> sql.Writable<Edits, sql.Everyone> { Edits.rows() }
+pub fn writable_drivers(_: Supervisor) -> sql.Writable<Drivers, sql.Everyone> { Drivers.rows() }
+pub fn writable_days(_: Supervisor) -> sql.Writable<Days, sql.Everyone> { Days.rows() }
+pub fn writable_edits(_: Supervisor) -> sql.Writable<Edits, sql.Everyone> { Edits.rows() }
 
 // ## What a measurer may read and write
 
 pub fn days_to_measure(_: Measurer) -> sql.Rows<Days> { Days.rows().read_only() }
-pub fn all_edits(_: Measurer) -> sql.Rows<Edits> { Edits.rows().read_only() }
-pub fn edits_to_measure(_: Measurer) -> sql.Writable<Edits, sql.Everyone> { Edits.rows() }
+pub fn edits_to_measure(_: Measurer) -> sql.Rows<Edits> { Edits.rows().read_only() }
+pub fn writable_measures(_: Measurer) -> sql.Writable<Edits, sql.Everyone> { Edits.rows() }
 
 pub fn unmeasured_days(_: Measurer) -> sql.Writable<UnmeasuredDays, sql.Everyone> {
   UnmeasuredDays.rows()

@@ -10,7 +10,7 @@ import ./carriers { new_carrier, new_driver }
 import ./edits { SentEdit, new_day, send_edit }
 import ./findings { send_finding }
 import ./main { added, with_server }
-import ./search { with_search }
+import ./search { search_path }
 
 // A carrier, with one auditor who stays, one who's withdrawn and one who's disabled.
 fn set_up_audit(name: Str) -> Customer {
@@ -27,7 +27,7 @@ fn set_up_audit(name: Str) -> Customer {
   finding = added(send_finding(auditor.client, edit_id, note: "{name} has a receipt"))
   _ = auditor.client.get(day)
   for path in ["/edits", "/edits.csv", "/findings", "/findings.csv"] {
-    _ = auditor.client.get(with_search(path, "size > 0", "-size"))
+    _ = auditor.client.get(search_path(path, "size > 0", "-size"))
   }
 
   Customer {
@@ -121,16 +121,16 @@ test "an auditor can't tell that there are drivers, days, edits or findings outs
       "/drivers/{dana}/days/2027-01-09",
       "/drivers/{dana}/days/2027-01-10",
       "/drivers/{dana}/days/2027-01-21",
-      with_search("/edits", "findings > 0"),
-      with_search("/edits", "day > 2027-01-10", "-findings"),
-      with_search("/findings", `auditor = "bo"`),
-      with_search("/edits", "breach_change < 0", "breach_change"),
+      search_path("/edits", "findings > 0"),
+      search_path("/edits", "day > 2027-01-10", "-findings"),
+      search_path("/findings", `auditor = "bo"`),
+      search_path("/edits", "breach_change < 0", "breach_change"),
 
       // These are refused.
       "/drivers/{dana}/days?day=2027-01-09",
       "/findings.csv?carrier=Bolt",
-      with_search("/findings", `carrier = "Bolt" and verdict = "Improper"`),
-      with_search("/edits.csv", `status = "drivng"`),
+      search_path("/findings", `carrier = "Bolt" and verdict = "Improper"`),
+      search_path("/edits.csv", `status = "drivng"`),
     ])
   })
 }
@@ -176,9 +176,9 @@ test "an auditor with several assignments can't tell what lies between them" wit
       "/drivers/{dana}/days/2027-01-15",
       "/drivers/{dana}/days/2027-01-16",
       "/drivers/{eli}/days/2027-01-16",
-      with_search("/edits", `carrier = "Acme" and day = 2027-01-15`),
-      with_search("/edits.csv", "", "carrier,-day"),
-      with_search("/findings.csv", `auditor != "ann"`),
+      search_path("/edits", `carrier = "Acme" and day = 2027-01-15`),
+      search_path("/edits.csv", "", "carrier,-day"),
+      search_path("/findings.csv", `auditor != "ann"`),
     ])
   })
 }

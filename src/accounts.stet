@@ -109,7 +109,7 @@ fn invite(supervisor: Supervisor, edit tx: Tx, invitation: Invitation) -> Respon
   member = password_reset.invite_by_hand(edit tx, invitation.name, code, permission, accounts)
   members.set_role(edit tx, member.id, role, permission, accounts)
   tx.must_change("""
-    insert into {access.all_invitations(supervisor)} (member_id, invited_by)
+    insert into {access.writable_invitations(supervisor)} (member_id, invited_by)
     values ({member.id}, {supervisor.id})
     on conflict (member_id) do update set invited_by = excluded.invited_by
     """)
@@ -147,7 +147,7 @@ fn disable(supervisor: Supervisor, edit tx: Tx, id: Str) {
 
   // Otherwise they could come back by a code that they'd kept. Ending sessions ends a code too.
   invited = tx.execute_all<Text>(
-    "delete from {access.all_invitations(supervisor)} where invited_by = {id} returning member_id"
+    "delete from {access.writable_invitations(supervisor)} where invited_by = {id} returning member_id"
   )
   for member_id in invited {
     members.end_sessions(edit tx, member_id, permission, accounts)

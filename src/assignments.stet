@@ -44,12 +44,12 @@ fn check_auditor(_: Supervisor, take _key: http.CallKey, new: NewAssignment) -> 
 }
 
 fn assign(supervisor: Supervisor, edit tx: Tx, new: NewAssignment) -> Created<Added> {
-  carrier = tx.find<Carrier>(access.all_carriers(supervisor), new.carrier_id)
+  carrier = tx.find<Carrier>(access.writable_carriers(supervisor), new.carrier_id)
     else fail error.not_found("there's no such carrier")
 
   // A second copy would keep the auditor's access after the first was withdrawn.
   added = tx.execute_one<Added>("""
-    insert into {access.all_assignments(supervisor)} (auditor_id, carrier_id, first_day, last_day)
+    insert into {access.writable_assignments(supervisor)} (auditor_id, carrier_id, first_day, last_day)
     values ({new.auditor_id}, {carrier.id}, {new.first_day}, {new.last_day})
     on conflict (auditor_id, carrier_id, first_day, last_day) do nothing returning id
     """)
@@ -59,5 +59,5 @@ fn assign(supervisor: Supervisor, edit tx: Tx, new: NewAssignment) -> Created<Ad
 }
 
 fn withdraw(supervisor: Supervisor, edit tx: Tx, id: Uuid) {
-  tx.must_change("delete from {access.all_assignments(supervisor)} where id = {id}")
+  tx.must_change("delete from {access.writable_assignments(supervisor)} where id = {id}")
 }

@@ -10,7 +10,7 @@ import ./edits { SentEdit, changes_in, send_edit }
 import ./findings { send_finding }
 import ./main { added, with_server }
 import ./model { Segment }
-import ./search { with_search }
+import ./search { search_path }
 import ./upgrade { with_old_rows }
 
 // A minute that isn't mentioned is off duty.
@@ -147,16 +147,16 @@ fn expect_worst_first(viewer: TestClient) {
   hiding = `carrier = "Crest" and breach_change < 0`
   var pages = List<List<Int>>(), after = ""
   loop {
-    page = viewer.get("{with_search("/edits", hiding, "breach_change")}&limit=2&after={after}")
+    page = viewer.get("{search_path("/edits", hiding, "breach_change")}&limit=2&after={after}")
     expect page.int_at("total") == 5
     pages.push(changes_in(page, "items").map(changes => changes[5]))
     after = json.parse(page.body).at("next").opt_text() else break
   }
 
   expect pages == [[-181, -60], [-30, -30], [-29]]
-  sheet = viewer.get(with_search("/edits.csv", hiding, "breach_change")).body.lines()
+  sheet = viewer.get(search_path("/edits.csv", hiding, "breach_change")).body.lines()
   expect sheet[1].ends_with(",-1,0,-1,0,-391,-181")
-  less_driving = viewer.get(with_search("/edits", `carrier = "Crest" and driving_change <= -30`))
+  less_driving = viewer.get(search_path("/edits", `carrier = "Crest" and driving_change <= -30`))
   expect less_driving.int_at("total") == 2
 }
 
@@ -173,7 +173,7 @@ test "an auditor finds only the hidden breaches in their own period" with scenar
     crest = audited_crest()
     bo = joined(crest.admin, "bo")
     _ = added(send_assignment(crest.admin, bo.id, crest.id, "2027-02-02", "2027-02-02"))
-    expect bo.client.get(with_search("/edits", "breach_change < 0")).int_at("total") == 1
+    expect bo.client.get(search_path("/edits", "breach_change < 0")).int_at("total") == 1
   })
 }
 

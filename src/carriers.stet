@@ -35,7 +35,7 @@ data Named is Json { name: Name }
 fn add_carrier(supervisor: Supervisor, edit tx: Tx, new: Named) -> Created<Added> {
   // An index in database.stet says which names are the same.
   added = tx.execute_one<Added>("""
-    insert into {access.all_carriers(supervisor)} (name) values ({new.name})
+    insert into {access.writable_carriers(supervisor)} (name) values ({new.name})
     on conflict do nothing returning id
     """)
   Created(added else fail error.conflict("a carrier already has that name", code: "name_taken"))
@@ -59,9 +59,9 @@ fn list_drivers(
 }
 
 fn add_driver(supervisor: Supervisor, edit tx: Tx, carrier_id: Uuid, new: Named) -> Created<Added> {
-  carrier = error.found(tx.find<Carrier>(access.all_carriers(supervisor), carrier_id))
+  carrier = error.found(tx.find<Carrier>(access.writable_carriers(supervisor), carrier_id))
   Created(row.required(tx.execute_one<Added>("""
-    insert into {access.all_drivers(supervisor)} (carrier_id, name) values ({carrier.id}, {new.name})
+    insert into {access.writable_drivers(supervisor)} (carrier_id, name) values ({carrier.id}, {new.name})
     returning id
     """)))
 }

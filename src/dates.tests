@@ -9,7 +9,7 @@ import ./copies { danas_day, edit_a, edit_b }
 import ./edits { SentEdit, send_edit }
 import ./findings { send_finding }
 import ./main { added, with_server }
-import ./search { with_search }
+import ./search { search_path }
 
 // Dana's log for 2027-01-04 has six edits. Returns its auditor, and the first edit's id.
 fn six_edits() -> (TestClient, Text) {
@@ -30,8 +30,8 @@ fn six_edits() -> (TestClient, Text) {
 
 // Returns a search's total, which its sheet has to agree with.
 fn matches(viewer: TestClient, route: Str, filter: Str) -> Int {
-  total = viewer.get(with_search(route, filter)).int_at("total")
-  expect csv.rows(viewer.get(with_search("{route}.csv", filter)).body, ',').size == total + 1
+  total = viewer.get(search_path(route, filter)).int_at("total")
+  expect csv.rows(viewer.get(search_path("{route}.csv", filter)).body, ',').size == total + 1
   total
 }
 
@@ -79,7 +79,7 @@ test "a list of dates and times works in the widest filter that's allowed, and i
     expect matches(ann, "/edits", filter) == 5
     loop {
       filter = if is_deep { "end>0 and (end=0 or {filter})" } else { "{filter} or end=0" }
-      reply = ann.get(with_search("/edits", filter))
+      reply = ann.get(search_path("/edits", filter))
       if reply.status() == 400 { break }
       expect reply.int_at("total") == 5
     }
@@ -93,14 +93,14 @@ test "the limit on a filter's size counts it as it was sent" with scenarios {
     // Each of these lists counts twice, and the usual order has four keys.
     widest = List.filled(248, "edited_at in (2027-01-05)").join(" or ")
     expect matches(ann, "/edits", widest) == 4
-    expect ann.get(with_search("/edits", "{widest} or end=0")).text_at("error")
+    expect ann.get(search_path("/edits", "{widest} or end=0")).text_at("error")
       == "the query has more than 500 comparisons and sort keys"
   })
 }
 
 test "a date that's refused is reported with the field that the client wrote" with scenarios {
   with_server(() => {
-    reply = logged_in("admin").get(with_search("/edits", "edited_at > 0000-12-31"))
+    reply = logged_in("admin").get(search_path("/edits", "edited_at > 0000-12-31"))
     expect reply.status() == 400 and reply.text_at("error").starts_with(`"edited_at" is a time`)
   })
 }
@@ -110,8 +110,8 @@ test "a search can't name the columns that hold the times' dates" with scenarios
     admin = logged_in("admin")
     for route in ["/edits", "/findings"] {
       for field in ["edited_on", "recorded_on"] {
-        expect admin.get(with_search(route, "{field} = 2027-01-05")).status() == 400
-        expect admin.get(with_search(route, "", field)).status() == 400
+        expect admin.get(search_path(route, "{field} = 2027-01-05")).status() == 400
+        expect admin.get(search_path(route, "", field)).status() == 400
       }
     }
   })

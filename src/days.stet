@@ -77,9 +77,9 @@ fn add_day(supervisor: Supervisor, edit tx: Tx, driver_id: Uuid, new: NewDay) ->
     Timeline.of(new.segments),
     "must run in order from minute 0 to 1440, with no gap or overlap",
   )
-  driver = error.found(tx.find<Driver>(access.all_drivers(supervisor), driver_id))
+  driver = error.found(tx.find<Driver>(access.writable_drivers(supervisor), driver_id))
   added = tx.execute_one<Added>("""
-    insert into {access.all_days(supervisor)} (carrier_id, driver_id, day, original)
+    insert into {access.writable_days(supervisor)} (carrier_id, driver_id, day, original)
     values ({driver.carrier_id}, {driver.id}, {new.day}, {json.AsText(original.segments())})
     on conflict (driver_id, day) do nothing returning id
     """)

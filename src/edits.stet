@@ -47,7 +47,7 @@ fn add_edit(
     after insert_edit(log: changed) returned _ { update_measures(log: changed) returned _ }
   }
 
-  log = days.find(edit tx, access.all_days(supervisor).read_only(), driver_id, day)
+  log = days.find(edit tx, access.writable_days(supervisor).read_only(), driver_id, day)
   added = insert_edit(edit tx, supervisor, log, new)
   update_measures(edit tx, Measurer.of(supervisor), log)
   Created(added)
@@ -57,7 +57,7 @@ fn add_edit(
 data Loaded is sql.Row { edits: Int, copies: Int }
 
 fn insert_edit(edit tx: Tx, supervisor: Supervisor, log: Log, new: NewEdit) -> Added {
-  edits = access.edits_to_write(supervisor)
+  edits = access.writable_edits(supervisor)
   loaded = row.required(tx.one<Loaded>("""
     select count(*) as edits,
       count(*) filter (

@@ -10,7 +10,7 @@ import ./days { send_day }
 import ./edits { SentEdit, changes_in, send_edit }
 import ./findings { send_finding }
 import ./main { added, with_server }
-import ./search { with_search }
+import ./search { search_path }
 
 // Each search, with its sheet's header.
 const headers: [(Str, Str)] = [
@@ -59,7 +59,7 @@ fn check_search_fields(ann: TestClient) {
       ("editor > driver", 1),
       ("driving_change > size", 0),
     ] {
-      expect ann.get(with_search(route, filter)).int_at("total") == total
+      expect ann.get(search_path(route, filter)).int_at("total") == total
     }
   }
 
@@ -70,7 +70,7 @@ fn check_search_fields(ann: TestClient) {
     ("/findings", "findings = 1", "", "findings"),
     ("/findings", "", "findings", "findings"),
   ] {
-    reply = ann.get(with_search(route, filter, sort))
+    reply = ann.get(search_path(route, filter, sort))
     expect reply.status() == 400 and reply.text_at("error") == "there's no field named {unknown}"
   }
 }
@@ -87,7 +87,7 @@ fn check_edit_that_changes_nothing(ann: TestClient, edit_id: Str) {
   expect opened.int_at("edited.totals.driving") == 660 and opened.json_at("difference") == "[]"
   expect opened.int_at("edits.0.size") == 0 and changes_in(opened, "edits") == [[0, 0, 0, 0, 0, 0]]
 
-  found = ann.get(with_search("/edits", "size = 0"))
+  found = ann.get(search_path("/edits", "size = 0"))
   expect found.int_at("total") == 1 and found.text_at("items.0.id") == edit_id
 }
 
@@ -100,7 +100,7 @@ fn check_repeated_finding(ann: TestClient, edit_id: Str) {
   expect reused.status() == 409 and reused.text_at("code") == "key_reused"
 
   expect added(send_finding(ann, edit_id)) != id
-  expect ann.get(with_search("/edits", "id = '{edit_id}'")).int_at("items.0.findings") == 2
+  expect ann.get(search_path("/edits", "id = '{edit_id}'")).int_at("items.0.findings") == 2
 }
 
 fn check_paging(ann: TestClient, last_edit_id: Str) {

@@ -3,7 +3,7 @@ import server/scenarios { Reply, TestClient, wait }
 import ./accounts { joined }
 import ./assignments { send_assignment }
 import ./main { added, with_server }
-import ./search { new_desk, sizes_at, with_search }
+import ./search { new_desk, sizes_at, search_path }
 
 pub fn send_finding(
   by: TestClient,
@@ -25,7 +25,7 @@ test "a finding shows its author, its time and the edit that it's about" with sc
     wait(1s)
     _ = added(send_finding(ann, desk.edit_ids[30], "honest_correction"))
 
-    found = ann.get(with_search("/findings", `verdict = "improper"`))
+    found = ann.get(search_path("/findings", `verdict = "improper"`))
     expect found.int_at("total") == 1 and found.text_at("items.0.id") == id
     expect found.text_at("items.0.auditor") == "ann"
     expect found.text_at("items.0.note") == "Fuel receipt at 10:15"
@@ -33,10 +33,10 @@ test "a finding shows its author, its time and the edit that it's about" with sc
     expect found.text_at("items.0.edit_id") == desk.edit_ids[40]
     expect found.text_at("items.0.driver") == "Eli"
 
-    expect sizes_at(desk.admin, with_search("/findings", "")) == [30, 40]
-    expect sizes_at(ann, with_search("/findings", "", "recorded_at")) == [40, 30]
-    expect sizes_at(ann, with_search("/edits", "findings = 0")) == [10, 20]
-    expect sizes_at(ann, with_search("/edits", "findings = 1")) == [30, 40]
+    expect sizes_at(desk.admin, search_path("/findings", "")) == [30, 40]
+    expect sizes_at(ann, search_path("/findings", "", "recorded_at")) == [40, 30]
+    expect sizes_at(ann, search_path("/edits", "findings = 0")) == [10, 20]
+    expect sizes_at(ann, search_path("/edits", "findings = 1")) == [30, 40]
   })
 }
 
@@ -62,15 +62,15 @@ test "a finding is seen by whoever sees its edit, and outlasts its author's assi
     bo = joined(desk.admin, "bo")
     assignment = added(send_assignment(desk.admin, bo.id, desk.acme, "2027-01-09", "2027-01-10"))
     for size in [100, 30] { _ = added(send_finding(bo.client, desk.edit_ids[size])) }
-    expect sizes_at(desk.ann.client, with_search("/findings", "")) == [30]
+    expect sizes_at(desk.ann.client, search_path("/findings", "")) == [30]
 
     expect desk.admin.delete("/assignments/{assignment}").status() == 204
     expect bo.client.get("/findings").int_at("total") == 0
     expect send_finding(bo.client, desk.edit_ids[30]).status() == 404
-    expect sizes_at(desk.admin, with_search("/findings", `auditor = "bo"`)) == [100, 30]
+    expect sizes_at(desk.admin, search_path("/findings", `auditor = "bo"`)) == [100, 30]
 
     expect desk.admin.post("/accounts/{bo.id}/disable", "").status() == 204
-    expect sizes_at(desk.ann.client, with_search("/findings", `auditor = "bo"`)) == [30]
+    expect sizes_at(desk.ann.client, search_path("/findings", `auditor = "bo"`)) == [30]
   })
 }
 

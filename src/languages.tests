@@ -11,7 +11,7 @@ import ./accounts { logged_in }
 import ./database
 import ./main { first_admin }
 import ./model { draw_desk }
-import ./search { with_search }
+import ./search { search_path }
 import ./search_model { check_all_searches, check_text_orders }
 
 // Follows every page, one row at a time, and returns that field of each.
@@ -53,7 +53,7 @@ test "names are ordered by their bytes in a database that was in use, in English
       expect paged(admin, "/edits", "driver") == by_bytes
       expect csv.rows(admin.get("/edits.csv").body, ',')[1..].map(row => copy row[4]) == by_bytes
       expect paged(admin, "/drivers", "name") == by_bytes
-      expect paged(admin, with_search("/edits", `driver <= "Zed"`), "driver") == by_bytes[..2]
+      expect paged(admin, search_path("/edits", `driver <= "Zed"`), "driver") == by_bytes[..2]
       expect paged(admin, "/carriers", "name") == ["Acme", "Zeta", "de Boer"]
     },
   )

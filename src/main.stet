@@ -49,11 +49,13 @@ claim before http.Router.adds(_, route, streams) {
     or (streams and route.text is "GET /edits.csv" | "GET /findings.csv")
 }
 
-// Nor can a new handler on one of those routes save anything else. All of these need a supervisor,
-// apart from the first two, and the last, which no route reaches.
+// Nor can a new handler on one of those routes save anything else.
 claim never uses db.Db.write except [
+  // An auditor can reach these.
   accounts.join,
   findings.record,
+
+  // These need a supervisor.
   accounts.invite,
   accounts.disable,
   assignments.assign,
@@ -62,6 +64,8 @@ claim never uses db.Db.write except [
   carriers.add_driver,
   days.add_day,
   edits.add_edit,
+
+  // No route reaches this.
   upgrade.measure_old_edits,
 ]
 
@@ -73,8 +77,8 @@ claim never uses members.set_role except [accounts.invite]
 claim never uses password_reset.invite_by_hand except [accounts.invite]
 
 // Edits are only written by the functions whose claims keep their measures right.
-claim never uses access.edits_to_write except [edits.insert_edit]
-claim never uses access.edits_to_measure except [measures.save_measures]
+claim never uses access.writable_edits except [edits.insert_edit]
+claim never uses access.writable_measures except [measures.save_measures]
 claim never uses edits.insert_edit except [edits.add_edit]
 claim never uses measures.save_measures except [measures.update_measures]
 

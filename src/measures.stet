@@ -28,7 +28,7 @@ pub fn update_measures(edit tx: Tx, measurer: Measurer, log: Log) {
     }
   }
 
-  history = read_history(edit tx, access.all_edits(measurer), log)
+  history = read_history(edit tx, access.edits_to_measure(measurer), log)
   (sizes, changes) = (history.sizes(), history.hours_changes())
   for at, each in history.edits {
     if each.size != sizes[at] or each.hours.value != changes[at] {
@@ -39,7 +39,7 @@ pub fn update_measures(edit tx: Tx, measurer: Measurer, log: Log) {
 
 fn save_measures(edit tx: Tx, measurer: Measurer, id: Uuid, size: Minute, hours: HoursChange) {
   tx.must_change("""
-    update {access.edits_to_measure(measurer)}
+    update {access.writable_measures(measurer)}
     set size = {size},
       driving_change = {hours.driving_change},
       on_duty_change = {hours.on_duty_change},

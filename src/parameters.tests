@@ -3,7 +3,7 @@ import server/scenarios { Reply }
 import ./accounts { logged_in }
 import ./carriers { new_carrier, new_driver }
 import ./main { with_server }
-import ./search { new_audit, with_search }
+import ./search { new_audit, search_path }
 
 fn expect_refused(reply: Reply, parameter: Str) {
   expect reply.status() == 400
@@ -24,7 +24,7 @@ test "a search, a sheet or a list refuses a query parameter that it doesn't take
     expect_refused(ann.get("/drivers?carrier=Bolt"), "carrier")
     expect_refused(ann.get("/carriers?filter=x"), "filter")
 
-    expect row_count(ann.get(with_search("/findings.csv", `carrier = "Bolt"`))) == 1
+    expect row_count(ann.get(search_path("/findings.csv", `carrier = "Bolt"`))) == 1
     expect row_count(ann.get("/edits.csv?limit=1")) == 2
     expect ann.get("/drivers?carrier_id={audit.bolt}&limit=5").int_at("items.size") == 1
   })

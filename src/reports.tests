@@ -6,7 +6,7 @@ import ./database { by_hand }
 import ./edits { SentEdit, new_day, send_edit }
 import ./findings { send_finding }
 import ./main { added, with_server }
-import ./search { new_audit, new_desk, with_search }
+import ./search { new_audit, new_desk, search_path }
 
 fn rows_of<T: Csv + Owned>(sheet: Reply) -> List<WithHours<T>> {
   csv.decode<WithHours<T>>(sheet.body, ',', csv.RecordOptions { unescape_formulas: true })
@@ -15,19 +15,19 @@ fn rows_of<T: Csv + Owned>(sheet: Reply) -> List<WithHours<T>> {
 test "a sheet of edits has the same rows as the search, in the same order" with scenarios {
   with_server(() => {
     ann = new_desk().ann.client
-    sheet = ann.get(with_search("/edits.csv", "size >= 20", "-size"))
+    sheet = ann.get(search_path("/edits.csv", "size >= 20", "-size"))
     expect sheet.header("content-type") == sheets.content_type
     expect sheet.header("content-disposition").contains("edits.csv")
     expect rows_of<FoundEdit>(sheet).map(each => each.found.value.details.value.size)
       == [40, 30, 20]
     expect json.encode(rows_of<FoundEdit>(sheet))
-      == ann.get(with_search("/edits", "size >= 20", "-size")).json_at("items")
+      == ann.get(search_path("/edits", "size >= 20", "-size")).json_at("items")
 
     // A carrier writes the reason, so it mustn't run as a formula.
     expect sheet.body.contains("'=1+1")
 
-    expect rows_of<FoundEdit>(ann.get(with_search("/edits.csv", "size >= 100"))).is_empty()
-    expect ann.get(with_search("/edits.csv", "size >")).status() == 400
+    expect rows_of<FoundEdit>(ann.get(search_path("/edits.csv", "size >= 100"))).is_empty()
+    expect ann.get(search_path("/edits.csv", "size >")).status() == 400
     expect anonymous().get("/edits.csv").status() == 401
   })
 }
@@ -68,7 +68,7 @@ test "an id is written as it is, even if it resembles a number" with scenarios {
     by_hand("alter table edit alter id set default '23612576-e442-4191-9895-342053231864'")
     day = new_day(desk.admin, new_driver(desk.admin, desk.acme, "007"), "2027-01-15")
     id = added(send_edit(desk.admin, day))
-    row = csv.rows(desk.ann.client.get(with_search("/edits.csv", `driver = "007"`)).body, ',')[1]
+    row = csv.rows(desk.ann.client.get(search_path("/edits.csv", `driver = "007"`)).body, ',')[1]
     expect row[0] == id
 
     // A spreadsheet would show this name as 7.
@@ -92,7 +92,7 @@ test "changes in hours are plain numbers, even beside text that's marked and quo
     desk = new_desk()
     day = new_day(desk.admin, new_driver(desk.admin, desk.acme, "Gus"), "2027-01-15")
     _ = added(send_edit(desk.admin, day, SentEdit { reason: "-1+1;=2\r\n" }))
-    sheet = desk.ann.client.get(with_search("/edits.csv", `driver = "Gus"`))
+    sheet = desk.ann.client.get(search_path("/edits.csv", `driver = "Gus"`))
     expect sheet.body.contains("'-1+1;'=2\r\n")
     expect sheet.body.ends_with(",-60,0,-60,0,-60,-60\r\n")
   })

@@ -61,7 +61,7 @@ pub fn new_audit() -> Audit {
   Audit { admin, ann, acme, bolt, day_paths }
 }
 
-pub fn with_search(path: Str, filter: Str, sort: Str = "") -> Text {
+pub fn search_path(path: Str, filter: Str, sort: Str = "") -> Text {
   "{path}?filter={filter.percent_encode()}&sort={sort.percent_encode()}"
 }
 
@@ -79,7 +79,7 @@ pub fn sizes_at(viewer: TestClient, path: Str) -> List<Int> {
 }
 
 fn found(viewer: TestClient, filter: Str, sort: Str = "") -> List<Int> {
-  sizes_at(viewer, with_search("/edits", filter, sort))
+  sizes_at(viewer, search_path("/edits", filter, sort))
 }
 
 test "edits are filtered by carrier, driver, day, size and reason" with scenarios {
@@ -137,7 +137,7 @@ test "a search that makes no sense is refused" with scenarios {
       "assignment.any()",
       "1=1; drop table edit",
     ] {
-      expect admin.get(with_search("/edits", filter)).status() == 400
+      expect admin.get(search_path("/edits", filter)).status() == 400
     }
 
     for query in ["sort=wage", "after=nonsense", "limit=0"] {
@@ -175,19 +175,19 @@ test "a misspelled status or verdict is refused, and doesn't read as a clean aud
     ann = new_audit().ann.client
     for path in ["/findings", "/findings.csv"] {
       for filter in [`verdict = "Improper"`, `size > 0 or not (verdict != "honest")`] {
-        expect_misspelled(ann.get(with_search(path, filter)), all_verdicts)
+        expect_misspelled(ann.get(search_path(path, filter)), all_verdicts)
       }
     }
 
     misspelled = `status in ("sleeper", "drivng")`
-    expect_misspelled(ann.get(with_search("/edits", misspelled)), all_statuses)
+    expect_misspelled(ann.get(search_path("/edits", misspelled)), all_statuses)
 
     for (filter, total) in [
       (`verdict = "improper"`, 2),
       (`verdict starts_with "honest"`, 0),
       (`status contains "sleep"`, 2),
     ] {
-      expect ann.get(with_search("/findings", filter)).int_at("total") == total
+      expect ann.get(search_path("/findings", filter)).int_at("total") == total
     }
   })
 }
@@ -244,8 +244,8 @@ test "a filter is refused just when it says that a status or a verdict is or isn
       ] {
         filter = bury(edit rng, form.replace("F", field))
         path = "{route}{pick(edit rng, ["", ".csv"])}"
-        expect admin.get(with_search(path, filter.replace("V", "'{right}'"))).status() == 200
-        reply = admin.get(with_search(path, filter.replace("V", "'{wrong}'")))
+        expect admin.get(search_path(path, filter.replace("V", "'{right}'"))).status() == 200
+        reply = admin.get(search_path(path, filter.replace("V", "'{wrong}'")))
         if needs_a_value { expect_misspelled(reply, values) } else { expect reply.status() == 200 }
       }
     }

@@ -8,7 +8,7 @@ import server/scenarios
 import ./database { by_hand }
 import ./main { with_server }
 import ./model { Day, Model, User, change_names, draw_desk, moment, pick }
-import ./search { with_search }
+import ./search { search_path }
 import ./tripwires { set_tripwires }
 
 // A result's fields, each as it's written in a reply.
@@ -331,8 +331,8 @@ fn check_searches(
 
     expected.sort_with((a, b) => comes_before(a, b, sort + usual_order))
     limit = pick(edit rng, [1, 2, 3, 7, 100])
-    expect_pages(user, with_search(route, filter.text, sort.join(",")), limit, expected)
-    expect_sheet(user, with_search("{route}.csv", filter.text, sort.join(",")), expected)
+    expect_pages(user, search_path(route, filter.text, sort.join(",")), limit, expected)
+    expect_sheet(user, search_path("{route}.csv", filter.text, sort.join(",")), expected)
   }
 }
 
@@ -359,8 +359,8 @@ pub fn check_text_orders(edit rng: Rng, model: Model, user: User) {
     for field in fields.filter(field => kind_of(field) == :text) {
       key = "{pick(edit rng, ["", "-"])}{field}"
       rows.sort_with((a, b) => comes_before(a, b, [copy key] + usual_order))
-      expect_pages(user, with_search(route, "", key), pick(edit rng, [3, 7]), rows)
-      expect_sheet(user, with_search("{route}.csv", "", key), rows)
+      expect_pages(user, search_path(route, "", key), pick(edit rng, [3, 7]), rows)
+      expect_sheet(user, search_path("{route}.csv", "", key), rows)
     }
   }
 }

@@ -4,7 +4,7 @@ import sql
 import server/scenarios
 import ./database { by_hand }
 import ./main { with_server }
-import ./search { new_desk, with_search }
+import ./search { new_desk, search_path }
 
 // Puts a view in each table's place, which Postgres plans as it would the table. Ids and days are
 // left alone, since the access rule reads them. Nothing can be loaded afterward.
@@ -55,7 +55,7 @@ pub fn set_tripwires(ids: [Text]) {
 test "an auditor's guess at a hidden carrier's name is never tried on that name" with scenarios {
   with_server(() => {
     desk = new_desk()
-    guess = with_search("/edits", `carrier starts_with "Car"`)
+    guess = search_path("/edits", `carrier starts_with "Car"`)
     set_tripwires([desk.admin.get(guess).text_at("items.0.carrier_id")])
     expect desk.admin.get(guess).status() == 500
 
