@@ -189,7 +189,9 @@ pub fn own_findings(auditor: Auditor) -> sql.Writable<Findings, sql.Everyone> {
     """)
 }
 
-// ## What a supervisor may write
+// ## What a supervisor may count and write
+
+pub fn edits_to_count(_: Supervisor) -> sql.Rows<Edits> { Edits.rows().read_only() }
 
 pub fn writable_invitations(_: Supervisor) -> sql.Writable<OpenInvitations, sql.Everyone> {
   OpenInvitations.rows()

@@ -48,7 +48,13 @@ fn add_edit(
   }
 
   log = days.find(edit tx, access.writable_days(supervisor).read_only(), driver_id, day)
-  added = insert_edit(edit tx, supervisor, log, new)
+  loaded = count_loaded(edit tx, supervisor, log, new)
+
+  // Copies are refused first, so that a load that's run again gets the same answer on a full day.
+  refuse_copy(loaded)
+  refuse_full_day(loaded)
+
+  added = insert_edit(edit tx, supervisor, log, new, loaded.next_load_order())
   update_measures(edit tx, Measurer.of(supervisor), log)
   Created(added)
 }
@@ -56,31 +62,48 @@ fn add_edit(
 // How many edits a day has, and how many of them are the same as a new one.
 data Loaded is sql.Row { edits: Int, copies: Int }
 
-fn insert_edit(edit tx: Tx, supervisor: Supervisor, log: Log, new: NewEdit) -> Added {
-  edits = access.writable_edits(supervisor)
-  loaded = row.required(tx.one<Loaded>("""
+fn count_loaded(edit tx: Tx, supervisor: Supervisor, log: Log, new: NewEdit) -> Loaded {
+  row.required(tx.one<Loaded>("""
     select count(*) as edits,
       count(*) filter (
         where edited_at = {new.edited_at}
           and start = {new.start} and "end" = {new.end} and status = {new.status}
           and editor collate "C" = {new.editor} and reason collate "C" = {new.reason}) as copies
-    from {edits} where day_id = {log.id}
+    from {access.edits_to_count(supervisor)} where day_id = {log.id}
     """))
+}
 
-  // This comes first, so that a load that's run again gets the same answer on a full day.
+fn refuse_copy(loaded: Loaded) {
   if loaded.copies > 0 {
     fail error.conflict("that edit has already been loaded", code: "already_loaded")
   }
+}
 
+fn refuse_full_day(loaded: Loaded) {
   if loaded.edits >= max_edits_per_day {
     fail error.conflict("a day can have {max_edits_per_day} edits at most", code: "too_many_edits")
   }
+}
 
+// A day's edits are numbered from 0, and none is ever deleted, so their count is the next number.
+fn Loaded.next_load_order(self) -> Int { @edits }
+
+// The size and the changes in hours depend on the day's other edits, and can't be null. So they're
+// saved as zeros, which update_measures has to replace in the same transaction.
+fn insert_edit(
+  edit tx: Tx,
+  supervisor: Supervisor,
+  log: Log,
+  new: NewEdit,
+  load_order: Int,
+) -> Added {
+  edits = access.writable_edits(supervisor)
   row.required(tx.execute_one<Added>("""
     insert into {edits} (day_id, load_order, editor, edited_at, reason, start, "end", status,
       size, driving_change, on_duty_change, eleven_hour_change, fourteen_hour_change,
       rest_break_change, breach_change)
-    values ({log.id}, {loaded.edits}, {new.editor}, {new.edited_at}, {new.reason}, {new.start}, {new.end}, {new.status},
+    values ({log.id}, {load_order}, {new.editor}, {new.edited_at}, {new.reason},
+      {new.start}, {new.end}, {new.status},
       0, 0, 0, 0, 0, 0, 0)
     returning id
     """))
