@@ -4,13 +4,12 @@ import server/request_search
 import server/scenarios
 import server/test_db
 import server/two_worlds
-import ./accounts { joined, logged_in }
-import ./assignments { send_assignment }
-import ./carriers { new_carrier, new_driver }
-import ./edits { SentEdit, new_day, send_edit }
-import ./findings { send_finding }
-import ./main { added, with_server }
-import ./search { search_path }
+import ./helpers/replies { added }
+import ./helpers/requests {
+  SentEdit, joined, logged_in, new_carrier, new_day, new_driver, search_path, send_assignment,
+  send_edit, send_finding,
+}
+import ./helpers/scenes { with_server }
 
 // A carrier, with one auditor who stays, one who's withdrawn and one who's disabled.
 fn set_up_audit(name: Str) -> Customer {

@@ -2,37 +2,9 @@ import random
 import sim
 import tasks
 import server/scenarios { Reply, TestClient, anonymous, as_user, move_clock, start }
-import ./database { by_hand }
-import ./main { added, with_server }
-import ./model { pick }
-
-pub data Person { id: Text, client: TestClient }
-
-fn send_login(name: Str, password: Str) -> Reply {
-  anonymous().post("/login", json.object().put("name", name).put("password", password).finish())
-}
-
-pub fn logged_in(name: Str) -> TestClient {
-  as_user(name).with_login(send_login(name, "a password for {name}"))
-}
-
-pub fn send_invitation(by: TestClient, name: Str, role: Str) -> Reply {
-  by.post("/accounts", json.object().put("name", name).put("role", role).finish())
-}
-
-pub fn accept(invitation: Reply) -> Reply {
-  body = json.object()
-    .put("code", invitation.text_at("code"))
-    .put("password", "a password for {invitation.text_at("name")}")
-  anonymous().post("/join", body.finish())
-}
-
-pub fn joined(invited_by: TestClient, name: Str, role: Str = "auditor") -> Person {
-  invitation = send_invitation(invited_by, name, role)
-  id = added(invitation)
-  expect accept(invitation).status() == 204
-  Person { id, client: logged_in(name) }
-}
+import ./helpers/draws { pick }
+import ./helpers/requests { Person, accept, joined, logged_in, send_invitation, send_login }
+import ./helpers/scenes { by_hand, with_server }
 
 test "an invitation works once, and a new one ends the last" with scenarios {
   with_server(() => {

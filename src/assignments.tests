@@ -2,25 +2,13 @@ import tasks
 import server/db { Schema }
 import server/scenarios { Reply, TestClient }
 import server/test_db
-import ./accounts { accept, joined, logged_in, send_invitation }
-import ./carriers { new_carrier }
-import ./main { added, first_admin, with_server }
 import ./database
-
-pub fn send_assignment(
-  by: TestClient,
-  auditor_id: Str,
-  carrier_id: Str,
-  first_day: Str = "2027-01-10",
-  last_day: Str = "2027-01-20",
-) -> Reply {
-  body = json.object()
-    .put("auditor_id", auditor_id)
-    .put("carrier_id", carrier_id)
-    .put("first_day", first_day)
-    .put("last_day", last_day)
-  by.post("/assignments", body.finish())
+import ./helpers/replies { added }
+import ./helpers/requests {
+  accept, joined, logged_in, new_carrier, send_assignment, send_invitation,
 }
+import ./helpers/scenes { first_admin, with_server }
+import ./main
 
 test "an auditor sees a carrier only while they're assigned to it" with scenarios {
   with_server(() => {

@@ -2,15 +2,13 @@
 import json
 import sql
 import server/scenarios { TestClient }
-import ./accounts { joined, logged_in }
-import ./assignments { send_assignment }
-import ./carriers { new_carrier, new_driver }
-import ./days { send_day }
-import ./edits { SentEdit, changes_in, send_edit }
-import ./findings { send_finding }
-import ./main { added, with_server }
+import ./helpers/replies { added, changes_in }
+import ./helpers/requests {
+  SentEdit, joined, logged_in, new_carrier, new_driver, search_path, send_assignment, send_day,
+  send_edit, send_finding,
+}
+import ./helpers/scenes { with_server }
 import ./model { Segment }
-import ./search { search_path }
 import ./upgrade { with_old_rows }
 
 // A minute that isn't mentioned is off duty.

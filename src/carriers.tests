@@ -4,21 +4,12 @@ import tasks
 import server/db { Schema }
 import server/scenarios { Reply, TestClient, anonymous }
 import server/test_db
-import ./accounts { joined, logged_in }
-import ./assignments { send_assignment }
 import ./database
-import ./main { added, first_admin, with_server }
-import ./model { pick }
-
-fn named(name: Str) -> Text { json.object().put("name", name).finish() }
-
-pub fn new_carrier(supervisor: TestClient, name: Str) -> Text {
-  added(supervisor.post("/carriers", named(name)))
-}
-
-pub fn new_driver(supervisor: TestClient, carrier_id: Str, name: Str) -> Text {
-  added(supervisor.post("/carriers/{carrier_id}/drivers", named(name)))
-}
+import ./helpers/draws { pick }
+import ./helpers/replies { added }
+import ./helpers/requests { joined, logged_in, named, new_carrier, new_driver, send_assignment }
+import ./helpers/scenes { first_admin, with_server }
+import ./main
 
 test "only a supervisor adds a carrier, and it needs a name of its own" with scenarios {
   with_server(() => {

@@ -1,5 +1,6 @@
 import random
 import sim
+import ./helpers/draws { pick }
 import ./model
 
 fn segment(start: Minute, end: Minute, status: Status) -> Segment { Segment { start, end, status } }
@@ -47,8 +48,8 @@ const lengths: [Int] = [1, 1, 15, 29, 30, 31, 60, 150, 179, 180, 300, 479, 480, 
 pub fn draw_day(edit rng: random.Rng) -> Timeline {
   var minutes = List<Status>()
   while minutes.size < 1440 {
-    status = if rng.chance(0.4) { Status.driving } else { model.pick(edit rng, Status.all) }
-    minutes.grow_by(model.pick(edit rng, lengths), status)
+    status = if rng.chance(0.4) { Status.driving } else { pick(edit rng, Status.all) }
+    minutes.grow_by(pick(edit rng, lengths), status)
   }
 
   day_of(List.filled_by(1440, at => segment(at, at + 1, minutes[at])))

@@ -6,13 +6,14 @@ import tasks
 import server/db { Schema }
 import server/scenarios { Reply, TestClient, move_clock }
 import server/test_db
-import ./accounts { joined, logged_in }
-import ./carriers { new_carrier, new_driver }
 import ./database
-import ./days { send_day }
-import ./edits { SentEdit, new_day, send_edit }
-import ./main { added, first_admin, with_server }
-import ./model { moment, pick }
+import ./helpers/draws { pick }
+import ./helpers/replies { added, moment }
+import ./helpers/requests {
+  SentEdit, joined, logged_in, new_carrier, new_day, new_driver, send_day, send_edit,
+}
+import ./helpers/scenes { first_admin, with_server }
+import ./main
 
 const segments: Str = `[{"start":0,"end":420,"status":"off_duty"},{"start":420,"end":1140,"status":"driving"},{"start":1140,"end":1440,"status":"off_duty"}]`
 

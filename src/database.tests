@@ -1,20 +1,11 @@
 // These send statements that no route does, to see that the database itself keeps the rules.
 import sql
-import server/db
 import server/scenarios
 import server/test_db
-import ./days { send_day }
-import ./carriers { new_driver }
-import ./findings { send_finding }
-import ./main { added, with_server }
+import ./helpers/replies { added }
+import ./helpers/requests { new_driver, send_day, send_finding }
+import ./helpers/scenes { by_hand, with_server }
 import ./search { new_desk }
-
-// Changes the scene's database behind the server's back.
-pub fn by_hand(statement: Sql) {
-  with db.Pool = db.new_pool(), db.Db = test_db.of_scene() {
-    _ = db.execute(db.unchecked(statement))
-  }
-}
 
 // Returns why the statement was refused, or none if it was saved.
 fn refusal(statement: Sql) -> Text? {

@@ -2,14 +2,12 @@
 import csv
 import time
 import server/scenarios { TestClient }
-import ./accounts { joined, logged_in }
-import ./assignments { send_assignment }
-import ./carriers { new_carrier }
 import ./copies { danas_day, edit_a, edit_b }
-import ./edits { SentEdit, send_edit }
-import ./findings { send_finding }
-import ./main { added, with_server }
-import ./search { search_path }
+import ./helpers/replies { added }
+import ./helpers/requests {
+  SentEdit, joined, logged_in, new_carrier, search_path, send_assignment, send_edit, send_finding,
+}
+import ./helpers/scenes { with_server }
 
 // Dana's log for 2027-01-04 has six edits. Returns its auditor, and the first edit's id.
 fn six_edits() -> (TestClient, Text) {

@@ -1,15 +1,9 @@
 import server/scenarios { Reply, TestClient }
-import ./accounts { joined, logged_in }
-import ./assignments { send_assignment }
-import ./carriers { new_carrier, new_driver }
-import ./main { added, with_server }
-
-// Off duty until 06:00, on duty for an hour, driving until 19:00, and then in the sleeper.
-const long_day: Str = `[{"start":0,"end":360,"status":"off_duty"},{"start":360,"end":420,"status":"on_duty"},{"start":420,"end":1140,"status":"driving"},{"start":1140,"end":1440,"status":"sleeper"}]`
-
-pub fn send_day(by: TestClient, driver_id: Str, day: Str, segments: Str = long_day) -> Reply {
-  by.post("/drivers/{driver_id}/days", "\{\"day\": \"{day}\", \"segments\": {segments}}")
+import ./helpers/replies { added }
+import ./helpers/requests {
+  joined, logged_in, long_day, new_carrier, new_driver, send_assignment, send_day,
 }
+import ./helpers/scenes { with_server }
 
 test "a day's log is loaded once, by a supervisor, and has to cover the day" with scenarios {
   with_server(() => {

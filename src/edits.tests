@@ -1,31 +1,10 @@
 import tasks
 import server/scenarios { Reply, TestClient, kill, start }
-import ./accounts { joined, logged_in }
-import ./assignments { send_assignment }
-import ./carriers { new_carrier, new_driver }
-import ./database { by_hand }
-import ./days { send_day }
-import ./main { added, with_server }
-import ./model { change_names, moment }
-
-pub data SentEdit is Json {
-  editor: Text = "Dispatch",
-  edited_at: Text = "2027-02-01T09:00:00Z",
-  reason: Text = "Forgot to log off",
-  start: Int = 1080,
-  end: Int = 1140,
-  status: Text = "off_duty",
+import ./helpers/replies { added, changes_in, moment }
+import ./helpers/requests {
+  SentEdit, joined, logged_in, new_carrier, new_day, new_driver, send_assignment, send_edit,
 }
-
-// Loads the usual log for a day, and returns that day's path.
-pub fn new_day(supervisor: TestClient, driver_id: Str, day: Str) -> Text {
-  _ = added(send_day(supervisor, driver_id, day))
-  "/drivers/{driver_id}/days/{day}"
-}
-
-pub fn send_edit(by: TestClient, day_path: Str, sent: SentEdit = SentEdit {}) -> Reply {
-  by.post("{day_path}/edits", json.encode(sent))
-}
+import ./helpers/scenes { by_hand, with_server }
 
 fn first_day(admin: TestClient) -> Text {
   new_day(admin, new_driver(admin, new_carrier(admin, "Acme"), "Dana"), "2027-01-10")
@@ -33,13 +12,6 @@ fn first_day(admin: TestClient) -> Text {
 
 fn sizes(opened: Reply) -> List<Int> {
   List.filled_by(opened.int_at("edits.size"), i => opened.int_at("edits.{i}.size"))
-}
-
-// Returns the six changes in hours of each item in a reply's list.
-pub fn changes_in(reply: Reply, list: Str) -> List<List<Int>> {
-  List.filled_by(reply.int_at("{list}.size"), i => {
-    change_names.map(name => reply.int_at("{list}.{i}.{name}"))
-  })
 }
 
 test "a day opens with the original beside the edited version, even after a kill" with scenarios {

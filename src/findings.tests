@@ -1,21 +1,9 @@
 import tasks
 import server/scenarios { Reply, TestClient, wait }
-import ./accounts { joined }
-import ./assignments { send_assignment }
-import ./main { added, with_server }
-import ./search { new_desk, sizes_at, search_path }
-
-pub fn send_finding(
-  by: TestClient,
-  edit_id: Str,
-  verdict: Str = "improper",
-  note: Str = "Fuel receipt at 10:15",
-) -> Reply {
-  by.post(
-    "/edits/{edit_id}/findings",
-    json.object().put("verdict", verdict).put("note", note).finish(),
-  )
-}
+import ./helpers/replies { added, sizes_at }
+import ./helpers/requests { joined, search_path, send_assignment, send_finding }
+import ./helpers/scenes { with_server }
+import ./search { new_desk }
 
 test "a finding shows its author, its time and the edit that it's about" with scenarios {
   with_server(() => {

@@ -7,11 +7,11 @@ import sql
 import server/db { Schema }
 import server/scenarios { TestClient }
 import server/test_db
-import ./accounts { logged_in }
 import ./database
-import ./main { first_admin }
+import ./helpers/requests { logged_in, search_path }
+import ./helpers/scenes { first_admin }
+import ./main
 import ./model { draw_desk }
-import ./search { search_path }
 import ./search_model { check_all_searches, check_text_orders }
 
 // Follows every page, one row at a time, and returns that field of each.

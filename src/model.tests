@@ -5,16 +5,15 @@ import format
 import json { Json }
 import random { Rng }
 import sim
-import time
 import uuid
 import server/scenarios { Reply, TestClient, wait }
-import ./accounts { joined, logged_in }
-import ./assignments { send_assignment }
-import ./carriers { new_carrier, new_driver }
-import ./days { send_day }
-import ./edits { SentEdit, send_edit }
-import ./findings { send_finding }
-import ./main { added, with_server }
+import ./helpers/draws { pick }
+import ./helpers/replies { added, moment }
+import ./helpers/requests {
+  SentEdit, joined, logged_in, new_carrier, new_driver, send_assignment, send_day, send_edit,
+  send_finding,
+}
+import ./helpers/scenes { with_server }
 
 // There are few of each, so that periods overlap, and rows tie.
 const dates: [Str] = ["2026-12-31", "2027-01-01", "2027-01-02", "2027-01-03", "9999-12-31"]
@@ -138,15 +137,6 @@ fn breaking(minutes: [Text], limit: Str) -> List<Bool> {
   })
 }
 
-pub const change_names: [Str] = [
-  "driving_change",
-  "on_duty_change",
-  "eleven_hour_change",
-  "fourteen_hour_change",
-  "rest_break_change",
-  "breach_change",
-]
-
 // The totals that those are changes in, once the first `count` edits have been made.
 fn Day.hours_after(self, count: Int) -> List<Int> {
   version = version_of(@after(count))
@@ -159,15 +149,9 @@ pub fn Day.changes_of(self, at: Int) -> List<Int> {
   List.filled_by(6, i => after[i] - before[i])
 }
 
-pub fn moment(text: Str) -> Moment { time.parse(text) else panic("it's a time") }
-
 fn midnight_of(day: Day) -> Moment { moment("{day.date}T00:00:00Z") }
 
 // ## Drawn steps
-
-pub fn pick<T: Copy>(edit rng: Rng, items: [T]) -> T {
-  rng.choice(items) else panic("there's something to pick")
-}
 
 pub fn draw_desk(edit rng: Rng) -> Model {
   client = logged_in("admin")

@@ -1,13 +1,10 @@
 // The audit of Crest goes on, with shifts that cross midnight.
 import json
 import server/scenarios { Reply }
-import ./accounts { joined }
-import ./assignments { send_assignment }
 import ./breaches { Crest, log_with, new_crest }
-import ./carriers { new_driver }
-import ./days { send_day }
-import ./edits { send_edit }
-import ./main { added, with_server }
+import ./helpers/replies { added }
+import ./helpers/requests { joined, new_driver, send_assignment, send_day, send_edit }
+import ./helpers/scenes { with_server }
 
 fn load_day(crest: Crest, day: Str, mentioned: [(Str, Int, Int)]) -> Text {
   _ = added(send_day(crest.admin, crest.driver_id, day, json.encode(log_with(mentioned))))

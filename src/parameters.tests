@@ -1,9 +1,8 @@
 import csv
 import server/scenarios { Reply }
-import ./accounts { logged_in }
-import ./carriers { new_carrier, new_driver }
-import ./main { with_server }
-import ./search { new_audit, search_path }
+import ./helpers/requests { logged_in, new_carrier, new_driver, search_path }
+import ./helpers/scenes { with_server }
+import ./search { new_audit }
 
 fn expect_refused(reply: Reply, parameter: Str) {
   expect reply.status() == 400

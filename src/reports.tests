@@ -1,12 +1,11 @@
 import json
 import server/scenarios { Reply, anonymous, set_disk_fault }
-import ./assignments { send_assignment }
-import ./carriers { new_driver }
-import ./database { by_hand }
-import ./edits { SentEdit, new_day, send_edit }
-import ./findings { send_finding }
-import ./main { added, with_server }
-import ./search { new_audit, new_desk, search_path }
+import ./helpers/replies { added }
+import ./helpers/requests {
+  SentEdit, new_day, new_driver, search_path, send_assignment, send_edit, send_finding,
+}
+import ./helpers/scenes { by_hand, with_server }
+import ./search { new_audit, new_desk }
 
 fn rows_of<T: Csv + Owned>(sheet: Reply) -> List<WithHours<T>> {
   csv.decode<WithHours<T>>(sheet.body, ',', csv.RecordOptions { unescape_formulas: true })

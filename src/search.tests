@@ -1,13 +1,13 @@
 import random { Rng }
 import sim
 import server/scenarios { Reply, TestClient }
-import ./accounts { Person, joined, logged_in }
-import ./assignments { send_assignment }
-import ./carriers { new_carrier, new_driver }
-import ./edits { SentEdit, new_day, send_edit }
-import ./findings { send_finding }
-import ./main { added, with_server }
-import ./model { pick }
+import ./helpers/draws { pick }
+import ./helpers/replies { added, sizes_at }
+import ./helpers/requests {
+  Person, SentEdit, joined, logged_in, new_carrier, new_day, new_driver, search_path,
+  send_assignment, send_edit, send_finding,
+}
+import ./helpers/scenes { with_server }
 
 pub data Desk { admin: TestClient, ann: Person, acme: Text, edit_ids: Map<Int, Text> }
 
@@ -59,23 +59,6 @@ pub fn new_audit() -> Audit {
   })
 
   Audit { admin, ann, acme, bolt, day_paths }
-}
-
-pub fn search_path(path: Str, filter: Str, sort: Str = "") -> Text {
-  "{path}?filter={filter.percent_encode()}&sort={sort.percent_encode()}"
-}
-
-// Follows every page of a search, two rows at a time, and returns each row's size.
-pub fn sizes_at(viewer: TestClient, path: Str) -> List<Int> {
-  var sizes = List<Int>(), after = ""
-  loop {
-    page = viewer.get("{path}&limit=2&after={after}")
-    for i in 0..page.int_at("items.size") { sizes.push(page.int_at("items.{i}.size")) }
-    after = json.parse(page.body).at("next").opt_text() else {
-      expect page.int_at("total") == sizes.size
-      return sizes
-    }
-  }
 }
 
 fn found(viewer: TestClient, filter: Str, sort: Str = "") -> List<Int> {

@@ -5,10 +5,11 @@ import random { Rng }
 import sim
 import sql
 import server/scenarios
-import ./database { by_hand }
-import ./main { with_server }
-import ./model { Day, Model, User, change_names, draw_desk, moment, pick }
-import ./search { search_path }
+import ./helpers/draws { pick }
+import ./helpers/replies { change_names, moment }
+import ./helpers/requests { search_path }
+import ./helpers/scenes { by_hand, with_server }
+import ./model { Day, Model, User, draw_desk }
 import ./tripwires { set_tripwires }
 
 // A result's fields, each as it's written in a reply.

@@ -2,9 +2,9 @@
 // be tried on a hidden row. Tests can't time the database, so these make it fail if that happens.
 import sql
 import server/scenarios
-import ./database { by_hand }
-import ./main { with_server }
-import ./search { new_desk, search_path }
+import ./helpers/requests { search_path }
+import ./helpers/scenes { by_hand, with_server }
+import ./search { new_desk }
 
 // Puts a view in each table's place, which Postgres plans as it would the table. Ids and days are
 // left alone, since the access rule reads them. Nothing can be loaded afterward.

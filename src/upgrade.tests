@@ -3,10 +3,11 @@ import tasks
 import server/db { Schema }
 import server/scenarios { kill, start }
 import server/test_db
-import ./accounts { logged_in }
-import ./edits { changes_in }
-import ./main { first_admin }
-import ./database { by_hand }
+import ./database
+import ./helpers/replies { changes_in }
+import ./helpers/requests { logged_in }
+import ./helpers/scenes { by_hand, first_admin }
+import ./main
 
 // Starts the server on rows that were saved before edits had changes in hours.
 pub fn with_old_rows(inserts: [Sql], scene: fn()) {
