@@ -1,14 +1,10 @@
 import tasks
-import server/db { Schema }
 import server/scenarios { Reply, TestClient }
-import server/test_db
-import ./database
 import ./helpers/replies { added }
 import ./helpers/requests {
   accept, joined, logged_in, new_carrier, send_assignment, send_invitation,
 }
-import ./helpers/scenes { first_admin, with_server }
-import ./main
+import ./helpers/scenes { with_server, with_upgraded_server }
 
 test "an auditor sees a carrier only while they're assigned to it" with scenarios {
   with_server(() => {
@@ -99,14 +95,8 @@ test "an upgrade withdraws the assignments that supervisors were left with, and 
       select st_member.id, carrier.id, '2027-01-10', '2027-01-20' from st_member, carrier
       """,
   ]
-  test_db.run(
-    main.main,
-    database.Migrations.steps[..13],
-    settings: first_admin,
-    inserts: inserts,
-    () => {
-      listed = logged_in("admin").get("/assignments")
-      expect listed.int_at("items.size") == 1 and listed.text_at("items.0.auditor_id") == "ann"
-    },
-  )
+  with_upgraded_server(:before_database_rules, inserts, () => {
+    listed = logged_in("admin").get("/assignments")
+    expect listed.int_at("items.size") == 1 and listed.text_at("items.0.auditor_id") == "ann"
+  })
 }

@@ -7,9 +7,8 @@ import ./helpers/requests {
   SentEdit, joined, logged_in, new_carrier, new_driver, search_path, send_assignment, send_day,
   send_edit, send_finding,
 }
-import ./helpers/scenes { with_server }
+import ./helpers/scenes { with_server, with_upgraded_server }
 import ./model { Segment }
-import ./upgrade { with_old_rows }
 
 // A minute that isn't mentioned is off duty.
 pub fn log_with(mentioned: [(Str, Int, Int)]) -> List<Segment> {
@@ -203,7 +202,7 @@ test "the first search after an upgrade finds the same edits" with scenarios {
       select id, 'cy', 'improper', 'Toll' from edit where start = 1080
       """,
   ]
-  with_old_rows(inserts, () => {
+  with_upgraded_server(:before_changes_in_hours, inserts, () => {
     admin = logged_in("admin")
     (ann, crest_id) = (joined(admin, "ann"), admin.get("/carriers").text_at("items.0.id"))
     _ = added(send_assignment(admin, ann.id, crest_id, "2027-02-01", "2027-02-28"))

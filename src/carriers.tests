@@ -1,15 +1,11 @@
 import random
 import sim
 import tasks
-import server/db { Schema }
 import server/scenarios { Reply, TestClient, anonymous }
-import server/test_db
-import ./database
 import ./helpers/draws { pick }
 import ./helpers/replies { added }
 import ./helpers/requests { joined, logged_in, named, new_carrier, new_driver, send_assignment }
-import ./helpers/scenes { first_admin, with_server }
-import ./main
+import ./helpers/scenes { with_server, with_upgraded_server }
 
 test "only a supervisor adds a carrier, and it needs a name of its own" with scenarios {
   with_server(() => {
@@ -76,20 +72,14 @@ test "when twins are added at once, just one of them is saved" with scenarios {
 
 test "an upgrade keeps the twins that there are, and allows no more" with scenarios {
   inserts: [Sql] = ["insert into carrier (name) values ('Acme'), ('acme'), ('Acme '), ('Bolt')"]
-  test_db.run(
-    main.main,
-    database.Migrations.steps[..21],
-    settings: first_admin,
-    inserts: inserts,
-    () => {
-      admin = logged_in("admin")
-      for name in ["Acme", "acme", "Acme ", "ACME", "bolt"] {
-        expect_taken(admin.post("/carriers", named(name)))
-      }
+  with_upgraded_server(:before_refusing_twins, inserts, () => {
+    admin = logged_in("admin")
+    for name in ["Acme", "acme", "Acme ", "ACME", "bolt"] {
+      expect_taken(admin.post("/carriers", named(name)))
+    }
 
-      expect carrier_names(admin) == ["Acme", "Acme ", "Bolt", "acme"]
-    },
-  )
+    expect carrier_names(admin) == ["Acme", "Acme ", "Bolt", "acme"]
+  })
 }
 
 test "an auditor sees only the drivers of their carriers" with scenarios {

@@ -3,17 +3,13 @@ import random { Rng }
 import sim
 import sql
 import tasks
-import server/db { Schema }
 import server/scenarios { Reply, TestClient, move_clock }
-import server/test_db
-import ./database
 import ./helpers/draws { pick }
 import ./helpers/replies { added, moment }
 import ./helpers/requests {
   SentEdit, joined, logged_in, new_carrier, new_day, new_driver, send_day, send_edit,
 }
-import ./helpers/scenes { first_admin, with_server }
-import ./main
+import ./helpers/scenes { with_server, with_upgraded_server }
 
 const segments: Str = `[{"start":0,"end":420,"status":"off_duty"},{"start":420,"end":1140,"status":"driving"},{"start":1140,"end":1440,"status":"off_duty"}]`
 
@@ -84,24 +80,17 @@ test "an upgrade keeps the copies that there are, and allows no more" with scena
       from duty_day, (values (0, 60), (1, 0)) as loads (n, size)
       """,
   ]
-  test_db.run(
-    main.main,
-    database.Migrations.steps[..24],
-    settings: first_admin,
-    inserts: inserts,
-    () => {
-      admin = logged_in("admin")
-      day = "/drivers/{admin.get("/drivers").text_at("items.0.id")}/days/2027-01-04"
-      expect admin.get(day).int_at("edits.size") == 2
-      expect is_refused_as_copy(send_edit(admin, day, edit_a))
+  with_upgraded_server(:before_refusing_copies, inserts, () => {
+    admin = logged_in("admin")
+    day = "/drivers/{admin.get("/drivers").text_at("items.0.id")}/days/2027-01-04"
+    expect admin.get(day).int_at("edits.size") == 2
+    expect is_refused_as_copy(send_edit(admin, day, edit_a))
 
-      // This was made first, so both of the copies are measured again.
-      _ = added(send_edit(admin, day, SentEdit { ..edit_a, edited_at: "2027-01-05T08:00:00Z" }))
-      _ = added(send_edit(admin, day, edit_b))
-      expect admin.get(day).int_at("edits.size") == 4
-        and admin.get(day).json_at("difference") == "[]"
-    },
-  )
+    // This was made first, so both of the copies are measured again.
+    _ = added(send_edit(admin, day, SentEdit { ..edit_a, edited_at: "2027-01-05T08:00:00Z" }))
+    _ = added(send_edit(admin, day, edit_b))
+    expect admin.get(day).int_at("edits.size") == 4 and admin.get(day).json_at("difference") == "[]"
+  })
 }
 
 // ## Drawn loads

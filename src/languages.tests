@@ -4,13 +4,9 @@ import csv
 import json
 import random
 import sql
-import server/db { Schema }
 import server/scenarios { TestClient }
-import server/test_db
-import ./database
 import ./helpers/requests { logged_in, search_path }
-import ./helpers/scenes { first_admin }
-import ./main
+import ./helpers/scenes { with_upgraded_server }
 import ./model { draw_desk }
 import ./search_model { check_all_searches, check_text_orders }
 
@@ -41,22 +37,16 @@ test "names are ordered by their bytes in a database that was in use, in English
       from duty_day
       """,
   ]
-  test_db.run(
-    main.main,
-    database.Migrations.steps[..24],
-    settings: first_admin,
-    inserts: inserts,
-    () => {
-      admin = logged_in("admin")
-      by_bytes: List<Text> = ["Adams", "Zed", "de Vries", "Émile"]
-      expect paged(admin, "/edits?sort=driver", "driver") == by_bytes
-      expect paged(admin, "/edits", "driver") == by_bytes
-      expect csv.rows(admin.get("/edits.csv").body, ',')[1..].map(row => copy row[4]) == by_bytes
-      expect paged(admin, "/drivers", "name") == by_bytes
-      expect paged(admin, search_path("/edits", `driver <= "Zed"`), "driver") == by_bytes[..2]
-      expect paged(admin, "/carriers", "name") == ["Acme", "Zeta", "de Boer"]
-    },
-  )
+  with_upgraded_server(:before_ordering_by_bytes, inserts, () => {
+    admin = logged_in("admin")
+    by_bytes: List<Text> = ["Adams", "Zed", "de Vries", "Émile"]
+    expect paged(admin, "/edits?sort=driver", "driver") == by_bytes
+    expect paged(admin, "/edits", "driver") == by_bytes
+    expect csv.rows(admin.get("/edits.csv").body, ',')[1..].map(row => copy row[4]) == by_bytes
+    expect paged(admin, "/drivers", "name") == by_bytes
+    expect paged(admin, search_path("/edits", `driver <= "Zed"`), "driver") == by_bytes[..2]
+    expect paged(admin, "/carriers", "name") == ["Acme", "Zeta", "de Boer"]
+  })
 }
 
 // Turkish has a dotless i, and Hawaiian puts vowels first, which reorders statuses and verdicts
@@ -86,19 +76,13 @@ test "lists, searches and sheets are what the model says, whatever the database'
   ]
 
   // A column can't be changed once a rule reads it, so this starts before the first rule.
-  test_db.run(
-    main.main,
-    database.Migrations.steps[..13],
-    settings: first_admin,
-    inserts: inserts,
-    () => {
-      var rng = random.new(seed)
-      model = draw_desk(edit rng)
-      for user in model.users() {
-        check_text_orders(edit rng, model, user)
-        check_all_searches(edit rng, model, user)
-        model.check_lists(user)
-      }
-    },
-  )
+  with_upgraded_server(:before_database_rules, inserts, () => {
+    var rng = random.new(seed)
+    model = draw_desk(edit rng)
+    for user in model.users() {
+      check_text_orders(edit rng, model, user)
+      check_all_searches(edit rng, model, user)
+      model.check_lists(user)
+    }
+  })
 }

@@ -1,24 +1,10 @@
 import sql
 import tasks
-import server/db { Schema }
 import server/scenarios { kill, start }
 import server/test_db
-import ./database
 import ./helpers/replies { changes_in }
 import ./helpers/requests { logged_in }
-import ./helpers/scenes { by_hand, first_admin }
-import ./main
-
-// Starts the server on rows that were saved before edits had changes in hours.
-pub fn with_old_rows(inserts: [Sql], scene: fn()) {
-  test_db.run(
-    main.main,
-    database.Migrations.steps[..22],
-    settings: first_admin,
-    inserts: inserts,
-    scene,
-  )
-}
+import ./helpers/scenes { by_hand, with_upgraded_server }
 
 // There are more days than one batch holds. Each is spent driving, and has two edits that were
 // loaded out of order, the later of which completes a break.
@@ -45,7 +31,7 @@ fn expect_all_measured() {
 }
 
 test "every edit from before the upgrade is measured before the first request" with scenarios {
-  with_old_rows(old_days, () => {
+  with_upgraded_server(:before_changes_in_hours, old_days, () => {
     expect_all_measured()
     admin = logged_in("admin")
     opened = admin.get("/drivers/{admin.get("/drivers").text_at("items.0.id")}/days/2026-01-01")
@@ -71,7 +57,7 @@ fn measure_as_another_server() -> Bool {
 }
 
 test "an upgrade that stops partway is finished at the next start" with scenarios {
-  with_old_rows(old_days, () => {
+  with_upgraded_server(:before_changes_in_hours, old_days, () => {
     kill()
     undo_measuring()
 
@@ -89,7 +75,7 @@ test "an upgrade that stops partway is finished at the next start" with scenario
 
 test "when servers upgrade at once, none of them goes on until every edit is measured"
     with scenarios {
-  with_old_rows(old_days, () => {
+  with_upgraded_server(:before_changes_in_hours, old_days, () => {
     undo_measuring()
     _ = tasks.map_index(3, _ => {
       expect measure_as_another_server()
