@@ -137,7 +137,7 @@ The proofs stop at the SQL, the JSON and the server library. So these are only t
 
 **Only tested:**
 - That an auditor can't see, count, notice or record a finding on anything outside their assignments. The rule is SQL, which a proof can't see into. The compiler does make each statement get its tables from src/access.stet, where that rule is. Every route is tried with and without hidden rows, for an auditor with one assignment and for one with several, and the replies have to be the same.
-- That an auditor's filter or order is never tried on a hidden row, so they can't test a guess by timing a search (src/tripwires.tests). How long a request takes can still depend on how many hidden rows there are.
+- That an auditor's filter or order is never tried on a hidden row, so they can't test a guess by timing a search (src/helpers/tripwires.tests). How long a request takes can still depend on how many hidden rows there are.
 - Lists, replays, which day is carried in, stored sizes and changes in hours, searches, counts, pages and sheets. They're compared with a plain model, on drawn logs, assignments, filters, orders and page sizes (src/model.tests and src/search_model.tests). test/run.py also tries the largest day, many callers at once, and that slow downloads and one person's slow searches keep nobody else waiting. Several people's slow searches together still can.
 - An upgrade, including one that stops partway or that several servers run at once (src/upgrade.tests), and that loading an edit on a day that has 999 takes under a second, as does opening a day when it and the day before have 1,000 (test/run.py, which needs `psql`).
 - That a copy of an edit is refused and changes no replay, whoever sends it and whenever, and that an edit which differs at all is loaded (src/copies.tests).

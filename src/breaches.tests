@@ -2,79 +2,14 @@
 import json
 import sql
 import server/scenarios { TestClient }
+import ./helpers/audits { BreachesAudit, audit_with_breaches, crest_log }
 import ./helpers/replies { added, changes_in }
-import ./helpers/requests {
-  SentEdit, joined, logged_in, new_carrier, new_driver, search_path, send_assignment, send_day,
-  send_edit, send_finding,
-}
+import ./helpers/requests { joined, logged_in, search_path, send_assignment, send_finding }
 import ./helpers/scenes { with_server, with_upgraded_server }
-import ./model { Segment }
-
-// A minute that isn't mentioned is off duty.
-pub fn log_with(mentioned: [(Str, Int, Int)]) -> List<Segment> {
-  var segments = List<Segment>(), until = 0
-  for (status, start, end) in mentioned {
-    segments.push(Segment { start: until, end: start, status: "off_duty" })
-    segments.push(Segment { start, end, status })
-    until = end
-  }
-
-  segments.push(Segment { start: until, end: 1440, status: "off_duty" })
-  segments.filter(each => each.start < each.end)
-}
-
-// February 1 to 4.
-fn log_of(day: Int) -> List<Segment> {
-  mentioned: List<(Str, Int, Int)> = match day {
-    1 => [("on_duty", 360, 390), ("driving", 390, 690), ("driving", 720, 1140)]
-    2 => [
-      ("on_duty", 300, 420),
-      ("driving", 420, 720),
-      ("sleeper", 720, 960),
-      ("driving", 960, 1200),
-    ]
-    3 => [("driving", 0, 900)]
-    else => [("driving", 0, 400), ("sleeper", 700, 1000), ("driving", 1000, 1400)]
-  }
-
-  log_with(mentioned)
-}
-
-pub data Crest {
-  admin: TestClient,
-  ann: TestClient,
-  id: Text,
-  driver_id: Text,
-  edit_ids: List<Text> = [],
-}
-
-pub fn Crest.path(self, day: Int) -> Text { "/drivers/{@driver_id}/days/2027-02-{day.zero_pad(2)}" }
-
-pub fn Crest.load_edit(edit self, day: Int, made_at: Str, start: Int, end: Int, status: Str) {
-  sent = SentEdit { edited_at: "2027-02-10T{made_at}:00Z", start, end, status }
-  @edit_ids.push(added(send_edit(@admin, @path(day), sent)))
-}
-
-pub fn new_crest() -> Crest {
-  admin = logged_in("admin")
-  (ann, id) = (joined(admin, "ann"), new_carrier(admin, "Crest"))
-  _ = added(send_assignment(admin, ann.id, id, "2027-02-01", "2027-02-28"))
-  var crest = Crest { admin, ann: ann.client, id, driver_id: new_driver(admin, id, "Dana") }
-  for day in 1..=4 {
-    _ = added(send_day(admin, crest.driver_id, "2027-02-0{day}", json.encode(log_of(day))))
-  }
-
-  crest.load_edit(1, "10:00", 1080, 1140, "on_duty")
-  crest.load_edit(2, "10:00", 300, 360, "off_duty")
-  crest.load_edit(3, "10:00", 480, 509, "on_duty")
-  crest.load_edit(3, "11:00", 509, 510, "sleeper")
-  crest.load_edit(4, "10:00", 999, 1000, "on_duty")
-  crest
-}
 
 test "a replay shows the breaches in the original day and in the edited one" with scenarios {
   with_server(() => {
-    crest = new_crest()
+    crest = audit_with_breaches()
     first = crest.ann.get(crest.path(1))
     expect first.json_at("original.breaches") == `[{"start":1080,"end":1140,"limit":"eleven_hour"}]`
     expect first.json_at("original.breach_totals")
@@ -109,7 +44,7 @@ test "a replay shows the breaches in the original day and in the edited one" wit
 test "a replay shows each edit's changes in hours, which follow the order that edits were made in"
     with scenarios {
   with_server(() => {
-    var crest = new_crest()
+    var crest = audit_with_breaches()
     expect changes_in(crest.ann.get(crest.path(1)), "edits") == [[-60, 60, -60, 0, 0, -60]]
     expect changes_in(crest.ann.get(crest.path(2)), "edits") == [[0, -60, 0, -60, 0, -60]]
     expect changes_in(crest.ann.get(crest.path(3)), "edits")
@@ -126,8 +61,8 @@ test "a replay shows each edit's changes in hours, which follow the order that e
 }
 
 // Ann records a finding on the first edit, and then one that was made before it is loaded.
-fn audited_crest() -> Crest {
-  var crest = new_crest()
+fn audited_crest() -> BreachesAudit {
+  var crest = audit_with_breaches()
   _ = added(send_finding(crest.ann, crest.edit_ids[0], "improper"))
   crest.load_edit(1, "09:00", 1110, 1140, "off_duty")
   crest
@@ -175,7 +110,7 @@ test "an auditor finds only the hidden breaches in their own period" with scenar
 }
 
 test "the first search after an upgrade finds the same edits" with scenarios {
-  logs = List.filled_by(4, i => json.encode(log_of(i + 1)))
+  logs = List.filled_by(4, i => json.encode(crest_log(i + 1)))
   inserts: [Sql] = [
     "insert into st_member (id, name, login_name, role, stamp) values ('cy', 'cy', 'cy', 0, '')",
     "insert into carrier (name) values ('Crest')",

@@ -1,13 +1,7 @@
 import random
 import sim
-import ./helpers/draws { pick }
+import ./helpers/timelines { day_of, draw_day, names_in, segment }
 import ./model
-
-fn segment(start: Minute, end: Minute, status: Status) -> Segment { Segment { start, end, status } }
-
-fn day_of(segments: [Segment]) -> Timeline {
-  Timeline.of(segments) else panic("the segments cover the day")
-}
 
 test "an edit across two statuses is two changes, and leaves out what it didn't change" {
   original =
@@ -41,21 +35,6 @@ test "a difference leads from the original to the edited day" (
   expect compared.edited.totals.driving == edited.minutes.count(status => status == :driving)
   expect compared.edited.totals.on_duty == edited.minutes.count(status => status == :on_duty)
 }
-
-// Sums of these often fall on a limit, or a minute to either side of it.
-const lengths: [Int] = [1, 1, 15, 29, 30, 31, 60, 150, 179, 180, 300, 479, 480, 599, 600]
-
-pub fn draw_day(edit rng: random.Rng) -> Timeline {
-  var minutes = List<Status>()
-  while minutes.size < 1440 {
-    status = if rng.chance(0.4) { Status.driving } else { pick(edit rng, Status.all) }
-    minutes.grow_by(pick(edit rng, lengths), status)
-  }
-
-  day_of(List.filled_by(1440, at => segment(at, at + 1, minutes[at])))
-}
-
-pub fn names_in(day: Timeline) -> List<Text> { day.minutes.map(status => Text(status.name)) }
 
 test "a day's totals and breaches are what the model says" (seed: sim.Seed) {
   var rng = random.new(seed)

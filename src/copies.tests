@@ -4,31 +4,11 @@ import sim
 import sql
 import tasks
 import server/scenarios { Reply, TestClient, move_clock }
+import ./helpers/audits { danas_day, danas_log, edit_a, edit_b }
 import ./helpers/draws { pick }
 import ./helpers/replies { added, moment }
-import ./helpers/requests {
-  SentEdit, joined, logged_in, new_carrier, new_day, new_driver, send_day, send_edit,
-}
+import ./helpers/requests { SentEdit, joined, logged_in, new_carrier, new_day, send_edit }
 import ./helpers/scenes { with_server, with_upgraded_server }
-
-const segments: Str = `[{"start":0,"end":420,"status":"off_duty"},{"start":420,"end":1140,"status":"driving"},{"start":1140,"end":1440,"status":"off_duty"}]`
-
-// Loads Dana's log for 2027-01-04, and returns that day's path.
-pub fn danas_day(admin: TestClient, carrier_id: Str) -> Text {
-  dana = new_driver(admin, carrier_id, "Dana")
-  _ = added(send_day(admin, dana, "2027-01-04", segments))
-  "/drivers/{dana}/days/2027-01-04"
-}
-
-// B undoes A, and was made at the same instant.
-pub const edit_a: SentEdit = SentEdit {
-  editor: "Kim",
-  edited_at: "2027-01-05T09:00:00Z",
-  reason: "fix",
-  status: "on_duty",
-}
-
-pub const edit_b: SentEdit = SentEdit { ..edit_a, status: "driving" }
 
 fn is_refused_as_copy(reply: Reply) -> Bool {
   reply.status() == 409 and reply.text_at("code") == "already_loaded"
@@ -71,7 +51,7 @@ test "an upgrade keeps the copies that there are, and allows no more" with scena
     "insert into driver (carrier_id, name) select id, 'Dana' from carrier",
     """
       insert into duty_day (carrier_id, driver_id, day, original)
-      select carrier_id, id, '2027-01-04', {segments}::text::jsonb from driver
+      select carrier_id, id, '2027-01-04', {danas_log}::text::jsonb from driver
       """,
     """
       insert into edit

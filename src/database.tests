@@ -2,10 +2,10 @@
 import sql
 import server/scenarios
 import server/test_db
+import ./helpers/audits { audit_with_hidden_edits }
 import ./helpers/replies { added }
 import ./helpers/requests { new_driver, send_day, send_finding }
 import ./helpers/scenes { by_hand, with_server }
-import ./search { new_desk }
 
 // Returns why the statement was refused, or none if it was saved.
 fn refusal(statement: Sql) -> Text? {
@@ -22,11 +22,11 @@ fn recorded() -> List<List<Text?>> {
 
 test "no statement rewrites or removes a log, an edit or a finding" with scenarios {
   with_server(() => {
-    desk = new_desk()
-    _ = added(send_finding(desk.ann.client, desk.edit_ids[10]))
+    audit = audit_with_hidden_edits()
+    _ = added(send_finding(audit.ann.client, audit.edit_ids[10]))
 
     // Nothing refers to this log, or to the edit of size 20, so no foreign key protects them.
-    _ = added(send_day(desk.admin, new_driver(desk.admin, desk.acme, "Gus"), "2027-03-03"))
+    _ = added(send_day(audit.admin, new_driver(audit.admin, audit.acme, "Gus"), "2027-03-03"))
     before = recorded()
     cases: [(Str, Sql)] = [
       ("log_is_final", "update duty_day set original = '[]'"),
@@ -59,7 +59,7 @@ test "no statement rewrites or removes a log, an edit or a finding" with scenari
 
 test "an older build can't load an edit without its changes in hours" with scenarios {
   with_server(() => {
-    _ = new_desk()
+    _ = audit_with_hidden_edits()
     before = recorded()
     expect refusal("""
       insert into edit (day_id, load_order, editor, edited_at, reason, start, "end", status, size)

@@ -2,7 +2,7 @@
 import csv
 import time
 import server/scenarios { TestClient }
-import ./copies { danas_day, edit_a, edit_b }
+import ./helpers/audits { danas_day, edit_a, edit_b }
 import ./helpers/replies { added }
 import ./helpers/requests {
   SentEdit, joined, logged_in, new_carrier, search_path, send_assignment, send_edit, send_finding,

@@ -2,7 +2,7 @@
 // which search takes which field or cursor.
 import json
 import server/scenarios { TestClient }
-import ./copies { danas_day, edit_a }
+import ./helpers/audits { danas_day, edit_a }
 import ./helpers/replies { added, changes_in }
 import ./helpers/requests {
   SentEdit, joined, logged_in, new_carrier, new_driver, search_path, send_assignment, send_day,

@@ -1,5 +1,7 @@
+import ./helpers/timelines { all_day }
+
 fn made_at(second: u8, load_order: Int, status: Status) -> Edit {
-  unchanged = Hours.of(timeline.all_day(:off_duty))
+  unchanged = Hours.of(all_day(:off_duty))
   Edit {
     id: uuid.nil,
     load_order,
@@ -15,7 +17,7 @@ fn made_at(second: u8, load_order: Int, status: Status) -> Edit {
 }
 
 test "rows in any order are replayed by their time, and ties by their loading" {
-  history = History(timeline.all_day(:off_duty), [
+  history = History(all_day(:off_duty), [
     made_at(9, 2, :on_duty),
     made_at(9, 0, :driving),
     made_at(5, 3, :driving),
@@ -28,7 +30,7 @@ test "rows in any order are replayed by their time, and ties by their loading" {
 }
 
 test "an edit's changes in hours are measured against the day as the earlier edits left it" {
-  history = History(timeline.all_day(:driving), [
+  history = History(all_day(:driving), [
     Edit { ..made_at(2, 0, :sleeper), start: 509, end: 510 },
     Edit { ..made_at(1, 1, :on_duty), start: 480, end: 509 },
   ])

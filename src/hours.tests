@@ -1,9 +1,9 @@
+import ./helpers/timelines { all_day }
 import ./timeline { Segment, Status }
 
 // A minute that isn't mentioned is off duty.
 fn day_with(stretches: [(Status, Minute, Minute)]) -> Timeline {
-  timeline.all_day(:off_duty)
-    .replay(stretches.map(((status, start, end)) => Segment { start, end, status }))
+  all_day(:off_duty).replay(stretches.map(((status, start, end)) => Segment { start, end, status }))
 }
 
 fn listed(run: Run) -> List<(Limit, Int, Int)> {
@@ -22,7 +22,7 @@ fn breaches_after(
 }
 
 test "a day without driving breaks nothing" {
-  day = Run.of(timeline.all_day(each(:off_duty, :sleeper, :on_duty)))
+  day = Run.of(all_day(each(:off_duty, :sleeper, :on_duty)))
   expect breaches(day).is_empty()
   expect breach_totals(day)
     == BreachTotals { eleven_hour: 0, fourteen_hour: 0, rest_break: 0, any: 0 }
@@ -31,7 +31,7 @@ test "a day without driving breaks nothing" {
 test "driving all day breaks each limit until midnight, and a minute counts once in `any`" {
   expect breaches_in([(:driving, 0, 1440)])
     == [(:rest_break, 480, 1440), (:eleven_hour, 660, 1440), (:fourteen_hour, 840, 1440)]
-  expect breach_totals(Run.of(timeline.all_day(:driving)))
+  expect breach_totals(Run.of(all_day(:driving)))
     == BreachTotals { eleven_hour: 780, fourteen_hour: 600, rest_break: 960, any: 960 }
 }
 
@@ -74,7 +74,7 @@ test "a pause splits a breach, and those that start together are in the order of
 }
 
 test "a breach that's under way at midnight starts at 0, and the day before isn't counted" {
-  driving = timeline.all_day(:driving)
+  driving = all_day(:driving)
   expect listed(Run.of(driving, carried_in: driving))
     == [(:eleven_hour, 0, 1440), (:fourteen_hour, 0, 1440), (:rest_break, 0, 1440)]
   expect breach_totals(Run.of(driving, carried_in: driving))

@@ -10,8 +10,8 @@ import server/scenarios { Reply, TestClient, wait }
 import ./helpers/draws { pick }
 import ./helpers/replies { added, moment }
 import ./helpers/requests {
-  SentEdit, joined, logged_in, new_carrier, new_driver, send_assignment, send_day, send_edit,
-  send_finding,
+  SentEdit, SentSegment, joined, logged_in, new_carrier, new_driver, send_assignment, send_day,
+  send_edit, send_finding,
 }
 import ./helpers/scenes { with_server }
 
@@ -187,7 +187,7 @@ pub fn draw_desk(edit rng: Rng) -> Model {
 fn Model.load_day(edit self, edit rng: Rng) {
   (driver, date) = (pick(edit rng, @drivers), pick(edit rng, dates))
   segments = List.filled_by(boundaries.size - 1, i => {
-    Segment { start: boundaries[i], end: boundaries[i + 1], status: pick(edit rng, statuses) }
+    SentSegment { start: boundaries[i], end: boundaries[i + 1], status: pick(edit rng, statuses) }
   })
 
   reply = send_day(@admin.client, driver.id, date, json.encode(segments))
@@ -260,12 +260,11 @@ fn Model.record_finding(edit self, edit rng: Rng) {
 
 // ## Replies
 
-pub data Segment is Json { start: Int, end: Int, status: Text }
 data Change is Json { start: Int, end: Int, from: Text, to: Text }
 pub data Breach is Json { start: Int, end: Int, limit: Text }
 
 pub data Version is Json {
-  segments: List<Segment>,
+  segments: List<SentSegment>,
   totals: Map<Text, Int>,
   breaches: List<Breach>,
   breach_totals: Map<Text, Int>,
@@ -346,7 +345,7 @@ pub fn version_of(minutes: [Text]) -> Version {
   (breaches, breach_totals) = judge(minutes)
   Version {
     segments: runs(at => copy minutes[at])
-      .map(((start, end)) => Segment { start, end, status: minutes[start] }),
+      .map(((start, end)) => SentSegment { start, end, status: minutes[start] }),
     totals: Map.of(statuses, status => (Text(status), minutes.count(each => each == status))),
     breaches,
     breach_totals,

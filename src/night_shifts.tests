@@ -1,12 +1,12 @@
 // The audit of Crest goes on, with shifts that cross midnight.
 import json
 import server/scenarios { Reply }
-import ./breaches { Crest, log_with, new_crest }
+import ./helpers/audits { BreachesAudit, audit_with_breaches }
 import ./helpers/replies { added }
-import ./helpers/requests { joined, new_driver, send_assignment, send_day, send_edit }
+import ./helpers/requests { joined, log_with, new_driver, send_assignment, send_day, send_edit }
 import ./helpers/scenes { with_server }
 
-fn load_day(crest: Crest, day: Str, mentioned: [(Str, Int, Int)]) -> Text {
+fn load_day(crest: BreachesAudit, day: Str, mentioned: [(Str, Int, Int)]) -> Text {
   _ = added(send_day(crest.admin, crest.driver_id, day, json.encode(log_with(mentioned))))
   "/drivers/{crest.driver_id}/days/{day}"
 }
@@ -32,7 +32,7 @@ fn expect_nothing_carried(opened: Reply) {
 
 test "a night shift's breach is shown, and an edit of the day before can hide it" with scenarios {
   with_server(() => {
-    var crest = new_crest()
+    var crest = audit_with_breaches()
     _ = load_day(crest, "2027-02-10", [("on_duty", 1050, 1080), ("driving", 1080, 1440)])
     day = load_day(crest, "2027-02-11", [("driving", 30, 390)])
     unedited = crest.ann.get(day)
@@ -58,8 +58,8 @@ test "a night shift's breach is shown, and an edit of the day before can hide it
 
 test "neither another driver's log nor an older one is carried in" with scenarios {
   with_server(() => {
-    crest = new_crest()
-    second = Crest { ..crest, driver_id: new_driver(crest.admin, crest.id, "Eli") }
+    crest = audit_with_breaches()
+    second = BreachesAudit { ..crest, driver_id: new_driver(crest.admin, crest.id, "Eli") }
     _ = load_day(second, "2027-02-12", [("driving", 1000, 1440)])
     _ = load_day(crest, "2027-02-11", [("driving", 30, 390)])
     opened = crest.ann.get(load_day(crest, "2027-02-13", [("driving", 0, 500)]))
@@ -70,7 +70,7 @@ test "neither another driver's log nor an older one is carried in" with scenario
 
 test "a rest through midnight ends a shift, until an edit shortens it" with scenarios {
   with_server(() => {
-    var crest = new_crest()
+    var crest = audit_with_breaches()
     _ = load_day(crest, "2027-02-15", [("driving", 600, 1080), ("on_duty", 1080, 1140)])
     day = load_day(crest, "2027-02-16", [("sleeper", 0, 300), ("driving", 300, 400)])
     expect overnight_in(crest.ann.get(day), "edited") == ""
@@ -83,7 +83,7 @@ test "a rest through midnight ends a shift, until an edit shortens it" with scen
 
 test "edits on both sides of midnight make up one break" with scenarios {
   with_server(() => {
-    var crest = new_crest()
+    var crest = audit_with_breaches()
     _ = load_day(crest, "2027-02-18", [("driving", 900, 1440)])
     day = load_day(crest, "2027-02-19", [("driving", 0, 60)])
     expect overnight_in(crest.ann.get(day), "edited") == "rest_break 0-60"
@@ -103,7 +103,7 @@ test "edits on both sides of midnight make up one break" with scenarios {
 
 test "only one day is carried in" with scenarios {
   with_server(() => {
-    crest = new_crest()
+    crest = audit_with_breaches()
     _ = load_day(crest, "2027-02-21", [("driving", 1000, 1400)])
     second = load_day(crest, "2027-02-22", [("driving", 400, 700), ("on_duty", 1200, 1210)])
     third = load_day(crest, "2027-02-23", [("driving", 100, 200)])
@@ -118,7 +118,7 @@ test "only one day is carried in" with scenarios {
 
 test "a day that's loaded later is carried in, even from another month or year" with scenarios {
   with_server(() => {
-    crest = new_crest()
+    crest = audit_with_breaches()
     for (earlier, later) in [
       ("2026-12-31", "2027-01-01"),
       ("2028-02-29", "2028-03-01"),
@@ -142,7 +142,7 @@ test "a day that's loaded later is carried in, even from another month or year" 
 test "the day before is carried in only while one of the auditor's assignments covers it"
     with scenarios {
   with_server(() => {
-    crest = new_crest()
+    crest = audit_with_breaches()
     (day, unlogged) = (crest.path(1), crest.ann.get(crest.path(1)).body)
     _ = added(send_edit(crest.admin, load_day(crest, "2027-01-31", [("driving", 900, 1440)])))
     expect crest.admin.get(day).text_at("carried_from") == "2027-01-31"

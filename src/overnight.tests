@@ -1,6 +1,6 @@
 import random
 import sim
-import ./comparison { draw_day, names_in }
+import ./helpers/timelines { draw_day, names_in }
 import ./model
 
 test "a day's overnight breaches are what the model says, and hide none of its own" (

@@ -1,8 +1,8 @@
 import csv
 import server/scenarios { Reply }
+import ./helpers/audits { audit_with_findings }
 import ./helpers/requests { logged_in, new_carrier, new_driver, search_path }
 import ./helpers/scenes { with_server }
-import ./search { new_audit }
 
 fn expect_refused(reply: Reply, parameter: Str) {
   expect reply.status() == 400
@@ -16,7 +16,7 @@ fn row_count(sheet: Reply) -> Int { csv.rows(sheet.body, ',').size - 1 }
 
 test "a search, a sheet or a list refuses a query parameter that it doesn't take" with scenarios {
   with_server(() => {
-    audit = new_audit()
+    audit = audit_with_findings()
     ann = audit.ann.client
     expect_refused(ann.get("/findings.csv?carrier=Bolt"), "carrier")
     expect_refused(ann.get("/edits?filtre=x"), "filtre")
@@ -77,7 +77,7 @@ test "each search, sheet and list takes its own parameters, and names any other"
 
 test "a sheet ignores any limit, and other routes ignore any parameter" with scenarios {
   with_server(() => {
-    audit = new_audit()
+    audit = audit_with_findings()
     expect row_count(audit.admin.get("/findings.csv?limit=0&limit=x&after=nonsense")) == 2
     expect audit.admin.get("/healthz?x=1").status() == 200
     expect audit.admin.get("{audit.day_paths[0]}?x=1").status() == 200

@@ -1,11 +1,11 @@
 import json
 import server/scenarios { Reply, anonymous, set_disk_fault }
+import ./helpers/audits { audit_with_findings, audit_with_hidden_edits }
 import ./helpers/replies { added }
 import ./helpers/requests {
   SentEdit, new_day, new_driver, search_path, send_assignment, send_edit, send_finding,
 }
 import ./helpers/scenes { by_hand, with_server }
-import ./search { new_audit, new_desk }
 
 fn rows_of<T: Csv + Owned>(sheet: Reply) -> List<WithHours<T>> {
   csv.decode<WithHours<T>>(sheet.body, ',', csv.RecordOptions { unescape_formulas: true })
@@ -13,7 +13,7 @@ fn rows_of<T: Csv + Owned>(sheet: Reply) -> List<WithHours<T>> {
 
 test "a sheet of edits has the same rows as the search, in the same order" with scenarios {
   with_server(() => {
-    ann = new_desk().ann.client
+    ann = audit_with_hidden_edits().ann.client
     sheet = ann.get(search_path("/edits.csv", "size >= 20", "-size"))
     expect sheet.header("content-type") == sheets.content_type
     expect sheet.header("content-disposition").contains("edits.csv")
@@ -33,10 +33,10 @@ test "a sheet of edits has the same rows as the search, in the same order" with 
 
 test "a sheet of findings has each finding beside its edit" with scenarios {
   with_server(() => {
-    desk = new_desk()
-    ann = desk.ann.client
-    _ = added(send_finding(ann, desk.edit_ids[10], "inconclusive", "Two lines,\nand a café"))
-    _ = added(send_finding(ann, desk.edit_ids[40]))
+    audit = audit_with_hidden_edits()
+    ann = audit.ann.client
+    _ = added(send_finding(ann, audit.edit_ids[10], "inconclusive", "Two lines,\nand a café"))
+    _ = added(send_finding(ann, audit.edit_ids[40]))
     rows = rows_of<FoundFinding>(ann.get("/findings.csv"))
     expect rows.map(each => each.found.value.details.value.size) == [40, 10]
     expect rows[1].found.value.note == "Two lines,\nand a café"
@@ -46,11 +46,11 @@ test "a sheet of findings has each finding beside its edit" with scenarios {
 
 test "a large sheet that doesn't fit on the disk is refused, and not cut short" with scenarios {
   with_server(() => {
-    desk = new_desk()
-    ann = desk.ann.client
-    day = new_day(desk.admin, new_driver(desk.admin, desk.acme, "Gus"), "2027-01-15")
+    audit = audit_with_hidden_edits()
+    ann = audit.ann.client
+    day = new_day(audit.admin, new_driver(audit.admin, audit.acme, "Gus"), "2027-01-15")
     for start in 0..40 {
-      _ = added(send_edit(desk.admin, day, SentEdit { reason: "🚚".repeat(2000), start }))
+      _ = added(send_edit(audit.admin, day, SentEdit { reason: "🚚".repeat(2000), start }))
     }
 
     set_disk_fault(:full)
@@ -63,11 +63,11 @@ test "a large sheet that doesn't fit on the disk is refused, and not cut short" 
 
 test "an id is written as it is, even if it resembles a number" with scenarios {
   with_server(() => {
-    desk = new_desk()
+    audit = audit_with_hidden_edits()
     by_hand("alter table edit alter id set default '23612576-e442-4191-9895-342053231864'")
-    day = new_day(desk.admin, new_driver(desk.admin, desk.acme, "007"), "2027-01-15")
-    id = added(send_edit(desk.admin, day))
-    row = csv.rows(desk.ann.client.get(search_path("/edits.csv", `driver = "007"`)).body, ',')[1]
+    day = new_day(audit.admin, new_driver(audit.admin, audit.acme, "007"), "2027-01-15")
+    id = added(send_edit(audit.admin, day))
+    row = csv.rows(audit.ann.client.get(search_path("/edits.csv", `driver = "007"`)).body, ',')[1]
     expect row[0] == id
 
     // A spreadsheet would show this name as 7.
@@ -77,7 +77,7 @@ test "an id is written as it is, even if it resembles a number" with scenarios {
 
 test "an auditor's downloads leave even their oldest assignment alone" with scenarios {
   with_server(() => {
-    audit = new_audit()
+    audit = audit_with_findings()
     ann = audit.ann.client
     _ = added(send_assignment(audit.admin, audit.ann.id, audit.acme, "1999-01-01", "1999-12-31"))
     for path in ["/edits.csv", "/findings.csv"] { expect ann.get(path).status() == 200 }
@@ -88,10 +88,10 @@ test "an auditor's downloads leave even their oldest assignment alone" with scen
 test "changes in hours are plain numbers, even beside text that's marked and quoted"
     with scenarios {
   with_server(() => {
-    desk = new_desk()
-    day = new_day(desk.admin, new_driver(desk.admin, desk.acme, "Gus"), "2027-01-15")
-    _ = added(send_edit(desk.admin, day, SentEdit { reason: "-1+1;=2\r\n" }))
-    sheet = desk.ann.client.get(search_path("/edits.csv", `driver = "Gus"`))
+    audit = audit_with_hidden_edits()
+    day = new_day(audit.admin, new_driver(audit.admin, audit.acme, "Gus"), "2027-01-15")
+    _ = added(send_edit(audit.admin, day, SentEdit { reason: "-1+1;=2\r\n" }))
+    sheet = audit.ann.client.get(search_path("/edits.csv", `driver = "Gus"`))
     expect sheet.body.contains("'-1+1;'=2\r\n")
     expect sheet.body.ends_with(",-60,0,-60,0,-60,-60\r\n")
   })

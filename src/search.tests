@@ -1,65 +1,14 @@
 import random { Rng }
 import sim
 import server/scenarios { Reply, TestClient }
+import ./helpers/audits { audit_with_findings, audit_with_hidden_edits }
 import ./helpers/draws { pick }
 import ./helpers/replies { added, sizes_at }
 import ./helpers/requests {
-  Person, SentEdit, joined, logged_in, new_carrier, new_day, new_driver, search_path,
-  send_assignment, send_edit, send_finding,
+  SentEdit, joined, logged_in, new_day, new_driver, search_path, send_assignment, send_edit,
 }
 import ./helpers/scenes { with_server }
-
-pub data Desk { admin: TestClient, ann: Person, acme: Text, edit_ids: Map<Int, Text> }
-
-// Ann audits Acme and Bolt from January 10 to 20. Each edit has a size of its own, which the tests
-// know it by, and she may see those under 100.
-pub fn new_desk() -> Desk {
-  admin = logged_in("admin")
-  ann = joined(admin, "ann")
-  (acme, bolt) = (new_carrier(admin, "Acme"), new_carrier(admin, "Bolt"))
-  (dana, cruz) = (new_driver(admin, acme, "Dana"), new_driver(admin, acme, "Cruz"))
-  (eli, flo) =
-    (new_driver(admin, bolt, "Eli"), new_driver(admin, new_carrier(admin, "Cargo"), "Flo"))
-  for carrier in [acme, bolt] { _ = added(send_assignment(admin, ann.id, carrier)) }
-
-  // This overlaps her first assignment, and mustn't show her anything twice.
-  _ = added(send_assignment(admin, ann.id, acme, "2027-01-12", "2027-01-20"))
-
-  var edit_ids = Map<Int, Text>()
-  for (driver, day, size, reason) in [
-    (dana, "2027-01-09", 100, "Forgot to log off"),
-    (dana, "2027-01-10", 30, "Forgot to log off"),
-    (eli, "2027-01-15", 40, "Yard move"),
-    (flo, "2027-01-15", 200, "Yard move"),
-    (dana, "2027-01-20", 20, "=1+1, \"100%\" sure"),
-    (cruz, "2027-01-20", 10, "Driver forgot"),
-    (cruz, "2027-01-21", 300, "Device fault"),
-  ] {
-    sent = SentEdit { reason, start: 600, end: 600 + size }
-    edit_ids[size] = added(send_edit(admin, new_day(admin, driver, day), sent))
-  }
-
-  Desk { admin, ann, acme, edit_ids }
-}
-
-pub data Audit { admin: TestClient, ann: Person, acme: Text, bolt: Text, day_paths: List<Text> }
-
-// Acme and Bolt each have one day with one edit, which Ann has found improper.
-pub fn new_audit() -> Audit {
-  admin = logged_in("admin")
-  (ann, acme, bolt) = (joined(admin, "ann"), new_carrier(admin, "Acme"), new_carrier(admin, "Bolt"))
-  day_paths = [acme, bolt].map(carrier => {
-    _ = added(send_assignment(admin, ann.id, carrier, "2027-01-01", "2027-01-31"))
-    day = new_day(admin, new_driver(admin, carrier, "Dana"), "2027-01-04")
-    _ = added(send_finding(ann.client, added(send_edit(admin, day, SentEdit {
-      status: "sleeper",
-    }))))
-
-    day
-  })
-
-  Audit { admin, ann, acme, bolt, day_paths }
-}
+import ./helpers/tripwires { set_tripwires }
 
 fn found(viewer: TestClient, filter: Str, sort: Str = "") -> List<Int> {
   sizes_at(viewer, search_path("/edits", filter, sort))
@@ -67,10 +16,10 @@ fn found(viewer: TestClient, filter: Str, sort: Str = "") -> List<Int> {
 
 test "edits are filtered by carrier, driver, day, size and reason" with scenarios {
   with_server(() => {
-    desk = new_desk()
-    ann = desk.ann.client
+    audit = audit_with_hidden_edits()
+    ann = audit.ann.client
     expect found(ann, `carrier = "Bolt"`) == [40]
-    expect found(ann, "carrier_id = '{desk.acme}'") == [30, 10, 20]
+    expect found(ann, "carrier_id = '{audit.acme}'") == [30, 10, 20]
     expect found(ann, `driver = "Dana"`) == [30, 20]
     expect found(ann, "day >= 2027-01-11 and day < 2027-01-20") == [40]
     expect found(ann, "size >= 20 and size < 40") == [30, 20]
@@ -82,7 +31,7 @@ test "edits are filtered by carrier, driver, day, size and reason" with scenario
 
 test "edits are sorted by carrier, driver, day, size and reason" with scenarios {
   with_server(() => {
-    ann = new_desk().ann.client
+    ann = audit_with_hidden_edits().ann.client
     expect found(ann, "") == [30, 40, 10, 20]
     expect found(ann, "", "-carrier") == [40, 30, 10, 20]
     expect found(ann, "", "driver,-day") == [10, 20, 30, 40]
@@ -94,17 +43,29 @@ test "edits are sorted by carrier, driver, day, size and reason" with scenarios 
 
 test "no filter finds or counts an edit outside the assignment" with scenarios {
   with_server(() => {
-    desk = new_desk()
+    audit = audit_with_hidden_edits()
     for filter in [
       "size >= 100",
       "not size < 100",
       `carrier = "Cargo" or day in (2027-01-09, 2027-01-21)`,
     ] {
-      expect found(desk.admin, filter) == [100, 200, 300]
-      expect found(desk.ann.client, filter).is_empty()
+      expect found(audit.admin, filter) == [100, 200, 300]
+      expect found(audit.ann.client, filter).is_empty()
     }
 
-    expect found(joined(desk.admin, "bo").client, "true").is_empty()
+    expect found(joined(audit.admin, "bo").client, "true").is_empty()
+  })
+}
+
+test "an auditor's guess at a hidden carrier's name is never tried on that name" with scenarios {
+  with_server(() => {
+    audit = audit_with_hidden_edits()
+    guess = search_path("/edits", `carrier starts_with "Car"`)
+    set_tripwires([audit.admin.get(guess).text_at("items.0.carrier_id")])
+    expect audit.admin.get(guess).status() == 500
+
+    reply = audit.ann.client.get(guess)
+    expect reply.status() == 200 and reply.int_at("total") == 0
   })
 }
 
@@ -132,16 +93,16 @@ test "a search that makes no sense is refused" with scenarios {
 // A cursor leaves out a long sort key, so the server has to look its row up again.
 test "a cursor tells nothing of a row that has since been hidden" with scenarios {
   with_server(() => {
-    desk = new_desk()
-    ann = desk.ann.client
-    day = new_day(desk.admin, new_driver(desk.admin, desk.acme, "Gus"), "2027-03-03")
-    _ = added(send_edit(desk.admin, day, SentEdit { reason: "!".repeat(2000) }))
+    audit = audit_with_hidden_edits()
+    ann = audit.ann.client
+    day = new_day(audit.admin, new_driver(audit.admin, audit.acme, "Gus"), "2027-03-03")
+    _ = added(send_edit(audit.admin, day, SentEdit { reason: "!".repeat(2000) }))
     assignment =
-      added(send_assignment(desk.admin, desk.ann.id, desk.acme, "2027-03-03", "2027-03-03"))
+      added(send_assignment(audit.admin, audit.ann.id, audit.acme, "2027-03-03", "2027-03-03"))
     next_page = "/edits?sort=reason&after={ann.get("/edits?sort=reason&limit=1").text_at("next")}"
     expect ann.get(next_page).int_at("items.size") == 4
 
-    expect desk.admin.delete("/assignments/{assignment}").status() == 204
+    expect audit.admin.delete("/assignments/{assignment}").status() == 204
     expect ann.get(next_page).status() == 400
   })
 }
@@ -155,7 +116,7 @@ fn expect_misspelled(reply: Reply, values: Str) {
 
 test "a misspelled status or verdict is refused, and doesn't read as a clean audit" with scenarios {
   with_server(() => {
-    ann = new_audit().ann.client
+    ann = audit_with_findings().ann.client
     for path in ["/findings", "/findings.csv"] {
       for filter in [`verdict = "Improper"`, `size > 0 or not (verdict != "honest")`] {
         expect_misspelled(ann.get(search_path(path, filter)), all_verdicts)

@@ -9,8 +9,8 @@ import ./helpers/draws { pick }
 import ./helpers/replies { change_names, moment }
 import ./helpers/requests { search_path }
 import ./helpers/scenes { by_hand, with_server }
+import ./helpers/tripwires { set_tripwires }
 import ./model { Day, Model, User, draw_desk }
-import ./tripwires { set_tripwires }
 
 // A result's fields, each as it's written in a reply.
 type Row = Map<Text, Text>

@@ -1,4 +1,4 @@
-fn segment(start: Minute, end: Minute, status: Status) -> Segment { Segment { start, end, status } }
+import ./helpers/timelines { all_day, segment }
 
 test "neighbors with the same status merge" {
   day = Timeline.of([
@@ -24,8 +24,6 @@ test "the status may change every minute" {
   log = List.filled_by(1440, minute => segment(minute, minute + 1, Status.all[minute % 4]))
   expect Timeline.of(log)?.segments() == log
 }
-
-pub fn all_day(status: Status) -> Timeline { Timeline { minutes: List.filled(1440, status) } }
 
 test "a later edit wins where two overlap" {
   edits = [segment(60, 180, :driving), segment(120, 240, :on_duty)]

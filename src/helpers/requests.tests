@@ -61,6 +61,21 @@ pub fn new_driver(supervisor: TestClient, carrier_id: Str, name: Str) -> Text {
   added(supervisor.post("/carriers/{carrier_id}/drivers", named(name)))
 }
 
+pub data SentSegment is Json { start: Int, end: Int, status: Text }
+
+// A minute that isn't mentioned is off duty.
+pub fn log_with(mentioned: [(Str, Int, Int)]) -> List<SentSegment> {
+  var segments = List<SentSegment>(), until = 0
+  for (status, start, end) in mentioned {
+    segments.push(SentSegment { start: until, end: start, status: "off_duty" })
+    segments.push(SentSegment { start, end, status })
+    until = end
+  }
+
+  segments.push(SentSegment { start: until, end: 1440, status: "off_duty" })
+  segments.filter(each => each.start < each.end)
+}
+
 // Off duty until 06:00, on duty for an hour, driving until 19:00, and then in the sleeper.
 pub const long_day: Str = `[{"start":0,"end":360,"status":"off_duty"},{"start":360,"end":420,"status":"on_duty"},{"start":420,"end":1140,"status":"driving"},{"start":1140,"end":1440,"status":"sleeper"}]`
 

@@ -1,10 +1,7 @@
 // How long a search takes tells its author which rows passed their filter, so a filter must never
 // be tried on a hidden row. Tests can't time the database, so these make it fail if that happens.
 import sql
-import server/scenarios
-import ./helpers/requests { search_path }
-import ./helpers/scenes { by_hand, with_server }
-import ./search { new_desk }
+import ./scenes { by_hand }
 
 // Puts a view in each table's place, which Postgres plans as it would the table. Ids and days are
 // left alone, since the access rule reads them. Nothing can be loaded afterward.
@@ -50,16 +47,4 @@ const wiring: [Sql] = [
 pub fn set_tripwires(ids: [Text]) {
   for statement in wiring { by_hand(statement) }
   by_hand("insert into tripwire select unnest({ids}::text[])")
-}
-
-test "an auditor's guess at a hidden carrier's name is never tried on that name" with scenarios {
-  with_server(() => {
-    desk = new_desk()
-    guess = search_path("/edits", `carrier starts_with "Car"`)
-    set_tripwires([desk.admin.get(guess).text_at("items.0.carrier_id")])
-    expect desk.admin.get(guess).status() == 500
-
-    reply = desk.ann.client.get(guess)
-    expect reply.status() == 200 and reply.int_at("total") == 0
-  })
 }
