@@ -1,8 +1,9 @@
 import random
 import sim
 import tasks
-import server/scenarios { Reply, TestClient, anonymous, as_user, move_clock, start }
+import server/scenarios { Reply, as_user, move_clock, start }
 import ./helpers/draws { pick }
+import ./helpers/replies { texts_in }
 import ./helpers/requests { Person, accept, joined, logged_in, send_invitation, send_login }
 import ./helpers/scenes { by_hand, with_server }
 
@@ -184,11 +185,6 @@ test "when two admins disable each other at once, the named one stays, and the o
 
 // ## Who may invite whom
 
-fn account_names(viewer: TestClient) -> List<Text> {
-  listed = viewer.get("/accounts")
-  List.filled_by(listed.int_at("items.size"), i => listed.text_at("items.{i}.name"))
-}
-
 fn role_after_joining(invitation: Reply) -> Text {
   expect accept(invitation).status() == 204
   name = invitation.text_at("name")
@@ -214,7 +210,7 @@ test "a retried invitation is answered as the first was, and its code works" wit
     sue = joined(logged_in("admin"), "sue", "supervisor").client
       .with_header("idempotency-key", "k1")
     refused = List.filled_by(2, _ => send_invitation(sue, "sam", "supervisor").status())
-    expect refused == [403, 403] and account_names(sue) == ["admin", "sue"]
+    expect refused == [403, 403] and texts_in(sue.get("/accounts"), "name") == ["admin", "sue"]
 
     for (by, name, role) in [(admin, "tom", "supervisor"), (sue, "uma", "auditor")] {
       replies = List.filled_by(2, _ => send_invitation(by, name, role))

@@ -1,5 +1,5 @@
 import tasks
-import server/scenarios { Reply, TestClient }
+import server/scenarios
 import ./helpers/replies { added }
 import ./helpers/requests {
   accept, joined, logged_in, new_carrier, send_assignment, send_invitation,

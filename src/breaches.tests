@@ -3,7 +3,7 @@ import json
 import sql
 import server/scenarios { TestClient }
 import ./helpers/audits { BreachesAudit, audit_with_breaches, crest_log }
-import ./helpers/replies { added, changes_in }
+import ./helpers/replies { added, all_pages, changes_in }
 import ./helpers/requests { joined, logged_in, search_path, send_assignment, send_finding }
 import ./helpers/scenes { with_server, with_upgraded_server }
 
@@ -77,15 +77,11 @@ fn expect_finding_as_of_today(viewer: TestClient) {
 
 fn expect_worst_first(viewer: TestClient) {
   hiding = `carrier = "Crest" and breach_change < 0`
-  var pages = List<List<Int>>(), after = ""
-  loop {
-    page = viewer.get("{search_path("/edits", hiding, "breach_change")}&limit=2&after={after}")
-    expect page.int_at("total") == 5
-    pages.push(changes_in(page, "items").map(changes => changes[5]))
-    after = json.parse(page.body).at("next").opt_text() else break
-  }
+  pages = all_pages(viewer, search_path("/edits", hiding, "breach_change"), limit: 2)
+  for page in pages { expect page.int_at("total") == 5 }
+  expect pages.map(page => changes_in(page, "items").map(changes => changes[5]))
+    == [[-181, -60], [-30, -30], [-29]]
 
-  expect pages == [[-181, -60], [-30, -30], [-29]]
   sheet = viewer.get(search_path("/edits.csv", hiding, "breach_change")).body.lines()
   expect sheet[1].ends_with(",-1,0,-1,0,-391,-181")
   less_driving = viewer.get(search_path("/edits", `carrier = "Crest" and driving_change <= -30`))

@@ -1,9 +1,9 @@
 import random
 import sim
 import tasks
-import server/scenarios { Reply, TestClient, anonymous }
+import server/scenarios { Reply, anonymous }
 import ./helpers/draws { pick }
-import ./helpers/replies { added }
+import ./helpers/replies { added, texts_in }
 import ./helpers/requests { joined, logged_in, named, new_carrier, new_driver, send_assignment }
 import ./helpers/scenes { with_server, with_upgraded_server }
 
@@ -20,11 +20,6 @@ test "only a supervisor adds a carrier, and it needs a name of its own" with sce
 
 fn expect_taken(reply: Reply) {
   expect reply.status() == 409 and reply.text_at("code") == "name_taken"
-}
-
-fn carrier_names(viewer: TestClient) -> List<Text> {
-  listed = viewer.get("/carriers")
-  List.filled_by(listed.int_at("items.size"), i => listed.text_at("items.{i}.name")).sorted()
 }
 
 test "a name that differs only in case or in outer spaces is taken" with scenarios {
@@ -54,7 +49,7 @@ test "a name is kept as it was sent, unless it's an earlier one's twin" (seed: s
       }
     }
 
-    expect carrier_names(admin) == kept.values().sorted()
+    expect texts_in(admin.get("/carriers"), "name") == kept.values().sorted()
   })
 }
 
@@ -66,7 +61,7 @@ test "when twins are added at once, just one of them is saved" with scenarios {
       tasks.map_index(3, i => admin.post("/carriers", named(names[i])).status())
     })
 
-    expect statuses.sorted() == [201, 409, 409] and carrier_names(admin).size == 1
+    expect statuses.sorted() == [201, 409, 409] and admin.get("/carriers").int_at("items.size") == 1
   })
 }
 
@@ -78,7 +73,7 @@ test "an upgrade keeps the twins that there are, and allows no more" with scenar
       expect_taken(admin.post("/carriers", named(name)))
     }
 
-    expect carrier_names(admin) == ["Acme", "Acme ", "Bolt", "acme"]
+    expect texts_in(admin.get("/carriers"), "name") == ["Acme", "Acme ", "Bolt", "acme"]
   })
 }
 

@@ -1,5 +1,5 @@
-import server/scenarios { Reply, TestClient }
-import ./helpers/replies { added }
+import server/scenarios
+import ./helpers/replies { added, texts_in }
 import ./helpers/requests {
   joined, logged_in, long_day, new_carrier, new_driver, send_assignment, send_day,
 }
@@ -29,11 +29,6 @@ test "a day's log is loaded once, by a supervisor, and has to cover the day" wit
   })
 }
 
-fn listed_days(viewer: TestClient, driver_id: Str) -> List<Text> {
-  reply = viewer.get("/drivers/{driver_id}/days")
-  List.filled_by(reply.int_at("items.size"), i => reply.text_at("items.{i}.day"))
-}
-
 test "an auditor sees each carrier's days from the first of its period to the last" with scenarios {
   with_server(() => {
     admin = logged_in("admin")
@@ -48,8 +43,8 @@ test "an auditor sees each carrier's days from the first of its period to the la
     expect ann.client.get("/drivers/{eli}/days").status() == 404
 
     _ = added(send_assignment(admin, ann.id, bolt, "2027-01-21", "2027-01-21"))
-    expect listed_days(ann.client, dana) == ["2027-01-10", "2027-01-20"]
-    expect listed_days(ann.client, eli) == ["2027-01-21"]
-    expect listed_days(admin, eli).size == 4
+    expect texts_in(ann.client.get("/drivers/{dana}/days"), "day") == ["2027-01-10", "2027-01-20"]
+    expect texts_in(ann.client.get("/drivers/{eli}/days"), "day") == ["2027-01-21"]
+    expect texts_in(admin.get("/drivers/{eli}/days"), "day").size == 4
   })
 }

@@ -1,5 +1,5 @@
 import tasks
-import server/scenarios { Reply, TestClient, wait }
+import server/scenarios { wait }
 import ./helpers/audits { audit_with_hidden_edits }
 import ./helpers/replies { added, sizes_at }
 import ./helpers/requests { joined, search_path, send_assignment, send_finding }

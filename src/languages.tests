@@ -1,24 +1,14 @@
 // Text is ordered by its bytes, whatever the database's language. The test database goes by bytes
 // itself, so these give its columns another order.
 import csv
-import json
 import random
 import sql
-import server/scenarios { TestClient }
+import server/scenarios
+import ./helpers/replies { all_pages, texts_in }
 import ./helpers/requests { logged_in, search_path }
 import ./helpers/scenes { with_upgraded_server }
 import ./model { draw_desk }
 import ./search_model { check_all_searches, check_text_orders }
-
-// Follows every page, one row at a time, and returns that field of each.
-fn paged(viewer: TestClient, path: Str, field: Str) -> List<Text> {
-  var values = List<Text>(), after = ""
-  loop {
-    page = viewer.get("{path}{if path.has('?') { "&" } else { "?" }}limit=1&after={after}")
-    values.push(page.text_at("items.0.{field}"))
-    after = json.parse(page.body).at("next").opt_text() else return values
-  }
-}
 
 test "names are ordered by their bytes in a database that was in use, in English" with scenarios {
   inserts: [Sql] = [
@@ -40,12 +30,18 @@ test "names are ordered by their bytes in a database that was in use, in English
   with_upgraded_server(:before_ordering_by_bytes, inserts, () => {
     admin = logged_in("admin")
     by_bytes: List<Text> = ["Adams", "Zed", "de Vries", "Émile"]
-    expect paged(admin, "/edits?sort=driver", "driver") == by_bytes
-    expect paged(admin, "/edits", "driver") == by_bytes
     expect csv.rows(admin.get("/edits.csv").body, ',')[1..].map(row => copy row[4]) == by_bytes
-    expect paged(admin, "/drivers", "name") == by_bytes
-    expect paged(admin, search_path("/edits", `driver <= "Zed"`), "driver") == by_bytes[..2]
-    expect paged(admin, "/carriers", "name") == ["Acme", "Zeta", "de Boer"]
+
+    listings: [(Text, Str, List<Text>)] = [
+      ("/edits?sort=driver", "driver", by_bytes),
+      ("/edits", "driver", by_bytes),
+      ("/drivers", "name", by_bytes),
+      (search_path("/edits", `driver <= "Zed"`), "driver", ["Adams", "Zed"]),
+      ("/carriers", "name", ["Acme", "Zeta", "de Boer"]),
+    ]
+    for (path, field, names) in listings {
+      expect all_pages(admin, path, limit: 1).flat_map(page => texts_in(page, field)) == names
+    }
   })
 }
 

@@ -8,7 +8,7 @@ import sim
 import uuid
 import server/scenarios { Reply, TestClient, wait }
 import ./helpers/draws { pick }
-import ./helpers/replies { added, moment }
+import ./helpers/replies { added, all_pages, moment }
 import ./helpers/requests {
   SentEdit, SentSegment, joined, logged_in, new_carrier, new_driver, send_assignment, send_day,
   send_edit, send_finding,
@@ -420,12 +420,8 @@ fn expect_missing(reply: Reply) {
 
 // Follows every page of a list, and returns each item's JSON.
 fn listed(user: User, path: Str) -> List<Text> {
-  var items = List<Text>(), after = ""
-  loop {
-    page = json.parse(user.client.get("{path}?limit=2&after={after}").body)
-    for item in page.at("items").items() { items.push(item.json()) }
-    after = page.at("next").opt_text() else return items
-  }
+  all_pages(user.client, path, limit: 2)
+    .flat_map(page => json.parse(page.body).at("items").list(f: item => item.json()))
 }
 
 pub fn Model.check_lists(self, user: User) {

@@ -6,7 +6,7 @@ import sim
 import sql
 import server/scenarios
 import ./helpers/draws { pick }
-import ./helpers/replies { change_names, moment }
+import ./helpers/replies { all_pages, change_names, moment }
 import ./helpers/requests { search_path }
 import ./helpers/scenes { by_hand, with_server }
 import ./helpers/tripwires { set_tripwires }
@@ -267,19 +267,14 @@ fn comes_before(a: Row, b: Row, order: [Text]) -> Bool {
 
 // ## Replies
 
-// Only the last page may be short, and each has to give the same total.
 fn expect_pages(user: User, path: Str, limit: Int, expected: [Row]) {
-  var after = "", start = 0
-  loop {
-    page = json.parse(user.client.get("{path}&limit={limit}&after={after}").body)
-    end = min(start + limit, expected.size)
-    expect page.at("total").int() == expected.size
-    expect page.at("items").list(f: item => row_of(item)) == expected[start..end]
-    next = page.at("next").opt_text()
-    expect (next is none) == (end == expected.size)
-    after = next else return
-    start = end
+  var rows = List<Row>()
+  for page in all_pages(user.client, path, limit) {
+    expect page.int_at("total") == expected.size
+    rows += json.parse(page.body).at("items").list(f: item => row_of(item))
   }
+
+  expect rows == expected
 }
 
 fn row_of(item: json.Node) -> Row {

@@ -27,15 +27,32 @@ pub fn changes_in(reply: Reply, list: Str) -> List<List<Int>> {
   })
 }
 
+// Returns one text field of each of a reply's `items`.
+pub fn texts_in(reply: Reply, field: Str) -> List<Text> {
+  List.filled_by(reply.int_at("items.size"), i => reply.text_at("items.{i}.{field}"))
+}
+
+// Returns every page of a list or a search. Only the last may be short, and only the first empty.
+pub fn all_pages(viewer: TestClient, path: Str, limit: Int) -> List<Reply> {
+  separator = if path.has('?') { "&" } else { "?" }
+  var pages = List<Reply>(), after = ""
+  loop {
+    page = viewer.get("{path}{separator}limit={limit}&after={after}")
+    (count, next) = (page.int_at("items.size"), json.parse(page.body).at("next").opt_text())
+    expect count == limit or (count < limit and next is none)
+    expect count > 0 or pages.is_empty()
+    pages.push(page)
+    after = next else return pages
+  }
+}
+
 // Follows every page of a search, two rows at a time, and returns each row's size.
 pub fn sizes_at(viewer: TestClient, path: Str) -> List<Int> {
-  var sizes = List<Int>(), after = ""
-  loop {
-    page = viewer.get("{path}&limit=2&after={after}")
-    for i in 0..page.int_at("items.size") { sizes.push(page.int_at("items.{i}.size")) }
-    after = json.parse(page.body).at("next").opt_text() else {
-      expect page.int_at("total") == sizes.size
-      return sizes
-    }
-  }
+  pages = all_pages(viewer, path, limit: 2)
+  sizes = pages.flat_map(page => {
+    List.filled_by(page.int_at("items.size"), i => page.int_at("items.{i}.size"))
+  })
+
+  for page in pages { expect page.int_at("total") == sizes.size }
+  sizes
 }
