@@ -13,6 +13,7 @@ import socket
 import subprocess
 import time
 from concurrent.futures import ThreadPoolExecutor, wait
+from dataclasses import dataclass
 from urllib.parse import urlencode
 
 PORT = int(os.environ["PORT"])
@@ -21,6 +22,7 @@ STATUSES = ["off_duty", "sleeper", "driving", "on_duty"]
 LIMITS = ["eleven_hour", "fourteen_hour", "rest_break"]
 CHANGES = [f"{total}_change" for total in ["driving", "on_duty", *LIMITS, "breach"]]
 LONGEST_NAME, LONGEST_PROSE = "🚚" * 200, "🚚" * 2000
+MAX_EDITS_PER_DAY = 1000
 
 
 def start():
@@ -33,6 +35,11 @@ def start():
         except ConnectionRefusedError:
             time.sleep(0.05)
     raise AssertionError("the server didn't start")
+
+
+def kill(server):
+    server.kill()
+    server.wait()
 
 
 def psql(statement):
@@ -189,9 +196,40 @@ def check_day(opened, steps, carried_from=None, steps_before=None):
     check_replay(opened, steps)
 
 
-def load(token, day_path, edit):
-    edit["id"] = add(token, f"{day_path}/edits", edit)
-    return edit["id"]
+# ## Loading
+
+# Every day has this log, whose status changes each minute.
+ORIGINAL = [STATUSES[minute % 4] for minute in range(1440)]
+
+
+@dataclass(frozen=True)
+class Audit:
+    """The admin's and Ann's tokens, and the ids of one carrier and its driver."""
+
+    admin: str
+    ann: str
+    carrier: str
+    driver: str
+
+    def path(self, date):
+        return f"/drivers/{self.driver}/days/{date}"
+
+    def load_log(self, date):
+        log = {"day": date, "segments": version(ORIGINAL)["segments"]}
+        return add(self.admin, f"/drivers/{self.driver}/days", log)
+
+    def load_edit(self, date, edit):
+        """Returns the edit with its id."""
+        return {**edit, "id": add(self.admin, f"{self.path(date)}/edits", edit)}
+
+
+class Day:
+    """A day whose edits have been loaded, and what the model makes of them."""
+
+    def __init__(self, date, loaded):
+        self.date = date
+        self.steps = list(history(ORIGINAL, loaded))
+        self.edits = [edit for edit, _, _ in self.steps]
 
 
 def random_edits(count, editor, reason):
@@ -210,118 +248,183 @@ def random_edits(count, editor, reason):
     return edits
 
 
-# In this zone, the edits below were made on January 31, and not on February 1.
-psql("""do $$ begin
-    execute format('alter role current_user in database %I set timezone = %L', current_database(), 'Pacific/Pago_Pago');
-end $$""")
-random.seed(1)
-server = start()
-try:
+def new_auditor(admin, name, carrier, periods):
+    """Returns the token of an auditor who's assigned to the carrier for each (first day, last day)."""
+    id, token = join(admin, name, "auditor")
+    for first, last in periods:
+        add(admin, "/assignments", {"auditor_id": id, "carrier_id": carrier, "first_day": first, "last_day": last})
+    return token
+
+
+def new_audit(date):
+    """Ann audits just that day."""
     admin = log_in("admin")
-    ann_id, ann = join(admin, "ann", "auditor")
     carrier = add(admin, "/carriers", {"name": LONGEST_NAME})
     driver = add(admin, f"/carriers/{carrier}/drivers", {"name": LONGEST_NAME})
-    period = {"first_day": "2027-01-01", "last_day": "2027-01-01"}
-    add(admin, "/assignments", {"auditor_id": ann_id, "carrier_id": carrier, **period})
+    return Audit(admin, new_auditor(admin, "ann", carrier, [(date, date)]), carrier, driver)
 
-    days = f"/drivers/{driver}/days"
-    original = [STATUSES[minute % 4] for minute in range(1440)]
-    for day in range(1, 10):
-        add(admin, days, {"day": f"2027-01-0{day}", "segments": version(original)["segments"]})
 
-    # The fullest day that's allowed.
-    edits = random_edits(1000, LONGEST_NAME, LONGEST_PROSE)
-    sent_again = dict(edits[0])
-    one_more = {**sent_again, "editor": "Dispatch"}
-    ids = [load(admin, f"{days}/2027-01-01", edit) for edit in edits[:999]]
+def load_fullest_day(audit, date):
+    audit.load_log(date)
+    *others, last = random_edits(MAX_EDITS_PER_DAY, LONGEST_NAME, LONGEST_PROSE)
+    loaded = [audit.load_edit(date, edit) for edit in others]
     began = time.monotonic()
-    ids.append(load(admin, f"{days}/2027-01-01", edits[999]))
-    assert time.monotonic() - began < 1, "loading an edit on a day that has 999 was slow"
-    assert call(admin, "POST", f"{days}/2027-01-01/edits", one_more, 409)["code"] == "too_many_edits"
-    assert call(admin, "POST", f"{days}/2027-01-01/edits", sent_again, 409)["code"] == "already_loaded"
-    add(ann, f"/edits/{ids[0]}/findings", {"verdict": "improper", "note": LONGEST_PROSE})
+    loaded.append(audit.load_edit(date, last))
+    assert time.monotonic() - began < 1, "loading the last edit that a day can have was slow"
+    return Day(date, loaded)
 
-    # Eight callers load edits at once, to days that Ann doesn't audit.
-    others = {f"2027-01-0{day}": random_edits(25, "Dispatch", "Forgot") for day in range(2, 10)}
-    work = [(day, edit) for day in others for edit in others[day]]
+
+def load_days_at_once(audit, dates):
+    """Eight callers load 25 edits on each day."""
+    for date in dates:
+        audit.load_log(date)
+    work = [(date, edit) for date in dates for edit in random_edits(25, "Dispatch", "Forgot")]
     random.shuffle(work)
     with ThreadPoolExecutor(8) as pool:
-        list(pool.map(lambda job: load(admin, f"{days}/{job[0]}", job[1]), work))
+        loads = [(date, pool.submit(audit.load_edit, date, edit)) for date, edit in work]
+    return [Day(date, [load.result() for on, load in loads if on == date]) for date in dates]
 
-        # And they record findings at once, two on each edit.
-        finding = {"verdict": "inconclusive", "note": "No receipt"}
-        list(pool.map(lambda id: add(ann, f"/edits/{id}/findings", finding), sorted(ids[1:101] * 2)))
 
-    server.kill()
-    server.wait()
-    server = start()
+def record_findings_at_once(audit, day):
+    """Eight callers record the longest note, and two on each of 100 edits. Returns (edit id, note) for each."""
+    first, *others = (edit["id"] for edit in day.edits[:101])
+    work = [(first, {"verdict": "improper", "note": LONGEST_PROSE})]
+    work += [(id, {"verdict": "inconclusive", "note": "No receipt"}) for id in sorted(others * 2)]
+    with ThreadPoolExecutor(8) as pool:
+        list(pool.map(lambda job: add(audit.ann, f"/edits/{job[0]}/findings", job[1]), work))
+    return [(id, finding["note"]) for id, finding in work]
 
-    steps = list(history(original, edits))
-    check_day(call(ann, "GET", f"{days}/2027-01-01"), steps)
-    for step in steps[::50] + steps[-1:]:
-        check_replay(call(ann, "GET", f"/edits/{step[0]['id']}"), [step])
-    histories = {"2027-01-01": steps, **{day: list(history(original, others[day])) for day in others}}
-    for earlier, day in zip(histories, others):
-        check_day(call(admin, "GET", f"{days}/{day}"), histories[day], earlier, histories[earlier])
 
-    found = all_pages(ann, "/edits", sort="reason,carrier,-size")
-    by_size = sorted((edit for edit, _, _ in steps), key=lambda edit: -edit["size"])
-    assert [(edit["id"], edit["size"]) for edit in found] == [(edit["id"], edit["size"]) for edit in by_size]
-    sheet = call(ann, "GET", "/edits.csv?sort=reason,carrier,-size")
-    assert [(row["id"], row["reason"]) for row in sheet] == [(edit["id"], LONGEST_PROSE) for edit in found]
-    for shown in found, sheet:
-        assert [[str(row[name]) for name in CHANGES] for row in shown] == [
-            [str(edit[name]) for name in CHANGES] for edit in by_size
-        ]
-    changes = [[str(edit[name]) for name in CHANGES] for edit in by_size]
-    assert all([[str(row[name]) for name in CHANGES] for row in rows] == changes for rows in (found, sheet))
-    assert len(call(admin, "GET", "/edits.csv")) == 1200
-    in_utc = urlencode({"filter": "edited_at = 2027-02-01 and day = 2027-01-01T09:00:00Z"})
-    assert call(admin, "GET", f"/edits?{in_utc}")["total"] == len(call(admin, "GET", f"/edits.csv?{in_utc}")) == 1000
-    assert sorted((row["edit_id"], row["note"]) for row in call(ann, "GET", "/findings.csv")) == sorted(
-        [(ids[0], LONGEST_PROSE)] + [(id, "No receipt") for id in ids[1:101] * 2]
-    )
+# ## Checks
+# `fullest` is a day with the most edits, and the only one that Ann audits.
 
-    # Slow clients keep nobody else waiting, and each gets the sheet as it was when they asked.
-    everything = call(admin, "GET", "/edits.csv")
-    slow = [join(admin, f"slow-{i}", "supervisor")[1] for i in range(5)]
+
+def check_nothing_is_lost(audit, days, notes):
+    sheet = call(audit.admin, "GET", "/edits.csv")
+    assert sorted(row["id"] for row in sheet) == sorted(edit["id"] for day in days for edit in day.edits)
+    sheet = call(audit.ann, "GET", "/findings.csv")
+    assert sorted((row["edit_id"], row["note"]) for row in sheet) == sorted(notes)
+
+
+def check_full_day_takes_no_more(audit, fullest):
+    sent = ["editor", "edited_at", "reason", "start", "end", "status"]
+    copy = {name: fullest.edits[0][name] for name in sent}
+    path = f"{audit.path(fullest.date)}/edits"
+    assert call(audit.admin, "POST", path, {**copy, "editor": "Dispatch"}, 409)["code"] == "too_many_edits"
+    assert call(audit.admin, "POST", path, copy, 409)["code"] == "already_loaded"
+
+
+def check_replays(audit, fullest, days_after):
+    check_day(call(audit.ann, "GET", audit.path(fullest.date)), fullest.steps)
+    for step in fullest.steps[::50] + fullest.steps[-1:]:
+        check_replay(call(audit.ann, "GET", f"/edits/{step[0]['id']}"), [step])
+    for before, day in zip([fullest, *days_after], days_after):
+        check_day(call(audit.admin, "GET", audit.path(day.date)), day.steps, before.date, before.steps)
+
+
+def check_sort_by_longest_text(audit, fullest):
+    fields = ["id", "reason", "size", *CHANGES]
+    by_size = sorted(fullest.edits, key=lambda edit: -edit["size"])
+    expected = [[edit[name] for name in fields] for edit in by_size]
+    found = all_pages(audit.ann, "/edits", sort="reason,carrier,-size")
+    assert [[item[name] for name in fields] for item in found] == expected
+    sheet = call(audit.ann, "GET", "/edits.csv?sort=reason,carrier,-size")
+    assert [[row[name] for name in fields] for row in sheet] == [list(map(str, row)) for row in expected]
+
+
+def set_database_time_zone():
+    """In this zone, random_edits' times are on January 31, and not on February 1."""
+    psql("""do $$ begin
+        execute format('alter role current_user in database %I set timezone = %L', current_database(), 'Pacific/Pago_Pago');
+    end $$""")
+
+
+def check_dates_go_by_utc(audit, day):
+    in_utc = urlencode({"filter": f"edited_at = 2027-02-01 and day = {day.date}T09:00:00Z"})
+    assert call(audit.admin, "GET", f"/edits?{in_utc}")["total"] == len(day.edits)
+    assert len(call(audit.admin, "GET", f"/edits.csv?{in_utc}")) == len(day.edits)
+
+
+def check_slow_downloads(audit, fullest):
+    """Slow clients keep nobody else waiting, and each gets the sheet as it was when they asked."""
+    before = call(audit.admin, "GET", "/edits.csv")
+    slow = [join(audit.admin, f"slow-{i}", "supervisor")[1] for i in range(5)]
     downloads = [stalled_download(token, "/edits.csv") for token in slow]
-    add(admin, f"{days}/2027-01-09/edits", one_more)
-    assert len(call(ann, "GET", "/edits.csv")) == 1000
-    for download in downloads:
-        assert rows_of(download.read().decode("utf-8-sig")) == everything
 
-    # One person's third download waits for one of the others, so their files can't fill the disk.
-    first, second = (stalled_download(ann, "/edits.csv") for _ in range(2))
+    audit.load_log("2027-06-01")
+    audit.load_edit("2027-06-01", random_edits(1, "Dispatch", LONGEST_PROSE)[0])
+    assert call(audit.admin, "GET", "/edits?limit=1")["total"] == len(before) + 1
+    assert len(call(audit.ann, "GET", "/edits.csv")) == len(fullest.edits)
+    for download in downloads:
+        assert rows_of(download.read().decode("utf-8-sig")) == before
+
+
+def check_third_download_waits(audit):
+    """One person's third download waits for one of the others, so their files can't fill the disk."""
+    first, second = (stalled_download(audit.ann, "/edits.csv") for _ in range(2))
     with ThreadPoolExecutor(1) as pool:
-        third = pool.submit(call, ann, "GET", "/edits.csv")
+        third = pool.submit(call, audit.ann, "GET", "/edits.csv")
         assert not wait([third], timeout=2).done
         first.close()
         assert third.result() == rows_of(second.read().decode("utf-8-sig"))
 
-    # One person's slow searches keep nobody else waiting, and end when they hang up.
+
+def check_slow_searches(audit, fullest):
+    """One person's slow searches keep nobody else waiting, and end when they hang up."""
+    total = call(audit.admin, "GET", "/edits?limit=1")["total"]
     slow_filter = " or ".join(f'reason like "%🚚{"_" * 1000}{i}"' for i in range(20))
-    searches = [begin_get(ann, f"/edits?{urlencode({'filter': slow_filter})}") for _ in range(20)]
+    searches = [begin_get(audit.ann, f"/edits?{urlencode({'filter': slow_filter})}") for _ in range(20)]
     time.sleep(1)
     began = time.monotonic()
-    assert call(log_in("admin"), "GET", "/edits?limit=1")["total"] == 1201
+    assert call(log_in("admin"), "GET", "/edits?limit=1")["total"] == total
     for search in searches:
         search.close()
-    assert call(ann, "GET", "/edits?limit=1")["total"] == 1000
+    assert call(audit.ann, "GET", "/edits?limit=1")["total"] == len(fullest.edits)
     assert time.monotonic() - began < 15, "the slow searches held up the others"
 
-    # The day before the fullest one gets the same log and edits. Copying them saves 15 seconds.
-    day_before = add(admin, days, {"day": "2026-12-31", "segments": version(original)["segments"]})
-    add(admin, "/assignments", {"auditor_id": ann_id, "carrier_id": carrier, **period, "first_day": "2026-12-31"})
+
+def check_two_full_days_open_quickly(audit, fullest, date_before):
+    """The day before gets the same log and edits. Copying them in SQL saves 15 seconds."""
+    day_id = audit.load_log(date_before)
     columns = ", ".join(["load_order", "editor", "edited_at", "reason", "start", '"end"', "status", "size", *CHANGES])
-    copy_edits = f"""
+    psql(f"""
         insert into edit (day_id, {columns})
-        select '{day_before}', {columns} from edit join duty_day on duty_day.id = day_id where day = '2027-01-01'"""
-    psql(copy_edits)
-    assert len(call(ann, "GET", f"{days}/2026-12-31")["edits"]) == 1000
+        select '{day_id}', {columns} from edit join duty_day on duty_day.id = day_id where day = '{fullest.date}'""")
+
+    # Another auditor opens them, so that Ann still sees just one day.
+    bo = new_auditor(audit.admin, "bo", audit.carrier, [(fullest.date, fullest.date), (date_before, fullest.date)])
+    assert len(call(bo, "GET", audit.path(date_before))["edits"]) == len(fullest.edits)
     began = time.monotonic()
-    opened = call(ann, "GET", f"{days}/2027-01-01")
-    assert time.monotonic() - began < 1, "opening a day was slow, when it and the day before have 1,000 edits"
-    check_day(opened, steps, "2026-12-31", steps)
-finally:
-    server.kill()
+    opened = call(bo, "GET", audit.path(fullest.date))
+    assert time.monotonic() - began < 1, "opening a full day after another was slow"
+    check_day(opened, fullest.steps, date_before, fullest.steps)
+
+
+def main():
+    random.seed(1)
+    set_database_time_zone()
+    server = start()
+    try:
+        audit = new_audit("2027-01-01")
+        fullest = load_fullest_day(audit, "2027-01-01")
+        days_after = load_days_at_once(audit, [f"2027-01-0{day}" for day in range(2, 10)])
+        notes = record_findings_at_once(audit, fullest)
+
+        kill(server)
+        server = start()
+        check_nothing_is_lost(audit, [fullest, *days_after], notes)
+
+        # These can run in any order.
+        check_full_day_takes_no_more(audit, fullest)
+        check_replays(audit, fullest, days_after)
+        check_sort_by_longest_text(audit, fullest)
+        check_dates_go_by_utc(audit, fullest)
+        check_slow_downloads(audit, fullest)
+        check_third_download_waits(audit)
+        check_slow_searches(audit, fullest)
+        check_two_full_days_open_quickly(audit, fullest, "2026-12-31")
+    finally:
+        kill(server)
+
+
+main()
