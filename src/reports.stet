@@ -72,7 +72,8 @@ fn write_sheet<T: Row + Csv + Owned>(edit spool: Spool, query: Query) {
     var rows = ""
     for each in batch {
       sheet.write_record(each.found.value) catch _ { panic("each field fits in a cell") }
-      rows.add("{sheet.take_text().trim_suffix("\r\n")},{cells_of(each.hours.value)}\r\n")
+      rows.add(sheet.take_text().trim_suffix("\r\n"))
+      end_row_with(edit rows, each.hours.value)
     }
 
     spool.add(rows)
@@ -80,8 +81,8 @@ fn write_sheet<T: Row + Csv + Owned>(edit spool: Spool, query: Query) {
 }
 
 // These go round the Writer, which would quote every cell of a row that has a negative number.
-fn cells_of(hours: HoursChange) -> Text {
-  [
+fn end_row_with(edit rows: Text, hours: HoursChange) {
+  changes = [
     hours.driving_change,
     hours.on_duty_change,
     hours.eleven_hour_change,
@@ -89,8 +90,12 @@ fn cells_of(hours: HoursChange) -> Text {
     hours.rest_break_change,
     hours.breach_change,
   ]
-    .map(minutes => "{minutes}")
-    .join(",")
+  for minutes in changes {
+    rows.push(',')
+    rows.add_int(minutes)
+  }
+
+  rows.add("\r\n")
 }
 
 fn send(edit out: http.Stream, name: Str, edit spool: Spool) {
